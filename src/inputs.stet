@@ -1,0 +1,7 @@
+// The kinds of value that several routes read from a request.
+import unicode
+
+// Names are compared, so a stray space mustn't make one look like another.
+pub type Name = Text
+  where 1 <= it.char_count() <= 100 and unicode.trim(it) == it,
+    "must have 1 to 100 characters, with no space at either end"

@@ -1,0 +1,24 @@
+// The observatory's telescopes.
+import error
+import json { Json }
+import sql { Row }
+import server/db { Tx }
+import server/http { Created }
+import server/verbs { Verbs }
+import ./access { Admin, TelescopeId }
+import ./inputs { Name }
+
+pub fn add_routes(edit router: http.Router<Text>) {
+  router.change("POST /telescopes", add_telescope)
+}
+
+pub data Telescope is Json, Row { id: TelescopeId, name: Text }
+data NewTelescope is Json { name: Name }
+
+fn add_telescope(admin: Admin, edit tx: Tx, new: NewTelescope) -> Created<Telescope> {
+  added = tx.execute_one<Telescope>("""
+    insert into {access.telescopes_for(admin)} (name) values ({new.name})
+    on conflict do nothing returning *
+    """)
+  Created(added else fail error.conflict("Another telescope has that name.", code: "name_taken"))
+}

@@ -1,0 +1,15 @@
+import keys
+import server/scenarios { anonymous }
+import ./crew { new_telescope, admin, hire, is_conflict, with_server }
+
+with scenarios, Keys, keys.KeyChecks = crew.test_keys()
+
+test "an admin adds telescopes, each with a name of its own" {
+  with_server(() => {
+    _ = new_telescope("Antu")
+    expect is_conflict(admin().post("/telescopes", `{"name":"ANTU"}`), "name_taken")
+    expect admin().post("/telescopes", `{"name":"Antu "}`).status() == 400
+    expect hire("tomas", "technician").post("/telescopes", `{"name":"Yepun"}`).status() == 403
+    expect anonymous().post("/telescopes", `{"name":"Yepun"}`).status() == 401
+  })
+}
