@@ -5,7 +5,7 @@ import json { Json }
 import keys
 import sql { Row }
 import server/auth
-import server/http { Staff }
+import server/http { SignedIn, Staff }
 import server/row_ids { Id }
 import server/tables
 
@@ -16,6 +16,8 @@ pub type Role = operator | technician | admin
 pub Role is Json
 pub Role is Row
 
+// A handler's first parameter is one of these. Each also lets in the roles above it.
+pub type Crew = SignedIn<Text>
 pub type Admin = Staff<Text>
 
 // The first migration adds this account, which is an admin.
@@ -61,4 +63,5 @@ pub Telescopes is row_ids.Table {
   fn column() -> row_ids.Column { Telescopes.whole().ids_in("id") }
 }
 
+pub fn telescopes() -> sql.Rows<Telescopes> { Telescopes.rows().read_only() }
 pub fn telescopes_for(_: Admin) -> sql.Writable<Telescopes, sql.Everyone> { Telescopes.rows() }

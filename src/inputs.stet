@@ -1,5 +1,9 @@
 // The kinds of value that several routes read from a request.
 import unicode
+import server/owned
+
+// Reads a list's `after` and `limit` from the query string.
+pub type Paging = owned.Wanted<100>
 
 // Names are compared, so a stray space mustn't make one look like another.
 pub type Name = Text

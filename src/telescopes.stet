@@ -2,17 +2,23 @@
 import error
 import json { Json }
 import sql { Row }
-import server/db { Tx }
+import server/db { Page, Tx }
 import server/http { Created }
 import server/verbs { Verbs }
-import ./access { Admin, TelescopeId }
-import ./inputs { Name }
+import ./access { Admin, Crew, TelescopeId }
+import ./inputs { Name, Paging }
 
 pub fn add_routes(edit router: http.Router<Text>) {
+  router.read("GET /telescopes", list_telescopes)
   router.change("POST /telescopes", add_telescope)
 }
 
 pub data Telescope is Json, Row { id: TelescopeId, name: Text }
+
+fn list_telescopes(_: Crew, paging: Paging) -> Page<Telescope> {
+  db.page<Telescope>(access.telescopes(), "id", paging.page())
+}
+
 data NewTelescope is Json { name: Name }
 
 fn add_telescope(admin: Admin, edit tx: Tx, new: NewTelescope) -> Created<Telescope> {

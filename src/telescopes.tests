@@ -11,5 +11,8 @@ test "an admin adds telescopes, each with a name of its own" {
     expect admin().post("/telescopes", `{"name":"Antu "}`).status() == 400
     expect hire("tomas", "technician").post("/telescopes", `{"name":"Yepun"}`).status() == 403
     expect anonymous().post("/telescopes", `{"name":"Yepun"}`).status() == 401
+
+    listed = hire("olga", "operator").get("/telescopes")
+    expect listed.json_at("items") == `[{"id":1,"name":"Antu"}]`
   })
 }

@@ -1,0 +1,26 @@
+import keys
+import server/scenarios { anonymous }
+import ./crew { admin, hire, with_server }
+
+with scenarios, Keys, keys.KeyChecks = crew.test_keys()
+
+test "only an admin hands out tokens, and a new token ends the last one" {
+  with_server(() => {
+    tomas = hire("tomas", "technician")
+    expect tomas.get("/telescopes").status() == 200
+    expect anonymous().get("/telescopes").status() == 401
+    expect tomas.post("/accounts/2/token", "").status() == 403
+    expect admin().post("/accounts/2/token", "").status() == 201
+    expect tomas.get("/telescopes").status() == 401
+  })
+}
+
+test "a revoked token stops working, and its account stays" {
+  with_server(() => {
+    olga = hire("olga", "operator")
+    expect admin().delete("/accounts/2/token").status() == 204
+    expect olga.get("/telescopes").status() == 401
+    expect admin().get("/accounts").json_at("items.1") == `{"id":2,"name":"olga","role":"operator"}`
+    expect admin().delete("/accounts/3/token").status() == 404
+  })
+}
