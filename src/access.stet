@@ -65,3 +65,19 @@ pub Telescopes is row_ids.Table {
 
 pub fn telescopes() -> sql.Rows<Telescopes> { Telescopes.rows().read_only() }
 pub fn telescopes_for(_: Admin) -> sql.Writable<Telescopes, sql.Everyone> { Telescopes.rows() }
+
+pub type Positions {}
+pub type PositionId = Id<Positions>
+
+Positions is tables.Shared {
+  name = "position"
+  fixed = ["telescope_id"]
+}
+
+pub Positions is row_ids.Table {
+  Key = Int
+  fn column() -> row_ids.Column { Positions.whole().ids_in("id") }
+}
+
+pub fn positions() -> sql.Rows<Positions> { Positions.rows().read_only() }
+pub fn positions_for(_: Admin) -> sql.Writable<Positions, sql.Everyone> { Positions.rows() }

@@ -43,3 +43,18 @@ pub fn is_conflict(reply: Reply, code: Str) -> Bool {
 pub fn new_telescope(name: Str) -> Int {
   created(admin().post("/telescopes", json.object().put("name", name).finish()))
 }
+
+pub fn new_position(
+  telescope: Int,
+  name: Str,
+  model: Str,
+  checks: [Str] = [],
+  needs_calibration: Bool = false,
+) -> Int {
+  setup = json.object()
+    .put("name", name)
+    .put("accepts", [model])
+    .put("checks", checks)
+    .put("needs_calibration", needs_calibration)
+  created(admin().post("/telescopes/{telescope}/positions", setup.finish()))
+}

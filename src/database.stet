@@ -30,5 +30,19 @@ pub Migrations is db.Schema {
         create unique index telescope_name on telescope (lower(name))
         """,
     ),
+    db.step(
+      "create_position",
+      """
+        create table position (
+          id bigserial primary key,
+          telescope_id bigint not null references telescope,
+          name text not null,
+          accepts text[] not null,
+          checks text[] not null,
+          needs_calibration boolean not null,
+          may_be_empty boolean not null);
+        create unique index position_name on position (telescope_id, lower(name))
+        """,
+    ),
   ]
 }

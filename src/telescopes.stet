@@ -19,6 +19,11 @@ fn list_telescopes(_: Crew, paging: Paging) -> Page<Telescope> {
   db.page<Telescope>(access.telescopes(), "id", paging.page())
 }
 
+pub fn find(edit tx: Tx, id: TelescopeId) -> Telescope {
+  tx.find<Telescope>(access.telescopes(), id)
+    else fail error.not_found("There's no telescope {id}.")
+}
+
 data NewTelescope is Json { name: Name }
 
 fn add_telescope(admin: Admin, edit tx: Tx, new: NewTelescope) -> Created<Telescope> {
