@@ -8,6 +8,7 @@ import server/auth
 import server/http { SignedIn, Staff }
 import server/row_ids { Id }
 import server/tables
+import server/verbs
 
 // ## Callers
 
@@ -16,8 +17,12 @@ pub type Role = operator | technician | admin
 pub Role is Json
 pub Role is Row
 
+const technician_rank = 1
+expect technician_rank == Int(Role.technician)
+
 // A handler's first parameter is one of these. Each also lets in the roles above it.
 pub type Crew = SignedIn<Text>
+pub type Technician = verbs.HasRole<Text, technician_rank>
 pub type Admin = Staff<Text>
 
 // The first migration adds this account, which is an admin.
@@ -81,3 +86,19 @@ pub Positions is row_ids.Table {
 
 pub fn positions() -> sql.Rows<Positions> { Positions.rows().read_only() }
 pub fn positions_for(_: Admin) -> sql.Writable<Positions, sql.Everyone> { Positions.rows() }
+
+pub type Parts {}
+pub type PartId = Id<Parts>
+
+Parts is tables.Shared {
+  name = "part"
+  fixed = ["model", "serial"]
+}
+
+pub Parts is row_ids.Table {
+  Key = Int
+  fn column() -> row_ids.Column { Parts.whole().ids_in("id") }
+}
+
+pub fn parts() -> sql.Rows<Parts> { Parts.rows().read_only() }
+pub fn parts_for(_: Technician) -> sql.Writable<Parts, sql.Everyone> { Parts.rows() }

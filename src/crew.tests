@@ -36,6 +36,11 @@ pub fn created(reply: Reply) -> Int {
   reply.int_at("id")
 }
 
+// Returns the id of each record in one of a reply's lists.
+pub fn ids(reply: Reply, list: Str) -> List<Int> {
+  List.filled_by(reply.int_at("{list}.size"), i => reply.int_at("{list}.{i}.id"))
+}
+
 pub fn is_conflict(reply: Reply, code: Str) -> Bool {
   reply.status() == 409 and reply.text_at("code") == code
 }
@@ -57,4 +62,8 @@ pub fn new_position(
     .put("checks", checks)
     .put("needs_calibration", needs_calibration)
   created(admin().post("/telescopes/{telescope}/positions", setup.finish()))
+}
+
+pub fn new_part(model: Str, serial: Str) -> Int {
+  created(admin().post("/parts", json.object().put("model", model).put("serial", serial).finish()))
 }

@@ -44,5 +44,12 @@ pub Migrations is db.Schema {
         create unique index position_name on position (telescope_id, lower(name))
         """,
     ),
+    db.step(
+      "create_part",
+      """
+        create table part (id bigserial primary key, model text not null, serial text not null);
+        create unique index part_serial on part (lower(serial), lower(model))
+        """,
+    ),
   ]
 }

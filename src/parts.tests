@@ -1,0 +1,27 @@
+import keys
+import server/scenarios
+import ./crew { admin, created, hire, is_conflict, new_part, with_server }
+
+with scenarios, Keys, keys.KeyChecks = crew.test_keys()
+
+test "a part is registered once, by a technician" {
+  with_server(() => {
+    (tomas, olga) = (hire("tomas", "technician"), hire("olga", "operator"))
+    expect olga.post("/parts", `{"model":"pump","serial":"A-1"}`).status() == 403
+    id = created(tomas.post("/parts", `{"model":"pump","serial":"A-1"}`))
+    expect is_conflict(tomas.post("/parts", `{"model":"Pump","serial":"a-1"}`), "serial_taken")
+    expect olga.get("/parts/{id}").text_at("serial") == "A-1"
+    expect olga.get("/parts/99").status() == 404
+  })
+}
+
+test "parts are found by model and serial number" {
+  with_server(() => {
+    for (model, serial) in [("pump", "A-1"), ("pump", "A-2"), ("motor", "A-1")] {
+      _ = new_part(model, serial)
+    }
+
+    expect crew.ids(admin().get("/parts?model=pump"), "items") == [1, 2]
+    expect crew.ids(admin().get("/parts?serial=a-1"), "items") == [1, 3]
+  })
+}
