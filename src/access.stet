@@ -46,6 +46,10 @@ pub fn sign_in(request: http.SignInRequest, admin_token: keys.Key) -> auth.SignI
   })
 }
 
+pub fn account_id(caller: Crew) -> Int {
+  caller.id.to_int() else panic("sign_in only returns an account's number")
+}
+
 // ## Tables
 
 pub type Accounts {}
@@ -102,3 +106,34 @@ pub Parts is row_ids.Table {
 
 pub fn parts() -> sql.Rows<Parts> { Parts.rows().read_only() }
 pub fn parts_for(_: Technician) -> sql.Writable<Parts, sql.Everyone> { Parts.rows() }
+
+pub type Swaps {}
+pub type SwapId = Id<Swaps>
+Swaps is tables.Shared { name = "swap" }
+
+pub Swaps is row_ids.Table {
+  Key = Int
+  fn column() -> row_ids.Column { Swaps.whole().ids_in("id") }
+}
+
+pub fn swaps() -> sql.Rows<Swaps> { Swaps.rows().read_only() }
+pub fn swaps_for(_: Technician) -> sql.Writable<Swaps, sql.Everyone> { Swaps.rows() }
+
+pub type Installations {}
+pub type InstallationId = Id<Installations>
+
+Installations is tables.Shared {
+  name = "installation"
+  fixed = ["position_id", "part_id", "installed_in_swap"]
+}
+
+pub Installations is row_ids.Table {
+  Key = Int
+  fn column() -> row_ids.Column { Installations.whole().ids_in("id") }
+}
+
+pub fn installations() -> sql.Rows<Installations> { Installations.rows().read_only() }
+
+pub fn installations_for(_: Technician) -> sql.Writable<Installations, sql.Everyone> {
+  Installations.rows()
+}

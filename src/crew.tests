@@ -1,6 +1,6 @@
 // Helpers for the tests that run the real server beside an empty database, on a simulated network
 // and clock.
-import json
+import json { Json }
 import keys { FakeKeys }
 import server/db { Schema }
 import server/scenarios { Reply, TestClient, as_user }
@@ -66,4 +66,22 @@ pub fn new_position(
 
 pub fn new_part(model: Str, serial: Str) -> Int {
   created(admin().post("/parts", json.object().put("model", model).put("serial", serial).finish()))
+}
+
+// One of a swap's changes.
+pub data Move is Json { position_id: Int, remove: Int? = none, install: Int? = none }
+
+pub fn put_in(position_id: Int, part: Int) -> Move { Move { position_id, install: part } }
+pub fn take_out(position_id: Int, part: Int) -> Move { Move { position_id, remove: part } }
+
+pub fn exchange(position_id: Int, remove: Int, install: Int) -> Move {
+  Move { position_id, remove, install }
+}
+
+pub fn swap_parts(moves: [Move], client: TestClient = admin()) -> Reply {
+  client.post("/swaps", json.object().put("changes", moves).finish())
+}
+
+pub fn occupant(position: Int) -> Int? {
+  json.parse(admin().get("/positions/{position}").body).at("part_id").opt_int()
 }

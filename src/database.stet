@@ -1,5 +1,6 @@
 // The tables, and the rules that the database enforces on every write.
 import server/db
+import server/db_rules
 import server/idempotency_sql
 
 pub type Migrations {}
@@ -49,6 +50,47 @@ pub Migrations is db.Schema {
       """
         create table part (id bigserial primary key, model text not null, serial text not null);
         create unique index part_serial on part (lower(serial), lower(model))
+        """,
+    ),
+    db.step(
+      "create_swap",
+      """
+        create table swap (
+          id bigserial primary key,
+          note text not null,
+          recorded_by bigint not null references account,
+          recorded_at timestamptz not null default now());
+        create table installation (
+          id bigserial primary key,
+          position_id bigint not null references position,
+          part_id bigint not null references part,
+          installed_in_swap bigint not null references swap,
+          removed_in_swap bigint references swap);
+        create unique index one_part_per_position on installation (position_id)
+          where removed_in_swap is null;
+        create unique index one_position_per_part on installation (part_id)
+          where removed_in_swap is null;
+        create index installation_by_position on installation (position_id, id);
+        create index installation_by_part on installation (part_id, id)
+        """,
+    ),
+    db_rules.always(
+      "installed_part_is_compatible",
+      "installation",
+      """
+        removed_in_swap is not null or exists (
+          select 1 from position, part
+          where position.id = installation.position_id and part.id = installation.part_id
+            and part.model = any(position.accepts))
+        """,
+      message: "A position has to accept the model of the part that it holds.",
+    ),
+    db_rules.on_update(
+      "installation_only_ends",
+      "installation",
+      """
+        old.removed_in_swap is null
+          and new.position_id = old.position_id and new.part_id = old.part_id
         """,
     ),
   ]

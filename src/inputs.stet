@@ -9,3 +9,5 @@ pub type Paging = owned.Wanted<100>
 pub type Name = Text
   where 1 <= it.char_count() <= 100 and unicode.trim(it) == it,
     "must have 1 to 100 characters, with no space at either end"
+
+pub type Note = Text where it.char_count() <= 4000, "must have at most 4000 characters"

@@ -13,6 +13,7 @@ import ./accounts
 import ./database
 import ./parts
 import ./positions
+import ./swaps
 import ./telescopes
 
 fn add_routes(edit router: http.Router<Text>) {
@@ -20,6 +21,7 @@ fn add_routes(edit router: http.Router<Text>) {
   telescopes.add_routes(edit router)
   positions.add_routes(edit router)
   parts.add_routes(edit router)
+  swaps.add_routes(edit router)
   router.health("/healthz", () => true)
 }
 

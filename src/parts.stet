@@ -5,8 +5,9 @@ import sql { Row }
 import server/db { Page, Tx }
 import server/http { Created }
 import server/verbs { Verbs }
-import ./access { Crew, PartId, Technician }
+import ./access { Crew, PartId, PositionId, Technician }
 import ./inputs { Name, Paging }
+import ./installations
 
 pub fn add_routes(edit router: http.Router<Text>) {
   router.read("GET /parts", list_parts)
@@ -14,16 +15,23 @@ pub fn add_routes(edit router: http.Router<Text>) {
   router.change("POST /parts", add_part)
 }
 
-pub data Part is Json, Row { id: PartId, model: Text, serial: Text }
+// A part with no position is in the store.
+pub data Part is Json, Row { id: PartId, model: Text, serial: Text, position_id: PositionId? }
 
-fn rows() -> sql.Rows<Part> { "select * from {access.parts()}" }
+fn rows() -> sql.Rows<Part> {
+  """
+    select part.*, installation.position_id from {access.parts()}
+    left join {installations.current()} installation on installation.part_id = part.id
+    """
+}
 
-data Filter is http.Query { model: Text? = none, serial: Text? = none }
+data Filter is http.Query { model: Text? = none, serial: Text? = none, in_store: Bool? = none }
 
 fn list_parts(_: Crew, filter: Filter, paging: Paging) -> Page<Part> {
   var found = rows()
   if filter.model is some(model) { found = found.where("model = {model}") }
   if filter.serial is some(serial) { found = found.where("lower(serial) = lower({serial})") }
+  if filter.in_store is some(wanted) { found = found.where("(position_id is null) = {wanted}") }
   db.page<Part>(found, "id", paging.page())
 }
 

@@ -5,8 +5,9 @@ import sql { Row }
 import server/db { Page, Tx }
 import server/http { Created }
 import server/verbs { Verbs }
-import ./access { Admin, Crew, PositionId, TelescopeId }
+import ./access { Admin, Crew, InstallationId, PartId, PositionId, TelescopeId }
 import ./inputs { Name, Paging }
+import ./installations
 import ./telescopes
 
 pub fn add_routes(edit router: http.Router<Text>) {
@@ -24,9 +25,17 @@ pub data Position is Json, Row {
   checks: List<Text>,   // the title of each check that a newly installed part needs
   needs_calibration: Bool,
   may_be_empty: Bool,
+  installation_id: InstallationId?,
+  part_id: PartId?,
 }
 
-pub fn rows() -> sql.Rows<Position> { "select * from {access.positions()}" }
+pub fn rows() -> sql.Rows<Position> {
+  """
+    select position.*, installation.id as installation_id, installation.part_id
+    from {access.positions()}
+    left join {installations.current()} installation on installation.position_id = position.id
+    """
+}
 
 data Filter is http.Query { telescope_id: TelescopeId? = none }
 

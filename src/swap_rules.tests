@@ -1,9 +1,9 @@
-import ./access { TelescopeId }
+import ./access { InstallationId, TelescopeId }
 
 // Positions 1 and 2 take pumps, and hold parts 10 and 20. Position 3 is empty.
 const before: List<Installation> = [
-  Installation { position_id: PositionId(1), part_id: PartId(10) },
-  Installation { position_id: PositionId(2), part_id: PartId(20) },
+  Installation { id: InstallationId(1), position_id: PositionId(1), part_id: PartId(10) },
+  Installation { id: InstallationId(2), position_id: PositionId(2), part_id: PartId(20) },
 ]
 
 fn at(id: Int, remove: Int? = none, install: Int? = none, model: Str = "pump") -> Change {
@@ -15,12 +15,19 @@ fn at(id: Int, remove: Int? = none, install: Int? = none, model: Str = "pump") -
     checks: [],
     needs_calibration: false,
     may_be_empty: false,
+    installation_id: none,
+    part_id: none,
   }
 
   Change {
     position,
     remove: remove.map(part => PartId(part)),
-    install: install.map(part => Part { id: PartId(part), model, serial: "{part}" }),
+    install: install.map(part => Part {
+      id: PartId(part),
+      model,
+      serial: "{part}",
+      position_id: none,
+    }),
   }
 }
 

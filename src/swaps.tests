@@ -1,0 +1,65 @@
+import keys
+import server/scenarios
+import ./crew {
+  admin, created, hire, is_conflict, new_part, new_position, new_telescope, occupant, put_in,
+  exchange, swap_parts, take_out, with_server,
+}
+
+with scenarios, Keys, keys.KeyChecks = crew.test_keys()
+
+// Returns a position for a pump on each of two telescopes, and two pumps in the store.
+fn set_up() -> (Int, Int, Int, Int) {
+  (
+    new_position(new_telescope("Antu"), "cooler", "pump"),
+    new_position(new_telescope("Yepun"), "cooler", "pump"),
+    new_part("pump", "A"),
+    new_part("pump", "B"),
+  )
+}
+
+test "parts move among telescopes and the store" {
+  with_server(() => {
+    (antu, yepun, a, b) = set_up()
+    _ = created(swap_parts([put_in(antu, a), put_in(yepun, b)]))
+
+    report = swap_parts([exchange(antu, a, b), exchange(yepun, b, a)])
+    expect crew.ids(report, "removed") == [1, 2] and crew.ids(report, "installed") == [3, 4]
+    expect occupant(antu) == b and occupant(yepun) == a
+
+    _ = created(swap_parts([take_out(antu, b)]))
+    expect occupant(antu) is none
+    expect crew.ids(admin().get("/parts?in_store=true"), "items") == [b]
+    expect admin().get("/parts/{a}").int_at("position_id") == yepun
+  })
+}
+
+test "an impossible swap is refused whole" {
+  with_server(() => {
+    (antu, yepun, a, b) = set_up()
+    motor = new_part("motor", "M")
+    _ = created(swap_parts([put_in(antu, a)]))
+
+    expect is_conflict(swap_parts([put_in(antu, b)]), "occupied")
+    expect is_conflict(swap_parts([put_in(yepun, a)]), "in_use")
+    expect is_conflict(swap_parts([put_in(yepun, b), take_out(antu, b)]), "not_there")
+    expect is_conflict(swap_parts([take_out(antu, a), put_in(yepun, motor)]), "incompatible")
+    expect swap_parts([exchange(antu, a, b), put_in(yepun, b)]).text_at("code") == "part_repeated"
+    expect swap_parts([take_out(antu, a), put_in(antu, b)]).text_at("code") == "position_repeated"
+    expect swap_parts([take_out(antu, a), put_in(yepun, 99)]).status() == 404
+    expect swap_parts([take_out(antu, a), put_in(99, a)]).status() == 404
+    expect swap_parts([]).status() == 400
+    expect admin().post("/swaps", `{"changes":[{"position_id":1}]}`).status() == 400
+    expect swap_parts([take_out(antu, a)], hire("olga", "operator")).status() == 403
+    expect occupant(antu) == a and occupant(yepun) is none
+  })
+}
+
+test "a position can't stop accepting the part that it holds" {
+  with_server(() => {
+    (antu, _, a, _) = set_up()
+    _ = created(swap_parts([put_in(antu, a)]))
+    expect admin().patch("/positions/{antu}", `{"accepts":["pump II"]}`).status() == 409
+    _ = created(swap_parts([take_out(antu, a)]))
+    expect admin().patch("/positions/{antu}", `{"accepts":["pump II"]}`).status() == 200
+  })
+}
