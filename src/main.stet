@@ -11,6 +11,7 @@ import server/http
 import ./access { Role }
 import ./accounts
 import ./database
+import ./history
 import ./parts
 import ./positions
 import ./swaps
@@ -22,6 +23,7 @@ fn add_routes(edit router: http.Router<Text>) {
   positions.add_routes(edit router)
   parts.add_routes(edit router)
   swaps.add_routes(edit router)
+  history.add_routes(edit router)
   router.health("/healthz", () => true)
 }
 
