@@ -1,4 +1,5 @@
 import keys
+import tasks
 import server/scenarios
 import ./crew {
   admin, created, hire, is_conflict, new_part, new_position, new_telescope, occupant, put_in,
@@ -61,5 +62,33 @@ test "a position can't stop accepting the part that it holds" {
     expect admin().patch("/positions/{antu}", `{"accepts":["pump II"]}`).status() == 409
     _ = created(swap_parts([take_out(antu, a)]))
     expect admin().patch("/positions/{antu}", `{"accepts":["pump II"]}`).status() == 200
+  })
+}
+
+test "when technicians go for one part or one position at once, only one gets it" {
+  with_server(() => {
+    (antu, yepun, a, b) = set_up()
+    moves = each([put_in(antu, a), put_in(yepun, a)], [put_in(antu, a), put_in(antu, b)])
+    statuses = simulate(only: [], () => tasks.map_index(2, i => swap_parts([moves[i]]).status()))
+    expect statuses.sorted() == [201, 409]
+    expect admin().get("/installations").int_at("items.size") == 1
+  })
+}
+
+test "whatever fails, a swap is saved whole, and its retry isn't a second swap" {
+  with_server(() => {
+    (antu, yepun, a, b) = set_up()
+    _ = created(swap_parts([put_in(antu, a), put_in(yepun, b)]))
+    tomas = hire("tomas", "technician").with_header("idempotency-key", "k")
+    moves = [exchange(antu, a, b), exchange(yepun, b, a)]
+
+    first = simulate(() => swap_parts(moves, tomas))
+    held = [occupant(antu), occupant(yepun)]
+    expect held == [some(b), some(a)]
+      or (held == [some(a), some(b)] and first.end is not :status(201))
+
+    expect swap_parts(moves, tomas).status() == 201
+    expect occupant(antu) == b and occupant(yepun) == a
+    expect admin().get("/swaps").int_at("items.size") == 2
   })
 }

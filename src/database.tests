@@ -1,0 +1,40 @@
+// No route should be able to make these writes, so they're sent straight to the database.
+import keys
+import sql
+import server/scenarios
+import server/test_db
+import ./crew { created, new_part, new_position, new_telescope, put_in, swap_parts, with_server }
+
+with scenarios, Keys, keys.KeyChecks = crew.test_keys()
+
+// Returns true if the database refuses the write because of `rule`, which is a rule's name, or part
+// of its message if it has one.
+fn breaks(rule: Str, statement: Sql) -> Bool {
+  with db.Pool = db.new_pool(), db.Db = test_db.of_scene() {
+    _ = db.execute(db.unchecked(statement)) catch e { return "{e.detail()}".contains(rule) }
+  }
+
+  false
+}
+
+fn install(position: Int, part: Int) -> Sql {
+  "insert into installation (position_id, part_id, installed_in_swap) values ({position}, {part}, 1)"
+}
+
+test "the database keeps parts and positions one to one, and compatible" {
+  with_server(() => {
+    antu = new_telescope("Antu")
+    (full, empty) = (new_position(antu, "full", "pump"), new_position(antu, "empty", "pump"))
+    (fitted, spare, motor) = (new_part("pump", "A"), new_part("pump", "B"), new_part("motor", "M"))
+    _ = created(swap_parts([put_in(full, fitted)]))
+
+    expect breaks("one_part_per_position", install(full, spare))
+    expect breaks("one_position_per_part", install(empty, fitted))
+    expect breaks("has to accept the model", install(empty, motor))
+    expect breaks("has to accept the model", "update part set model = 'fan' where id = {fitted}")
+    expect breaks("installation_only_ends", "update installation set part_id = {spare}")
+
+    _ = created(swap_parts([crew.take_out(full, fitted)]))
+    expect breaks("installation_only_ends", "update installation set removed_in_swap = null")
+  })
+}
