@@ -137,3 +137,22 @@ pub fn installations() -> sql.Rows<Installations> { Installations.rows().read_on
 pub fn installations_for(_: Technician) -> sql.Writable<Installations, sql.Everyone> {
   Installations.rows()
 }
+
+pub type Jobs {}
+pub type JobId = Id<Jobs>
+
+Jobs is tables.Shared {
+  name = "job"
+  fixed = ["part_id", "position_id"]
+}
+
+pub Jobs is row_ids.Table {
+  Key = Int
+  fn column() -> row_ids.Column { Jobs.whole().ids_in("id") }
+}
+
+pub fn jobs() -> sql.Rows<Jobs> { Jobs.rows().read_only() }
+pub fn jobs_for(_: Technician) -> sql.Writable<Jobs, sql.Everyone> { Jobs.rows() }
+
+// Anyone on the crew may report a fault.
+pub fn jobs_for_report(_: Crew) -> sql.Writable<Jobs, sql.Everyone> { Jobs.rows() }

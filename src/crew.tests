@@ -85,3 +85,17 @@ pub fn swap_parts(moves: [Move], client: TestClient = admin()) -> Reply {
 pub fn occupant(position: Int) -> Int? {
   json.parse(admin().get("/positions/{position}").body).at("part_id").opt_int()
 }
+
+// `subject` is "part_id" or "position_id".
+pub fn new_fault(subject: Str, id: Int, blocks: Bool = true) -> Int {
+  fault = json
+    .object()
+    .object("about", json.object().put(subject, id))
+    .put("title", "Rattles")
+    .put("blocks", blocks)
+  created(admin().post("/faults", fault.finish()))
+}
+
+pub fn finish(job: Int, client: TestClient = admin()) -> Reply {
+  client.post("/jobs/{job}/close", `{"resolution":"Done"}`)
+}

@@ -93,5 +93,37 @@ pub Migrations is db.Schema {
           and new.position_id = old.position_id and new.part_id = old.part_id
         """,
     ),
+    db.step(
+      "create_job",
+      """
+        create table job (
+          id bigserial primary key,
+          title text not null,
+          note text not null default '',
+          part_id bigint references part,
+          position_id bigint references position,
+          blocks boolean not null,
+          state text not null default 'open',
+          opened_by bigint not null references account,
+          opened_at timestamptz not null default now(),
+          closed_by bigint references account,
+          closed_at timestamptz,
+          resolution text,
+          constraint job_has_one_subject check (num_nonnulls(part_id, position_id) = 1));
+        create index job_by_part on job (part_id, state);
+        create index job_by_position on job (position_id, state);
+        create index job_by_state on job (state, id)
+        """,
+    ),
+    db_rules.on_update(
+      "job_only_closes",
+      "job",
+      """
+        old.state = 'open' and new.state <> 'open'
+          and new.part_id is not distinct from old.part_id
+          and new.position_id is not distinct from old.position_id
+        """,
+    ),
+    db_rules.on_delete("job_is_kept", "job", "false"),
   ]
 }

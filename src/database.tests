@@ -38,3 +38,13 @@ test "the database keeps parts and positions one to one, and compatible" {
     expect breaks("installation_only_ends", "update installation set removed_in_swap = null")
   })
 }
+
+test "the database keeps a fault with its part" {
+  with_server(() => {
+    (a, b) = (new_part("pump", "A"), new_part("pump", "B"))
+    _ = crew.new_fault("part_id", a)
+    expect breaks("job_only_closes", "update job set part_id = {b}")
+    expect breaks("job_has_one_subject", "update job set part_id = null")
+    expect breaks("job_is_kept", "delete from job")
+  })
+}

@@ -12,6 +12,7 @@ import ./access { Role }
 import ./accounts
 import ./database
 import ./history
+import ./jobs
 import ./parts
 import ./positions
 import ./swaps
@@ -24,6 +25,7 @@ fn add_routes(edit router: http.Router<Text>) {
   parts.add_routes(edit router)
   swaps.add_routes(edit router)
   history.add_routes(edit router)
+  jobs.add_routes(edit router)
   router.health("/healthz", () => true)
 }
 

@@ -8,6 +8,7 @@ import server/verbs { Verbs }
 import ./access { PartId, PositionId, SwapId, Technician }
 import ./inputs { Note }
 import ./installations { Installation }
+import ./jobs { Job }
 import ./parts
 import ./positions
 import ./swap_rules { Change, Refusal }
@@ -22,7 +23,15 @@ type NewChanges = List<NewChange> where 1 <= it.size <= 100, "must list 1 to 100
 data NewSwap is Json { changes: NewChanges, note: Note = "" }
 
 // What a swap did.
-data Report is Json { id: SwapId, removed: List<Installation>, installed: List<Installation> }
+data Report is Json {
+  id: SwapId,
+  removed: List<Installation>,
+  installed: List<Installation>,
+  traveled: Records,  // what went with the parts, whether to a position or to the store
+  stayed: Records,    // what remained with the positions
+}
+
+data Records is Json { jobs: List<Job> }
 
 fn record_swap(technician: Technician, edit tx: Tx, new: NewSwap) -> Created<Report> {
   var changes = List<Change>()
@@ -37,7 +46,15 @@ fn record_swap(technician: Technician, edit tx: Tx, new: NewSwap) -> Created<Rep
     """))
   removed = remove_parts(technician, edit tx, id, changes)
   installed = install_parts(technician, edit tx, id, changes)
-  Created(Report { id, removed, installed })
+
+  moved_parts = (removed + installed).map(installation => installation.part_id)
+  traveled = records_about(edit tx, moved_parts, [])
+  stayed = records_about(edit tx, [], changes.map(change => change.position.id))
+  Created(Report { id, removed, installed, traveled, stayed })
+}
+
+fn records_about(edit tx: Tx, part_ids: [PartId], position_ids: [PositionId]) -> Records {
+  Records { jobs: jobs.open_about(edit tx, part_ids, position_ids) }
 }
 
 fn look_up(edit tx: Tx, new: NewChange) -> Change {

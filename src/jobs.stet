@@ -1,0 +1,110 @@
+// Work that has to be done, such as a fault that someone reported.
+import error
+import json { Json }
+import sql { Row }
+import server/db { Page, Tx }
+import server/http { Created }
+import server/row
+import server/verbs { Verbs }
+import ./access { Crew, JobId, PartId, PositionId, Technician, TelescopeId }
+import ./inputs { Name, Note, Paging }
+import ./installations
+import ./subjects { PartOrPosition, Subject }
+
+pub fn add_routes(edit router: http.Router<Text>) {
+  router.read("GET /jobs", list_jobs)
+  router.query("GET /jobs/:id", show_job)
+  router.change("POST /faults", report_fault)
+  router.change("POST /jobs/:id/close", close_job)
+}
+
+pub type State = open | done
+pub State is Json
+pub State is Row
+
+pub data Job is Json, Row {
+  id: JobId,
+  title: Text,
+  note: Text,
+  about: Subject,
+  blocks: Bool,
+  state: State,
+  at_position_id: PositionId?,  // Where it is now. It's none while its part is in the store.
+  at_telescope_id: TelescopeId?,
+  opened_by: Int,
+  opened_at: Moment,
+  closed_by: Int?,
+  closed_at: Moment?,
+  resolution: Text?,
+}
+
+fn rows() -> sql.Rows<Job> {
+  """
+    select job.*, position.id as at_position_id, position.telescope_id as at_telescope_id
+    from {access.jobs()}
+    left join {installations.current()} of_part on of_part.part_id = job.part_id
+    left join {access.positions()} on position.id = coalesce(job.position_id, of_part.position_id)
+    """
+}
+
+data Filter is http.Query {
+  state: State? = none,
+  part_id: PartId? = none,
+  at_position_id: PositionId? = none,
+  at_telescope_id: TelescopeId? = none,
+}
+
+fn list_jobs(_: Crew, filter: Filter, paging: Paging) -> Page<Job> {
+  var found = rows()
+  if filter.state is some(state) { found = found.where("state = {state}") }
+  if filter.part_id is some(id) { found = found.where("part_id = {id}") }
+  if filter.at_position_id is some(id) { found = found.where("at_position_id = {id}") }
+  if filter.at_telescope_id is some(id) { found = found.where("at_telescope_id = {id}") }
+  db.page<Job>(found, "id", paging.page())
+}
+
+fn show_job(_: Crew, edit tx: Tx, id: JobId) -> Job { find(edit tx, id) }
+
+fn find(edit tx: Tx, id: JobId) -> Job {
+  tx.find<Job>(rows(), id) else fail error.not_found("There's no job {id}.")
+}
+
+// Returns the open jobs that are about any of these, oldest first.
+pub fn open_about(edit tx: Tx, part_ids: [PartId], position_ids: [PositionId]) -> List<Job> {
+  tx.all<Job>("""
+    select * from {rows()} job
+    where state = 'open' and (part_id = any({part_ids}) or position_id = any({position_ids}))
+    order by id
+    """)
+}
+
+data NewFault is Json { about: PartOrPosition, title: Name, note: Note = "", blocks: Bool = true }
+
+fn report_fault(reporter: Crew, edit tx: Tx, new: NewFault) -> Created<Job> {
+  subjects.check_exists(edit tx, new.about)
+  id = row.required(tx.execute_one<JobId>("""
+    insert into {access.jobs_for_report(reporter)}
+      (title, note, part_id, position_id, blocks, opened_by)
+    values ({new.title}, {new.note}, {new.about.part_id}, {new.about.position_id}, {new.blocks},
+      {access.account_id(reporter)})
+    returning id
+    """))
+  Created(find(edit tx, id))
+}
+
+data Closing is Json { resolution: Note }
+
+fn close_job(technician: Technician, edit tx: Tx, id: JobId, closing: Closing) -> Job {
+  job = find(edit tx, id)
+  if job.state != :open {
+    fail error.conflict("That job is {job.state}.", code: "not_open")
+  }
+
+  tx.must_change("""
+    update {access.jobs_for(technician)}
+    set state = 'done', resolution = {closing.resolution},
+      closed_by = {access.account_id(technician.caller)}, closed_at = now()
+    where id = {id}
+    """)
+  find(edit tx, id)
+}
