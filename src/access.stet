@@ -143,7 +143,7 @@ pub type JobId = Id<Jobs>
 
 Jobs is tables.Shared {
   name = "job"
-  fixed = ["part_id", "position_id"]
+  fixed = ["kind", "part_id", "position_id", "installation_id"]
 }
 
 pub Jobs is row_ids.Table {

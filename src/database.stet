@@ -125,5 +125,28 @@ pub Migrations is db.Schema {
         """,
     ),
     db_rules.on_delete("job_is_kept", "job", "false"),
+    db.step(
+      "add_checks",
+      """
+        alter table job
+          add column kind text not null default 'fault',
+          add column installation_id bigint references installation,
+          drop constraint job_has_one_subject,
+          add constraint job_has_one_subject
+            check (num_nonnulls(part_id, position_id, installation_id) = 1),
+          add constraint fault_outlasts_swaps
+            check (kind <> 'fault' or (installation_id is null and state <> 'canceled'));
+        create index job_by_installation on job (installation_id, state)
+        """,
+    ),
+    db_rules.always(
+      "open_check_is_of_current_part",
+      "job",
+      """
+        state <> 'open' or not exists (
+          select 1 from installation
+          where installation.id = job.installation_id and removed_in_swap is not null)
+        """,
+    ),
   ]
 }

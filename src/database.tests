@@ -46,5 +46,14 @@ test "the database keeps a fault with its part" {
     expect breaks("job_only_closes", "update job set part_id = {b}")
     expect breaks("job_has_one_subject", "update job set part_id = null")
     expect breaks("job_is_kept", "delete from job")
+    expect breaks("fault_outlasts_swaps", "update job set state = 'canceled'")
+  })
+}
+
+test "the database keeps no open check for a part that has been removed" {
+  with_server(() => {
+    cooler = new_position(new_telescope("Antu"), "cooler", "pump", checks: ["Leak test"])
+    _ = created(swap_parts([put_in(cooler, new_part("pump", "A"))]))
+    expect breaks("open_check_is_of_current_part", "update installation set removed_in_swap = 1")
   })
 }

@@ -1,4 +1,4 @@
-// Work that has to be done, such as a fault that someone reported.
+// Work that has to be done: the faults that people report, and the checks that swaps create.
 import error
 import json { Json }
 import sql { Row }
@@ -6,7 +6,7 @@ import server/db { Page, Tx }
 import server/http { Created }
 import server/row
 import server/verbs { Verbs }
-import ./access { Crew, JobId, PartId, PositionId, Technician, TelescopeId }
+import ./access { Crew, InstallationId, JobId, PartId, PositionId, Technician, TelescopeId }
 import ./inputs { Name, Note, Paging }
 import ./installations
 import ./subjects { PartOrPosition, Subject }
@@ -18,18 +18,23 @@ pub fn add_routes(edit router: http.Router<Text>) {
   router.change("POST /jobs/:id/close", close_job)
 }
 
-pub type State = open | done
+pub type Kind = fault | check
+pub Kind is Json
+pub Kind is Row
+
+pub type State = open | done | canceled
 pub State is Json
 pub State is Row
 
 pub data Job is Json, Row {
   id: JobId,
+  kind: Kind,
   title: Text,
   note: Text,
   about: Subject,
   blocks: Bool,
   state: State,
-  at_position_id: PositionId?,  // Where it is now. It's none while its part is in the store.
+  at_position_id: PositionId?,  // none if its part is in the store, or its installation has ended
   at_telescope_id: TelescopeId?,
   opened_by: Int,
   opened_at: Moment,
@@ -43,7 +48,9 @@ fn rows() -> sql.Rows<Job> {
     select job.*, position.id as at_position_id, position.telescope_id as at_telescope_id
     from {access.jobs()}
     left join {installations.current()} of_part on of_part.part_id = job.part_id
-    left join {access.positions()} on position.id = coalesce(job.position_id, of_part.position_id)
+    left join {installations.current()} own on own.id = job.installation_id
+    left join {access.positions()}
+      on position.id = coalesce(job.position_id, of_part.position_id, own.position_id)
     """
 }
 
@@ -69,11 +76,21 @@ fn find(edit tx: Tx, id: JobId) -> Job {
   tx.find<Job>(rows(), id) else fail error.not_found("There's no job {id}.")
 }
 
+pub fn with_ids(edit tx: Tx, ids: [JobId]) -> List<Job> {
+  tx.all<Job>("select * from {rows()} job where id = any({ids}) order by id")
+}
+
 // Returns the open jobs that are about any of these, oldest first.
-pub fn open_about(edit tx: Tx, part_ids: [PartId], position_ids: [PositionId]) -> List<Job> {
+pub fn open_about(
+  edit tx: Tx,
+  part_ids: [PartId] = [],
+  position_ids: [PositionId] = [],
+  installation_ids: [InstallationId] = [],
+) -> List<Job> {
   tx.all<Job>("""
     select * from {rows()} job
-    where state = 'open' and (part_id = any({part_ids}) or position_id = any({position_ids}))
+    where state = 'open' and (part_id = any({part_ids}) or position_id = any({position_ids})
+      or installation_id = any({installation_ids}))
     order by id
     """)
 }
@@ -84,9 +101,9 @@ fn report_fault(reporter: Crew, edit tx: Tx, new: NewFault) -> Created<Job> {
   subjects.check_exists(edit tx, new.about)
   id = row.required(tx.execute_one<JobId>("""
     insert into {access.jobs_for_report(reporter)}
-      (title, note, part_id, position_id, blocks, opened_by)
-    values ({new.title}, {new.note}, {new.about.part_id}, {new.about.position_id}, {new.blocks},
-      {access.account_id(reporter)})
+      (kind, title, note, part_id, position_id, blocks, opened_by)
+    values ('fault', {new.title}, {new.note}, {new.about.part_id}, {new.about.position_id},
+      {new.blocks}, {access.account_id(reporter)})
     returning id
     """))
   Created(find(edit tx, id))

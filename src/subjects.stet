@@ -3,16 +3,20 @@
 import json { Json }
 import sql { Row }
 import server/db { Tx }
-import ./access { PartId, PositionId }
+import ./access { InstallationId, PartId, PositionId }
 import ./parts
 import ./positions
 
 // Exactly one of these is set.
-pub data Subject is Json, Row { part_id: PartId? = none, position_id: PositionId? = none }
+pub data Subject is Json, Row {
+  part_id: PartId? = none,
+  position_id: PositionId? = none,
+  installation_id: InstallationId? = none,
+}
 
-// What a person may attach a record to.
+// What a person may attach a record to. One that was about an installation would end at a swap.
 pub type PartOrPosition = Subject
-  where (it.part_id is none) != (it.position_id is none),
+  where (it.part_id is none) != (it.position_id is none) and it.installation_id is none,
     "must have either a part_id or a position_id"
 
 // Fails with 404 if the part or the position doesn't exist.

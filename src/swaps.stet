@@ -6,6 +6,7 @@ import server/http { Created }
 import server/row
 import server/verbs { Verbs }
 import ./access { PartId, PositionId, SwapId, Technician }
+import ./checks
 import ./inputs { Note }
 import ./installations { Installation }
 import ./jobs { Job }
@@ -29,6 +30,8 @@ data Report is Json {
   installed: List<Installation>,
   traveled: Records,  // what went with the parts, whether to a position or to the store
   stayed: Records,    // what remained with the positions
+  canceled_checks: List<Job>,
+  new_checks: List<Job>,
 }
 
 data Records is Json { jobs: List<Job> }
@@ -44,13 +47,24 @@ fn record_swap(technician: Technician, edit tx: Tx, new: NewSwap) -> Created<Rep
     insert into {access.swaps_for(technician)} (note, recorded_by)
     values ({new.note}, {access.account_id(technician.caller)}) returning id
     """))
+
   removed = remove_parts(technician, edit tx, id, changes)
+  ended = removed.map(installation => installation.id)
+  canceled_checks = checks.cancel(technician, edit tx, ended)
+
   installed = install_parts(technician, edit tx, id, changes)
+  begun = installed.map(installation => installation.id)
 
   moved_parts = (removed + installed).map(installation => installation.part_id)
-  traveled = records_about(edit tx, moved_parts, [])
-  stayed = records_about(edit tx, [], changes.map(change => change.position.id))
-  Created(Report { id, removed, installed, traveled, stayed })
+  Created(Report {
+    id,
+    removed,
+    installed,
+    traveled: records_about(edit tx, moved_parts, []),
+    stayed: records_about(edit tx, [], changes.map(change => change.position.id)),
+    canceled_checks,
+    new_checks: jobs.open_about(edit tx, installation_ids: begun),
+  })
 }
 
 fn records_about(edit tx: Tx, part_ids: [PartId], position_ids: [PositionId]) -> Records {
@@ -113,10 +127,12 @@ fn install_parts(
   var installed = List<Installation>()
   for change in changes {
     part = change.install else continue
-    installed.push(row.required(tx.execute_one<Installation>("""
+    installation = row.required(tx.execute_one<Installation>("""
       insert into {access.installations_for(technician)} (position_id, part_id, installed_in_swap)
       values ({change.position.id}, {part.id}, {swap_id}) returning *
-      """)))
+      """))
+    checks.create(technician, edit tx, change.position, installation.id)
+    installed.push(installation)
   }
 
   installed
