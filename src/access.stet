@@ -156,3 +156,22 @@ pub fn jobs_for(_: Technician) -> sql.Writable<Jobs, sql.Everyone> { Jobs.rows()
 
 // Anyone on the crew may report a fault.
 pub fn jobs_for_report(_: Crew) -> sql.Writable<Jobs, sql.Everyone> { Jobs.rows() }
+
+pub type Calibrations {}
+pub type CalibrationId = Id<Calibrations>
+
+Calibrations is tables.Shared {
+  name = "calibration"
+  fixed = ["installation_id", "valid_until"]
+}
+
+pub Calibrations is row_ids.Table {
+  Key = Int
+  fn column() -> row_ids.Column { Calibrations.whole().ids_in("id") }
+}
+
+pub fn calibrations() -> sql.Rows<Calibrations> { Calibrations.rows().read_only() }
+
+pub fn calibrations_for(_: Technician) -> sql.Writable<Calibrations, sql.Everyone> {
+  Calibrations.rows()
+}

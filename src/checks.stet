@@ -15,11 +15,18 @@ data NewCheck is Row {
 
 pub fn create(technician: Technician, edit tx: Tx, position: Position, id: InstallationId) {
   opened_by = access.account_id(technician.caller)
-  needed = position.checks.map(title => {
-    NewCheck { kind: :check, title, installation_id: id, blocks: true, opened_by }
+  new_checks = needed_at(position).map(((kind, title)) => {
+    NewCheck { kind, title, installation_id: id, blocks: true, opened_by }
   })
 
-  _ = tx.insert_all(access.jobs_for(technician), needed)
+  _ = tx.insert_all(access.jobs_for(technician), new_checks)
+}
+
+// Returns the kind and the title of each job that a newly installed part needs.
+fn needed_at(position: Position) -> List<(Kind, Text)> {
+  var needed = position.checks.map(title => (Kind.check, copy title))
+  if position.needs_calibration { needed.push((:calibration, "Calibrate")) }
+  needed
 }
 
 // Cancels the open checks of installations that have just ended, and returns them.
@@ -30,4 +37,13 @@ pub fn cancel(technician: Technician, edit tx: Tx, ended: [InstallationId]) -> L
     where installation_id = any({ended}) and state = 'open' returning id
     """)
   jobs.with_ids(edit tx, canceled)
+}
+
+// Closes the job that asked for this installation to be calibrated, if it's still open.
+pub fn finish_calibration(technician: Technician, edit tx: Tx, id: InstallationId) {
+  tx.execute("""
+    update {access.jobs_for(technician)}
+    set state = 'done', closed_by = {access.account_id(technician.caller)}, closed_at = now()
+    where installation_id = {id} and kind = 'calibration' and state = 'open'
+    """)
 }

@@ -41,6 +41,11 @@ pub fn ids(reply: Reply, list: Str) -> List<Int> {
   List.filled_by(reply.int_at("{list}.size"), i => reply.int_at("{list}.{i}.id"))
 }
 
+// Returns one field of each record in one of a reply's lists.
+pub fn texts(reply: Reply, list: Str, field: Str) -> List<Text> {
+  List.filled_by(reply.int_at("{list}.size"), i => reply.text_at("{list}.{i}.{field}"))
+}
+
 pub fn is_conflict(reply: Reply, code: Str) -> Bool {
   reply.status() == 409 and reply.text_at("code") == code
 }
@@ -98,4 +103,10 @@ pub fn new_fault(subject: Str, id: Int, blocks: Bool = true) -> Int {
 
 pub fn finish(job: Int, client: TestClient = admin()) -> Reply {
   client.post("/jobs/{job}/close", `{"resolution":"Done"}`)
+}
+
+pub fn calibrate(installation: Int, until: Str? = none) -> Reply {
+  var calibration = json.object().put("installation_id", installation)
+  if until is some(end) { calibration = calibration.put("valid_until", end) }
+  admin().post("/calibrations", calibration.finish())
 }

@@ -148,5 +148,19 @@ pub Migrations is db.Schema {
           where installation.id = job.installation_id and removed_in_swap is not null)
         """,
     ),
+    db.step(
+      "create_calibration",
+      """
+        create table calibration (
+          id bigserial primary key,
+          installation_id bigint not null references installation,
+          note text not null,
+          valid_until timestamptz,
+          recorded_by bigint not null references account,
+          recorded_at timestamptz not null default now());
+        create index calibration_by_installation on calibration (installation_id, id)
+        """,
+    ),
+    db_rules.on_update("calibration_is_final", "calibration", "false"),
   ]
 }

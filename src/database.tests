@@ -57,3 +57,13 @@ test "the database keeps no open check for a part that has been removed" {
     expect breaks("open_check_is_of_current_part", "update installation set removed_in_swap = 1")
   })
 }
+
+test "the database won't move a calibration to a later installation" {
+  with_server(() => {
+    (drive, motor) = (new_position(new_telescope("Antu"), "drive", "motor"), new_part("motor", "M"))
+    _ = created(swap_parts([put_in(drive, motor)]))
+    _ = created(crew.calibrate(1))
+    _ = created(swap_parts([crew.exchange(drive, motor, motor)]))
+    expect breaks("calibration_is_final", "update calibration set installation_id = 2")
+  })
+}

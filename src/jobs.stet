@@ -18,7 +18,7 @@ pub fn add_routes(edit router: http.Router<Text>) {
   router.change("POST /jobs/:id/close", close_job)
 }
 
-pub type Kind = fault | check
+pub type Kind = fault | check | calibration
 pub Kind is Json
 pub Kind is Row
 
@@ -115,6 +115,10 @@ fn close_job(technician: Technician, edit tx: Tx, id: JobId, closing: Closing) -
   job = find(edit tx, id)
   if job.state != :open {
     fail error.conflict("That job is {job.state}.", code: "not_open")
+  }
+
+  if job.kind == :calibration {
+    fail error.conflict("Record a calibration to close that job.", code: "needs_calibration")
   }
 
   tx.must_change("""

@@ -10,6 +10,7 @@ import server/db { Db, Tx }
 import server/http
 import ./access { Role }
 import ./accounts
+import ./calibrations
 import ./database
 import ./history
 import ./jobs
@@ -26,6 +27,7 @@ fn add_routes(edit router: http.Router<Text>) {
   swaps.add_routes(edit router)
   history.add_routes(edit router)
   jobs.add_routes(edit router)
+  calibrations.add_routes(edit router)
   router.health("/healthz", () => true)
 }
 

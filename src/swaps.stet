@@ -6,6 +6,7 @@ import server/http { Created }
 import server/row
 import server/verbs { Verbs }
 import ./access { PartId, PositionId, SwapId, Technician }
+import ./calibrations
 import ./checks
 import ./inputs { Note }
 import ./installations { Installation }
@@ -30,6 +31,7 @@ data Report is Json {
   installed: List<Installation>,
   traveled: Records,  // what went with the parts, whether to a position or to the store
   stayed: Records,    // what remained with the positions
+  voided_calibrations: List<calibrations.View>,
   canceled_checks: List<Job>,
   new_checks: List<Job>,
 }
@@ -50,6 +52,7 @@ fn record_swap(technician: Technician, edit tx: Tx, new: NewSwap) -> Created<Rep
 
   removed = remove_parts(technician, edit tx, id, changes)
   ended = removed.map(installation => installation.id)
+  voided = calibrations.latest_of(edit tx, ended)
   canceled_checks = checks.cancel(technician, edit tx, ended)
 
   installed = install_parts(technician, edit tx, id, changes)
@@ -62,6 +65,7 @@ fn record_swap(technician: Technician, edit tx: Tx, new: NewSwap) -> Created<Rep
     installed,
     traveled: records_about(edit tx, moved_parts, []),
     stayed: records_about(edit tx, [], changes.map(change => change.position.id)),
+    voided_calibrations: voided.map(calibration => calibration.view(Clock.now())),
     canceled_checks,
     new_checks: jobs.open_about(edit tx, installation_ids: begun),
   })
