@@ -175,3 +175,31 @@ pub fn calibrations() -> sql.Rows<Calibrations> { Calibrations.rows().read_only(
 pub fn calibrations_for(_: Technician) -> sql.Writable<Calibrations, sql.Everyone> {
   Calibrations.rows()
 }
+
+pub type Schedules {}
+pub type ScheduleId = Id<Schedules>
+
+Schedules is tables.Shared {
+  name = "schedule"
+  fixed = ["part_id", "position_id"]
+}
+
+pub Schedules is row_ids.Table {
+  Key = Int
+  fn column() -> row_ids.Column { Schedules.whole().ids_in("id") }
+}
+
+pub fn schedules() -> sql.Rows<Schedules> { Schedules.rows().read_only() }
+pub fn schedules_for(_: Technician) -> sql.Writable<Schedules, sql.Everyone> { Schedules.rows() }
+
+pub type Services {}
+pub type ServiceId = Id<Services>
+Services is tables.Shared { name = "service" }
+
+pub Services is row_ids.Table {
+  Key = Int
+  fn column() -> row_ids.Column { Services.whole().ids_in("id") }
+}
+
+pub fn services() -> sql.Rows<Services> { Services.rows().read_only() }
+pub fn services_for(_: Technician) -> sql.Writable<Services, sql.Everyone> { Services.rows() }

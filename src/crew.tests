@@ -110,3 +110,15 @@ pub fn calibrate(installation: Int, until: Str? = none) -> Reply {
   if until is some(end) { calibration = calibration.put("valid_until", end) }
   admin().post("/calibrations", calibration.finish())
 }
+
+// Adds a schedule for every 30 days. `subject` is "part_id" or "position_id".
+pub fn new_schedule(subject: Str, id: Int, due_at: Str? = none, blocks: Bool = true) -> Int {
+  var schedule = json
+    .object()
+    .object("about", json.object().put(subject, id))
+    .put("title", "Service")
+    .put("every_days", 30)
+    .put("blocks", blocks)
+  if due_at is some(first) { schedule = schedule.put("due_at", first) }
+  created(admin().post("/schedules", schedule.finish()))
+}

@@ -162,5 +162,30 @@ pub Migrations is db.Schema {
         """,
     ),
     db_rules.on_update("calibration_is_final", "calibration", "false"),
+    db.step(
+      "create_schedule",
+      """
+        create table schedule (
+          id bigserial primary key,
+          title text not null,
+          part_id bigint references part,
+          position_id bigint references position,
+          every_days integer not null,
+          due_at timestamptz not null,
+          blocks boolean not null,
+          retired_by bigint references account,
+          retired_at timestamptz,
+          constraint schedule_has_one_subject check (num_nonnulls(part_id, position_id) = 1));
+        create index schedule_by_part on schedule (part_id);
+        create index schedule_by_position on schedule (position_id);
+        create table service (
+          id bigserial primary key,
+          schedule_id bigint not null references schedule,
+          note text not null,
+          recorded_by bigint not null references account,
+          recorded_at timestamptz not null default now());
+        create index service_by_schedule on service (schedule_id, id)
+        """,
+    ),
   ]
 }

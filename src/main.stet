@@ -16,6 +16,7 @@ import ./history
 import ./jobs
 import ./parts
 import ./positions
+import ./schedules
 import ./swaps
 import ./telescopes
 
@@ -28,6 +29,7 @@ fn add_routes(edit router: http.Router<Text>) {
   history.add_routes(edit router)
   jobs.add_routes(edit router)
   calibrations.add_routes(edit router)
+  schedules.add_routes(edit router)
   router.health("/healthz", () => true)
 }
 

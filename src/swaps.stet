@@ -13,6 +13,7 @@ import ./installations { Installation }
 import ./jobs { Job }
 import ./parts
 import ./positions
+import ./schedules { Schedule }
 import ./swap_rules { Change, Refusal }
 
 pub fn add_routes(edit router: http.Router<Text>) { router.change("POST /swaps", record_swap) }
@@ -36,7 +37,7 @@ data Report is Json {
   new_checks: List<Job>,
 }
 
-data Records is Json { jobs: List<Job> }
+data Records is Json { jobs: List<Job>, schedules: List<Schedule> }
 
 fn record_swap(technician: Technician, edit tx: Tx, new: NewSwap) -> Created<Report> {
   var changes = List<Change>()
@@ -72,7 +73,10 @@ fn record_swap(technician: Technician, edit tx: Tx, new: NewSwap) -> Created<Rep
 }
 
 fn records_about(edit tx: Tx, part_ids: [PartId], position_ids: [PositionId]) -> Records {
-  Records { jobs: jobs.open_about(edit tx, part_ids, position_ids) }
+  Records {
+    jobs: jobs.open_about(edit tx, part_ids, position_ids),
+    schedules: schedules.active_about(edit tx, part_ids, position_ids),
+  }
 }
 
 fn look_up(edit tx: Tx, new: NewChange) -> Change {

@@ -1,0 +1,70 @@
+import keys
+import server/scenarios
+import ./crew {
+  admin, created, is_conflict, new_part, new_position, new_schedule, new_telescope, put_in,
+  swap_parts, take_out, with_server,
+}
+
+with scenarios, Keys, keys.KeyChecks = crew.test_keys()
+
+fn listed(query: Str) -> List<Int> { crew.ids(admin().get("/schedules?{query}"), "items") }
+fn due_at(id: Int) -> Text { admin().get("/schedules/{id}").text_at("due_at") }
+
+test "a part's schedule travels with its due time, and a position's stays" {
+  with_server(() => {
+    (antu, yepun) = (new_telescope("Antu"), new_telescope("Yepun"))
+    (here, there) = (new_position(antu, "cooler", "pump"), new_position(yepun, "cooler", "pump"))
+    a = new_part("pump", "A")
+    _ = created(swap_parts([put_in(here, a)]))
+    (oil, bolts) = (new_schedule("part_id", a), new_schedule("position_id", here))
+    before = due_at(oil)
+
+    report = swap_parts([take_out(here, a), put_in(there, a)])
+    expect crew.ids(report, "traveled.schedules") == [oil]
+    expect crew.ids(report, "stayed.schedules") == [bolts]
+    expect listed("at_telescope_id={yepun}") == [oil] and listed("at_position_id={here}") == [bolts]
+    expect listed("part_id={a}") == [oil] and due_at(oil) == before
+  })
+}
+
+// The clock starts on 2027-03-01, and the schedule is for every 30 days.
+test "a service restarts the interval, whether it's early or late" {
+  with_server(() => {
+    id = new_schedule(
+      "part_id",
+      new_part("pump", "A"),
+      each("2027-01-01T00:00:00Z", "2027-03-20T00:00:00Z"),
+    )
+    for _ in 0..2 {
+      _ = created(admin().post("/schedules/{id}/services", `{"note":"Oiled"}`))
+      expect due_at(id).starts_with("2027-03-31T09:")
+    }
+
+    expect crew.texts(admin().get("/schedules/{id}/services"), "items", "note")
+      == ["Oiled", "Oiled"]
+  })
+}
+
+test "a retired schedule is kept, and takes no more services" {
+  with_server(() => {
+    id = new_schedule("part_id", new_part("pump", "A"))
+    expect due_at(id).starts_with("2027-03-31T09:")
+    expect admin().post("/schedules/{id}/retire", "").int_at("retired_by") == 1
+    expect is_conflict(admin().post("/schedules/{id}/retire", ""), "retired")
+    expect is_conflict(admin().post("/schedules/{id}/services", `{}`), "retired")
+    expect listed("").is_empty() and listed("retired=true") == [id]
+  })
+}
+
+test "a due time at either end of the calendar reads back, and one beyond it is refused" {
+  with_server(() => {
+    a = new_part("pump", "A")
+    for time in ["0000-01-01T00:00:00.000Z", "9999-12-31T23:59:59.000Z"] {
+      expect due_at(new_schedule("part_id", a, time)) == time
+    }
+
+    ancient =
+      `{"about":{"part_id":1},"title":"Oil","every_days":1,"due_at":"-010000-01-01T00:00:00Z"}`
+    expect admin().post("/schedules", ancient).status() == 400
+  })
+}
