@@ -1,0 +1,150 @@
+// Decides whether a telescope is ready, and if it isn't, which records block it.
+import ./access { PositionId }
+import ./calibrations { Calibration }
+import ./jobs { Job }
+import ./positions { Position }
+import ./schedules { Schedule }
+import ./subjects { Subject }
+
+// These have to include all that may block the telescope. Any others are ignored.
+pub data Records { jobs: List<Job>, schedules: List<Schedule>, calibrations: List<Calibration> }
+
+pub type Cause =
+  | empty_position
+  | not_calibrated
+  | calibration_expired(Calibration)
+  | open_job(Job)
+  | overdue(Schedule)
+
+pub data Blocker { position_id: PositionId, cause: Cause }
+
+// A telescope with no positions hasn't been described yet, so nothing vouches for it.
+pub type Verdict = ready | no_positions | blocked(List<Blocker>)
+
+pub fn assess(positions: [Position], records: Records, now: Moment) -> Verdict {
+  // A telescope is ready exactly when it has positions, and each is fit to observe with.
+  claim (result is :ready)
+    == (positions.size > 0 and every position in positions { is_fit(position, records, now) })
+
+  // The operator is told all that blocks it, and nothing else.
+  claim (result is :no_positions) == positions.is_empty()
+  claim if result is :blocked(blockers) {
+    every blocker: Blocker {
+      blockers.has(blocker) == any position in positions {
+        position.id == blocker.position_id and blocks(blocker.cause, position, records, now)
+      }
+    }
+  }
+
+  if positions.is_empty() { return :no_positions }
+  blockers = positions.flat_map(position => {
+    causes_at(position, records, now).map(cause => Blocker { position_id: position.id, cause })
+  })
+
+  if blockers.is_empty() { :ready } else { :blocked(blockers) }
+}
+
+fn causes_at(position: Position, records: Records, now: Moment) -> List<Cause> {
+  claim every cause: Cause { result.has(cause) == blocks(cause, position, records, now) }
+  claim result.is_empty() == is_fit(position, records, now)
+
+  open_jobs = records.jobs.filter(job => {
+    is_at(job.about, position) and job.blocks and job.state == :open
+  })
+
+  overdue = records.schedules.filter(schedule => {
+    is_at(schedule.about, position)
+      and schedule.blocks
+      and schedule.retired_at is none
+      and schedule.due_at <= now
+  })
+
+  fitting_causes(position, records.calibrations, now)
+    + open_jobs.map(job => Cause.open_job(job))
+    + overdue.map(schedule => Cause.overdue(schedule))
+}
+
+// Returns what's wrong with the position's pairing: that it has no part, or no valid calibration.
+fn fitting_causes(position: Position, calibrations: [Calibration], now: Moment) -> List<Cause> {
+  installation_id = position.installation_id
+    else return if position.may_be_empty { [] } else { [:empty_position] }
+  if not position.needs_calibration { return [] }
+
+  own = calibrations.filter(calibration => calibration.installation_id == installation_id)
+  if own.any(calibration => calibration.status(now) == :valid) { return [] }
+  expired = own.filter(calibration => calibration.status(now) == :expired)
+  if expired.is_empty() { return [:not_calibrated] }
+  expired.map(calibration => Cause.calibration_expired(calibration))
+}
+
+fn is_at(subject: Subject, position: Position) -> Bool {
+  subject.position_id == position.id
+    or (subject.part_id is not none and subject.part_id == position.part_id)
+    or (subject.installation_id is not none and subject.installation_id == position.installation_id)
+}
+
+// ## What the claims mean
+
+// What the operator relies on at each position.
+spec fn is_fit(position: Position, records: Records, now: Moment) -> Bool {
+  has_part = position.installation_id is not none
+  is_calibrated = any calibration in records.calibrations {
+    is_in_force(calibration, position) and not has_expired(calibration, now)
+  }
+
+  has_no_work = every job in records.jobs {
+    if job.blocks and concerns(job.about, position) { job.state != :open }
+  }
+
+  is_serviced = every schedule in records.schedules {
+    if schedule.blocks and schedule.retired_at is none and concerns(schedule.about, position) {
+      now < schedule.due_at
+    }
+  }
+
+  (has_part or position.may_be_empty)
+    and (is_calibrated or not has_part or not position.needs_calibration)
+    and has_no_work
+    and is_serviced
+}
+
+spec fn blocks(cause: Cause, position: Position, records: Records, now: Moment) -> Bool {
+  wants_calibration = position.needs_calibration and position.installation_id is not none
+  match cause {
+    :empty_position => position.installation_id is none and not position.may_be_empty
+    :not_calibrated => wants_calibration
+      and every other in records.calibrations { not is_in_force(other, position) }
+    :calibration_expired(calibration) => wants_calibration
+      and records.calibrations.has(calibration)
+      and is_in_force(calibration, position)
+      and every other in records.calibrations {
+        if is_in_force(other, position) { has_expired(other, now) }
+      }
+    :open_job(job) =>
+      records.jobs.has(job) and concerns(job.about, position) and job.blocks and job.state == :open
+    :overdue(schedule) => records.schedules.has(schedule)
+      and concerns(schedule.about, position)
+      and schedule.blocks
+      and schedule.retired_at is none
+      and now >= schedule.due_at
+  }
+}
+
+// A record concerns a position if it's about that place, the part that's there now, or that stay.
+spec fn concerns(subject: Subject, position: Position) -> Bool {
+  (subject.position_id is some(place) and place == position.id)
+    or (position.part_id is some(part) and subject.part_id == some(part))
+    or (position.installation_id is some(stay) and subject.installation_id == some(stay))
+}
+
+// It's the latest calibration of the part's present stay. One of an earlier stay never is, even if
+// the same part was in the same position.
+spec fn is_in_force(calibration: Calibration, position: Position) -> Bool {
+  position.installation_id == some(calibration.installation_id)
+    and calibration.voided_in_swap is none
+    and calibration.superseded_by is none
+}
+
+spec fn has_expired(calibration: Calibration, now: Moment) -> Bool {
+  calibration.valid_until is some(end) and now >= end
+}

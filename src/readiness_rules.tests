@@ -1,0 +1,67 @@
+import ./access { CalibrationId, InstallationId, PartId, ScheduleId, TelescopeId }
+
+const midnight = Moment.epoch()
+const nothing = Records { jobs: [], schedules: [], calibrations: [] }
+
+// Part 5 is in position 1, as installation 2.
+const drive = Position {
+  id: PositionId(1),
+  telescope_id: TelescopeId(1),
+  name: "drive",
+  accepts: ["motor"],
+  checks: [],
+  needs_calibration: true,
+  may_be_empty: false,
+  installation_id: InstallationId(2),
+  part_id: PartId(5),
+}
+
+fn calibration_of(installation: Int, valid_until: Moment?) -> Calibration {
+  Calibration {
+    id: CalibrationId(1),
+    installation_id: InstallationId(installation),
+    position_id: PositionId(1),
+    part_id: PartId(5),
+    note: "",
+    valid_until,
+    recorded_by: 1,
+    recorded_at: midnight - 1h,
+    superseded_by: none,
+    voided_in_swap: none,
+  }
+}
+
+fn blocked_by(cause: Cause) -> Verdict { :blocked([Blocker { position_id: drive.id, cause }]) }
+
+expect assess([], nothing, midnight) == :no_positions
+
+test "a calibration of the same part's earlier stay doesn't count" {
+  records = Records { ..nothing, calibrations: [calibration_of(1, none)] }
+  expect assess([drive], records, midnight) == blocked_by(:not_calibrated)
+}
+
+test "a calibration blocks from the instant that it expires" {
+  calibration = calibration_of(2, midnight)
+  records = Records { ..nothing, calibrations: [calibration] }
+  expect assess([drive], records, midnight - 1us) == :ready
+  expect assess([drive], records, midnight) == blocked_by(:calibration_expired(calibration))
+}
+
+test "a schedule blocks from the instant that it's due" {
+  schedule = Schedule {
+    id: ScheduleId(1),
+    title: "Oil",
+    about: Subject { part_id: PartId(5) },
+    every_days: 30,
+    due_at: midnight,
+    blocks: true,
+    at_position_id: drive.id,
+    at_telescope_id: drive.telescope_id,
+    retired_by: none,
+    retired_at: none,
+  }
+
+  records = Records { jobs: [], schedules: [schedule], calibrations: [calibration_of(2, none)] }
+  expect assess([drive], records, midnight - 1us) == :ready
+  expect assess([drive], records, midnight) == blocked_by(:overdue(schedule))
+}
