@@ -16,6 +16,7 @@ import ./history
 import ./jobs
 import ./parts
 import ./positions
+import ./readiness
 import ./schedules
 import ./swaps
 import ./telescopes
@@ -30,6 +31,7 @@ fn add_routes(edit router: http.Router<Text>) {
   jobs.add_routes(edit router)
   calibrations.add_routes(edit router)
   schedules.add_routes(edit router)
+  readiness.add_routes(edit router)
   router.health("/healthz", () => true)
 }
 

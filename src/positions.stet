@@ -29,7 +29,7 @@ pub data Position is Json, Row {
   part_id: PartId?,
 }
 
-pub fn rows() -> sql.Rows<Position> {
+fn rows() -> sql.Rows<Position> {
   """
     select position.*, installation.id as installation_id, installation.part_id
     from {access.positions()}
@@ -49,6 +49,10 @@ fn show_position(_: Crew, edit tx: Tx, id: PositionId) -> Position { find(edit t
 
 pub fn find(edit tx: Tx, id: PositionId) -> Position {
   tx.find<Position>(rows(), id) else fail error.not_found("There's no position {id}.")
+}
+
+pub fn of_telescope(edit tx: Tx, id: TelescopeId) -> List<Position> {
+  tx.all<Position>("select * from {rows()} position where telescope_id = {id} order by id")
 }
 
 type Models = List<Name> where 1 <= it.size <= 50, "must list 1 to 50 models"

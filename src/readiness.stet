@@ -1,0 +1,111 @@
+// The night operator's question: is this telescope ready, and if not, why?
+import json { Json }
+import server/db { Tx }
+import server/http
+import server/verbs { Verbs }
+import ./access { Crew, PositionId, TelescopeId }
+import ./calibrations
+import ./jobs { Job }
+import ./positions { Position }
+import ./readiness_rules { Blocker, Records }
+import ./schedules { Schedule }
+import ./telescopes
+
+// A query reads one snapshot, so it never sees half of a swap.
+pub fn add_routes(edit router: http.Router<Text>) {
+  router.query("GET /telescopes/:id/readiness", show_readiness)
+}
+
+data Readiness is Json {
+  telescope_id: TelescopeId,
+  as_of: Moment,
+  ready: Bool,
+  blockers: List<Explained>,
+}
+
+type Reason =
+  | no_positions
+  | empty_position
+  | not_calibrated
+  | calibration_expired
+  | open_fault
+  | open_check
+  | overdue_schedule
+
+// A blocker as it's shown. If it has no job, schedule or calibration, its record is the position.
+data Explained {
+  reason: Reason,
+  message: Text,
+  position_id: PositionId? = none,
+  job: Job? = none,
+  schedule: Schedule? = none,
+  calibration: calibrations.View? = none,
+}
+
+fn show_readiness(_: Crew, edit tx: Tx, id: TelescopeId) -> Readiness {
+  _ = telescopes.find(edit tx, id)
+  places = positions.of_telescope(edit tx, id)
+  records = records_at(edit tx, places)
+  now = Clock.now()
+
+  verdict = readiness_rules.assess(places, records, now)
+  names = Map.of(places, place => (place.id, copy place.name))
+  blockers: List<Explained> = match verdict {
+    :ready => []
+    :no_positions => [Explained { reason: :no_positions, message: "It has no positions yet." }]
+    :blocked(found) => found.map(blocker => explain(blocker, names[blocker.position_id], now))
+  }
+
+  Readiness { telescope_id: id, as_of: now, ready: verdict is :ready, blockers }
+}
+
+fn records_at(edit tx: Tx, places: [Position]) -> Records {
+  position_ids = places.map(place => place.id)
+  part_ids = places.filter_map(place => place.part_id)
+  installation_ids = places.filter_map(place => place.installation_id)
+  Records {
+    jobs: jobs.open_about(edit tx, part_ids, position_ids, installation_ids),
+    schedules: schedules.active_about(edit tx, part_ids, position_ids),
+    calibrations: calibrations.latest_of(edit tx, installation_ids),
+  }
+}
+
+fn explain(blocker: Blocker, place: Str, now: Moment) -> Explained {
+  position_id = blocker.position_id
+  match blocker.cause {
+    :empty_position => Explained {
+      reason: :empty_position,
+      message: "{place}: no part is installed",
+      position_id,
+    }
+    :not_calibrated => Explained {
+      reason: :not_calibrated,
+      message: "{place}: not calibrated since its part was installed",
+      position_id,
+    }
+    :calibration_expired(calibration) => Explained {
+      reason: :calibration_expired,
+      message: "{place}: the calibration has expired",
+      position_id,
+      calibration: calibration.view(now),
+    }
+    :open_job(job) => {
+      (reason, what) = describe(job)
+      Explained { reason, message: "{place}: {what}: {job.title}", position_id, job }
+    }
+    :overdue(schedule) => Explained {
+      reason: :overdue_schedule,
+      message: "{place}: overdue since {schedule.due_at}: {schedule.title}",
+      position_id,
+      schedule,
+    }
+  }
+}
+
+fn describe(job: Job) -> (Reason, Text) {
+  match job.kind {
+    :fault if job.about.part_id is none => (:open_fault, "fault in the position")
+    :fault => (:open_fault, "fault in the part")
+    :check | :calibration => (:open_check, "check not done")
+  }
+}

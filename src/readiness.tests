@@ -1,0 +1,99 @@
+import keys
+import tasks
+import server/scenarios { wait }
+import ./crew {
+  admin, calibrate, created, exchange, finish, new_fault, new_part, new_position, new_schedule,
+  new_telescope, put_in, swap_parts, take_out, with_server,
+}
+
+with scenarios, Keys, keys.KeyChecks = crew.test_keys()
+
+fn reasons(telescope: Int) -> List<Text> {
+  reply = admin().get("/telescopes/{telescope}/readiness")
+  found = crew.texts(reply, "blockers", "reason")
+  expect reply.json_at("ready") == "{found.is_empty()}"
+  found
+}
+
+test "a telescope becomes ready one step at a time, and a swap undoes that" {
+  with_server(() => {
+    expect admin().get("/telescopes/1/readiness").status() == 404
+    antu = new_telescope("Antu")
+    expect reasons(antu) == ["no_positions"]
+
+    drive = new_position(antu, "drive", "motor", checks: ["Slew test"], needs_calibration: true)
+    expect reasons(antu) == ["empty_position"]
+
+    motor = new_part("motor", "M")
+    _ = created(swap_parts([put_in(drive, motor)]))
+    expect reasons(antu) == ["not_calibrated", "open_check", "open_check"]
+    _ = created(calibrate(1))
+    expect reasons(antu) == ["open_check"]
+    expect finish(1).status() == 200 and reasons(antu).is_empty()
+
+    _ = created(swap_parts([exchange(drive, motor, motor)]))
+    expect reasons(antu) == ["not_calibrated", "open_check", "open_check"]
+  })
+}
+
+test "the operator gets each blocking record, with its reason" {
+  with_server(() => {
+    antu = new_telescope("Antu")
+    (drive, motor) = (new_position(antu, "drive", "motor"), new_part("motor", "M"))
+    _ = created(swap_parts([put_in(drive, motor)]))
+    calibration = created(calibrate(1, until: "2027-03-01T10:00:00Z"))
+    expect admin().patch("/positions/{drive}", `{"needs_calibration":true}`).status() == 200
+    schedule = new_schedule("part_id", motor, "2027-03-01T10:00:00Z")
+    _ = new_schedule("position_id", drive, "2027-01-01T00:00:00Z", blocks: false)
+    _ = new_fault("part_id", motor, blocks: false)
+    expect reasons(antu).is_empty()
+
+    (bearing, bracket) = (new_fault("part_id", motor), new_fault("position_id", drive))
+    wait(1h)
+    expect reasons(antu) == ["calibration_expired", "open_fault", "open_fault", "overdue_schedule"]
+
+    reply = crew.hire("olga", "operator").get("/telescopes/{antu}/readiness")
+    expect crew.texts(reply, "blockers", "message") == [
+      "drive: the calibration has expired",
+      "drive: fault in the part: Rattles",
+      "drive: fault in the position: Rattles",
+      "drive: overdue since 2027-03-01T10:00:00.000Z: Service",
+    ]
+    expect reply.int_at("blockers.0.calibration.id") == calibration
+    expect reply.int_at("blockers.1.job.id") == bearing
+    expect reply.int_at("blockers.2.job.id") == bracket
+    expect reply.int_at("blockers.3.schedule.id") == schedule
+  })
+}
+
+test "a position that may be empty still blocks with its own faults" {
+  with_server(() => {
+    antu = new_telescope("Antu")
+    guider = new_position(antu, "guider", "camera", needs_calibration: true)
+    expect admin().patch("/positions/{guider}", `{"may_be_empty":true}`).status() == 200
+    expect reasons(antu).is_empty()
+    _ = new_fault("position_id", guider)
+    expect reasons(antu) == ["open_fault"]
+  })
+}
+
+test "a fault that's moving between a telescope's positions is never missed" {
+  with_server(() => {
+    antu = new_telescope("Antu")
+    (left, right) = (new_position(antu, "left", "pump"), new_position(antu, "right", "pump"))
+    (a, b) = (new_part("pump", "A"), new_part("pump", "B"))
+    _ = created(swap_parts([put_in(left, a), put_in(right, b)]))
+    _ = new_fault("part_id", a)
+
+    _ = simulate(only: [], () => tasks.map_index(2, i => {
+      if i == 0 {
+        _ = created(swap_parts([exchange(left, a, b), exchange(right, b, a)]))
+      } else {
+        reply = admin().get("/telescopes/{antu}/readiness")
+        expect crew.texts(reply, "blockers", "reason") == ["open_fault"]
+        expect reply.int_at("blockers.0.position_id")
+          == reply.int_at("blockers.0.job.at_position_id")
+      }
+    }))
+  })
+}
