@@ -11,9 +11,12 @@ import ./readiness_rules { Blocker, Records }
 import ./schedules { Schedule }
 import ./telescopes
 
-// A query reads one snapshot, so it never sees half of a swap.
+// A query reads one snapshot, so it never sees half of a swap. The reply lists every blocker,
+// however many there are, so it gets more CPU time than a page does.
 pub fn add_routes(edit router: http.Router<Text>) {
-  router.query("GET /telescopes/:id/readiness", show_readiness)
+  router.with(http.Options { cpu: 5s }, group => {
+    group.query("GET /telescopes/:id/readiness", show_readiness)
+  })
 }
 
 data Readiness is Json {
@@ -42,13 +45,15 @@ data Explained {
   calibration: calibrations.View? = none,
 }
 
-fn show_readiness(_: Crew, edit tx: Tx, id: TelescopeId) -> Readiness {
+fn show_readiness(_: Crew, edit tx: Tx, request: http.Request, id: TelescopeId) -> Readiness {
   _ = telescopes.find(edit tx, id)
   places = positions.of_telescope(edit tx, id)
   records = records_at(edit tx, places)
   now = Clock.now()
 
-  verdict = readiness_rules.assess(places, records, now)
+  // This tries each record at each position, which is too slow to hold a core for on a telescope
+  // with thousands of both.
+  verdict = request.compute(() => readiness_rules.assess(places, records, now))
   names = Map.of(places, place => (place.id, copy place.name))
   blockers: List<Explained> = match verdict {
     :ready => []

@@ -16,7 +16,10 @@ import ./positions
 import ./schedules { Schedule }
 import ./swap_rules { Change, Refusal }
 
-pub fn add_routes(edit router: http.Router<Text>) { router.change("POST /swaps", record_swap) }
+// The largest swap reports over ten thousand checks, so it gets more CPU time than a page does.
+pub fn add_routes(edit router: http.Router<Text>) {
+  router.with(http.Options { cpu: 5s }, group => group.change("POST /swaps", record_swap))
+}
 
 // The technician names the part that came out, so a swap that rests on stale news is refused.
 data NewChange is Json { position_id: PositionId, remove: PartId? = none, install: PartId? = none }
