@@ -34,6 +34,9 @@ pub type Status = valid | expired | superseded | voided
 pub Status is Json
 
 pub fn Calibration.status(self, now: Moment) -> Status {
+  // Nothing makes the calibration of a removed part count again, even a clock that's set back.
+  claim (result == :voided) == (@voided_in_swap is not none)
+
   if @voided_in_swap is not none { return :voided }
   if @superseded_by is not none { return :superseded }
   if @valid_until is some(end) and end <= now { :expired } else { :valid }

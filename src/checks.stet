@@ -24,6 +24,11 @@ pub fn create(technician: Technician, edit tx: Tx, position: Position, id: Insta
 
 // Returns the kind and the title of each job that a newly installed part needs.
 fn needed_at(position: Position) -> List<(Kind, Text)> {
+  // It gets each of the position's checks, a calibration if that's needed, and nothing else.
+  claim every title in position.checks { result.has((:check, title)) }
+  claim result.any(job => job.0 == :calibration) == position.needs_calibration
+  claim result.size == position.checks.size + if position.needs_calibration { 1 } else { 0 }
+
   var needed = position.checks.map(title => (Kind.check, copy title))
   if position.needs_calibration { needed.push((:calibration, "Calibrate")) }
   needed
