@@ -93,11 +93,7 @@ pub fn positions_for(_: Admin) -> sql.Writable<Positions, sql.Everyone> { Positi
 
 pub type Parts {}
 pub type PartId = Id<Parts>
-
-Parts is tables.Shared {
-  name = "part"
-  fixed = ["model", "serial"]
-}
+Parts is tables.Shared { name = "part" }
 
 pub Parts is row_ids.Table {
   Key = Int
@@ -106,6 +102,7 @@ pub Parts is row_ids.Table {
 
 pub fn parts() -> sql.Rows<Parts> { Parts.rows().read_only() }
 pub fn parts_for(_: Technician) -> sql.Writable<Parts, sql.Everyone> { Parts.rows() }
+pub fn parts_to_correct(_: Admin) -> sql.Writable<Parts, sql.Everyone> { Parts.rows() }
 
 pub type Swaps {}
 pub type SwapId = Id<Swaps>

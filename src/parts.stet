@@ -5,7 +5,7 @@ import sql { Row }
 import server/db { Page, Tx }
 import server/http { Created }
 import server/verbs { Verbs }
-import ./access { Crew, PartId, PositionId, Technician }
+import ./access { Admin, Crew, PartId, PositionId, Technician }
 import ./inputs { Name, Paging }
 import ./installations
 
@@ -13,6 +13,7 @@ pub fn add_routes(edit router: http.Router<Text>) {
   router.read("GET /parts", list_parts)
   router.query("GET /parts/:id", show_part)
   router.change("POST /parts", add_part)
+  router.change("PATCH /parts/:id", correct_part)
 }
 
 // A part with no position is in the store.
@@ -41,14 +42,25 @@ pub fn find(edit tx: Tx, id: PartId) -> Part {
   tx.find<Part>(rows(), id) else fail error.not_found("There's no part {id}.")
 }
 
-data NewPart is Json { model: Name, serial: Name }
+data Nameplate is Json, Row { model: Name, serial: Name }
 
 // A part that was registered twice would leave its faults behind with its first record.
-fn add_part(technician: Technician, edit tx: Tx, new: NewPart) -> Created<Part> {
+fn add_part(technician: Technician, edit tx: Tx, new: Nameplate) -> Created<Part> {
   added = tx.execute_one<PartId>("""
     insert into {access.parts_for(technician)} (model, serial) values ({new.model}, {new.serial})
     on conflict do nothing returning id
     """)
   id = added else fail error.conflict("That part is already registered.", code: "serial_taken")
   Created(find(edit tx, id))
+}
+
+data Editable is Row { id: PartId, nameplate: Nameplate }
+
+// This is for typing mistakes. Only an admin may use it, since typing a new serial number in place
+// of recording a swap would keep the old part's calibration.
+fn correct_part(admin: Admin, edit tx: Tx, id: PartId, patch: http.Patch<Nameplate>) -> Part {
+  parts = access.parts_to_correct(admin)
+  before = error.found(tx.find<Editable>(parts, id))
+  tx.save(parts, before, Editable { id, nameplate: patch.applied_to(before.nameplate) })
+  find(edit tx, id)
 }

@@ -25,3 +25,18 @@ test "parts are found by model and serial number" {
     expect crew.ids(admin().get("/parts?serial=a-1"), "items") == [1, 3]
   })
 }
+
+test "an admin corrects a mistyped part, unless its position would no longer accept it" {
+  with_server(() => {
+    cooler = crew.new_position(crew.new_telescope("Antu"), "cooler", "pump")
+    (id, _) = (new_part("Pump", "A-1"), new_part("pump", "A-2"))
+    expect is_conflict(crew.swap_parts([crew.put_in(cooler, id)]), "incompatible")
+    expect hire("tomas", "technician").patch("/parts/{id}", `{"model":"pump"}`).status() == 403
+    expect admin().patch("/parts/{id}", `{"model":"pump"}`).text_at("serial") == "A-1"
+    _ = created(crew.swap_parts([crew.put_in(cooler, id)]))
+
+    expect admin().patch("/parts/{id}", `{"model":"motor"}`).status() == 409
+    expect admin().patch("/parts/{id}", `{"serial":"a-2"}`).status() == 409
+    expect admin().patch("/parts/99", `{}`).status() == 404
+  })
+}
