@@ -19,3 +19,29 @@
 5. A telescope is never called ready while something blocks it, and the operator is told every
    blocking record, with its reason.
 6. A swap is recorded whole or not at all, and only if it matches where the parts really were.
+
+## Other rules
+- A swap takes effect when it's recorded. It can't be backdated or undone, and a mistake is put right
+  by another swap, which needs its own checks and calibration.
+- A part that's taken out and put straight back loses its calibration, like any other.
+- A fault that was filed against the wrong part or position is closed and reported again.
+- A job of the kind `calibration` is closed only by recording a calibration. Until then, readiness
+  lists both that job and the position that isn't calibrated.
+- Only an installation's latest calibration counts, even if an earlier one would have lasted longer.
+  One with no `valid_until` lasts until the part is removed. One that has already expired is refused.
+- An expired calibration blocks only where the position needs one, and creates no job.
+- A calibration expires, and a schedule is overdue, at the very instant given.
+- A schedule is next due `every_days` × 24 hours after its latest service was recorded, or after it
+  was created if it was given no `due_at`. A part's schedule keeps running in the store.
+- An empty position blocks unless it `may_be_empty`. Its own faults and schedules block either way.
+- A change to a position's `checks` applies to later installations. One to `needs_calibration` or
+  `may_be_empty` affects readiness at once, but opens and closes no job.
+- A change to `accepts`, or to a part's model, is refused if an installed part would no longer fit.
+- A position accepts a model by its exact spelling. Case is ignored in refusing a second telescope of
+  one name, a second position of one name on a telescope, or a second part of one model and serial.
+- Nothing is deleted. A scrapped part stays in the store, and a disused position is set to
+  `may_be_empty`.
+- ADMIN_TOKEN signs in as account 1, and is revoked only by changing that setting.
+- Names and titles have 1 to 100 characters, with no space at either end, and notes have up to 4,000.
+  A swap has up to 100 changes, a position up to 50 models and 50 checks, a schedule's interval up to
+  36,500 days, and a request's body up to 64 KiB.

@@ -1,4 +1,106 @@
 # Observatory Part Swaps
 
 An HTTP service on Postgres that decides which faults, schedules and calibrations travel with a
-removed part, and which stay with its place on the telescope.
+removed part, and which stay with its place on the telescope. Technicians record swaps. The night
+operator asks whether a telescope is ready, and gets every blocking record with its reason.
+
+| A record about | Such as | When the part is removed |
+|-|-|-|
+| A part | A worn bearing, or an oil change | It goes with the part, to another position or to the store |
+| A position | A cracked bracket, or a bolt inspection | It stays |
+| An installation, which is one stay of one part in one position | A calibration, or a leak test | The calibration is void for good, and open checks are canceled |
+
+Each new installation gets its position's checks, and a job to calibrate it if the position needs one.
+
+## Running it
+Postgres 14 or later has to be installed.
+
+    export ADMIN_TOKEN=$(openssl rand -hex 16)
+    stet run        # builds it, and serves http://127.0.0.1:8080 on a development database
+
+For production, `stet release` builds it in out/. It reads DATABASE_URL and ADMIN_TOKEN, and
+optionally HOST, PORT and HOSTS (the names that it answers to). It creates its own tables, and
+several copies can share a database.
+
+In a shell with the same ADMIN_TOKEN, this brings a telescope to ready, and then reseats its pump:
+
+    api() { curl -s -w '\n' "127.0.0.1:8080$1" -H "Authorization: Bearer $ADMIN_TOKEN" ${2:+--json} ${2:+"$2"}; }
+    api /telescopes '{"name": "Antu"}'
+    api /telescopes/1/positions '{"name": "Cooler", "accepts": ["P-200"], "checks": ["Leak test"], "needs_calibration": true}'
+    api /parts '{"model": "P-200", "serial": "A-17"}'
+    api /swaps '{"changes": [{"position_id": 1, "install": 1}]}'
+    api /jobs/1/close '{"resolution": "No leaks"}'
+    api /calibrations '{"installation_id": 1}'
+    api /telescopes/1/readiness    # ready
+    api /faults '{"about": {"part_id": 1}, "title": "Bearing noise"}'
+    api /swaps '{"changes": [{"position_id": 1, "remove": 1, "install": 1}]}'
+    api /telescopes/1/readiness    # not ready: no calibration, the fault, and two new checks
+
+## API
+Requests carry a bearer token, and bodies are JSON. A field marked `?` may be left out. The roles are
+`operator`, `technician` and `admin`, and each may do all that the one before it may.
+
+| Route | Least role | Body |
+|-|-|-|
+| `GET /telescopes/:id/readiness` | operator | |
+| `POST /faults` | operator | `about`, `title`, `note?`, `blocks?` |
+| `POST /swaps` | technician | `changes`, `note?`. Each change has a `position_id`, and a part's id in `remove`, `install` or both |
+| `POST /jobs/:id/close` | technician | `resolution` |
+| `POST /calibrations` | technician | `installation_id`, `valid_until?`, `note?` |
+| `POST /schedules` | technician | `about`, `title`, `every_days`, `due_at?`, `blocks?` |
+| `POST /schedules/:id/services` | technician | `note?`. This records that the work was done |
+| `POST /schedules/:id/retire` | technician | |
+| `POST /parts` | technician | `model`, `serial` |
+| `PATCH /parts/:id` | admin | Either of those, to correct it |
+| `POST /telescopes` | admin | `name` |
+| `POST /telescopes/:id/positions` | admin | `name`, `accepts` (models), `needs_calibration`, `checks?` (titles), `may_be_empty?` |
+| `PATCH /positions/:id` | admin | Any of those |
+| `GET /accounts`, `POST /accounts` | admin | `name`, `role` |
+| `POST` or `DELETE /accounts/:id/token` | admin | This replaces or revokes the account's token |
+
+`about` is `{"part_id": N}` or `{"position_id": N}`, and times are in RFC 3339.
+
+**Readiness** has `ready` and `blockers`. Each blocker has a `reason`, a `message`, its `position_id`,
+and the `job`, `schedule` or `calibration` at fault, if there is one. The reasons are `open_fault`,
+`open_check`, `overdue_schedule`, `not_calibrated`, `calibration_expired`, `empty_position` and
+`no_positions`.
+
+**A swap** makes all of its removals first, so one request can move or exchange parts. A part that's
+removed and not installed goes to the store. The reply lists the installations `removed` and
+`installed`, the jobs and schedules that `traveled` and `stayed`, and the `voided_calibrations`,
+`canceled_checks` and `new_checks`. An impossible swap gets 409, with the `code` `not_there`,
+`occupied`, `in_use` or `incompatible`, or 400 if it lists a position or installs a part twice.
+
+**Lists** are for any role. Each returns up to 100 `items`, and a `next` to pass as `?after=`.
+Positions, parts, jobs and schedules can also be read one at a time, as in `GET /jobs/7`.
+
+| `GET` | Filters |
+|-|-|
+| `/telescopes`, `/swaps`, `/schedules/:id/services` | |
+| `/positions` | `telescope_id` |
+| `/parts` | `model`, `serial`, `in_store` |
+| `/jobs` (faults and checks) | `state` (`open`, `done` or `canceled`), `part_id`, `at_position_id`, `at_telescope_id` |
+| `/schedules` | `retired`, `part_id`, `at_position_id`, `at_telescope_id` |
+| `/installations`, `/calibrations` | `position_id`, `part_id` |
+
+To retry a write safely, send it with an `idempotency-key` header. `GET /healthz` needs no token.
+
+## What's proved, and what isn't
+**Proved,** of the functions that decide, for any records that they're given:
+- A swap is accepted exactly when each removed part was where it says, each installed part is
+  compatible and free, its position is free, and nothing is listed twice. An accepted swap never
+  leaves a part in two positions, or two parts in one.
+- A telescope is ready exactly when it has positions and nothing blocks them. Otherwise the blockers
+  are all those that apply, and no others. A part's faults and schedules count at the position that
+  holds it now, and a position's count there whatever it holds.
+- A calibration counts only for the installation that it was made in, and never once it's marked void.
+- The checks chosen for a new installation are its position's, with a calibration if that's needed.
+
+**Checked by the database on every write:** parts and positions are one to one and compatible, an
+installation that has ended never resumes, a calibration is never edited, a fault is never deleted,
+canceled or moved to another part or position, and no check stays open after its part is removed.
+
+**Only tested:** the SQL that loads those records and saves the decisions, including the voiding of
+calibrations and the creation of checks; the replies and lists; due dates; roles; and that a swap is
+saved whole, and once, despite races, crashes and retries. Generated work is compared with a plain
+model of the spec, and test/largest.py runs the largest requests on two copies of the built server.
