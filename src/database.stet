@@ -187,5 +187,6 @@ pub Migrations is db.Schema {
         create index service_by_schedule on service (schedule_id, id)
         """,
     ),
+    db_rules.on_update("job_keeps_its_kind", "job", "new.kind = old.kind"),
   ]
 }

@@ -47,6 +47,7 @@ test "the database keeps a fault with its part" {
     expect breaks("job_has_one_subject", "update job set part_id = null")
     expect breaks("job_is_kept", "delete from job")
     expect breaks("fault_outlasts_swaps", "update job set state = 'canceled'")
+    expect breaks("job_keeps_its_kind", "update job set kind = 'check', state = 'canceled'")
   })
 }
 
