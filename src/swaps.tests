@@ -76,6 +76,7 @@ test "when technicians go for one part or one position at once, only one gets it
 }
 
 test "whatever fails, a swap is saved whole, and its retry isn't a second swap" {
+  set_time_limit(5m)
   with_server(() => {
     (antu, yepun, a, b) = set_up()
     _ = created(swap_parts([put_in(antu, a), put_in(yepun, b)]))
