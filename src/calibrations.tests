@@ -46,6 +46,22 @@ test "only a calibration closes the job that asks for one" {
   })
 }
 
+test "a calibration closes neither another position's job nor its own position's checks" {
+  with_server(() => {
+    antu = new_telescope("Antu")
+    moves = ["azimuth", "elevation", "rotator"].map(name => {
+      drive = new_position(antu, name, "motor", checks: ["Slew test"], needs_calibration: true)
+      put_in(drive, new_part("motor", name))
+    })
+
+    // Each installation has a check, and then a job to calibrate it.
+    report = swap_parts(moves)
+    expect crew.numbers(report, "new_checks", "about.installation_id") == [1, 1, 2, 2, 3, 3]
+    _ = created(calibrate(2))
+    expect crew.ids(admin().get("/jobs?state=open"), "items") == [1, 2, 3, 5, 6]
+  })
+}
+
 test "the latest calibration counts, until it expires" {
   with_server(() => {
     (_, _, installation) = set_up()

@@ -37,11 +37,13 @@ pub fn created(reply: Reply) -> Int {
 }
 
 // Returns the id of each record in one of a reply's lists.
-pub fn ids(reply: Reply, list: Str) -> List<Int> {
-  List.filled_by(reply.int_at("{list}.size"), i => reply.int_at("{list}.{i}.id"))
+pub fn ids(reply: Reply, list: Str) -> List<Int> { numbers(reply, list, "id") }
+
+// These return one field of each record in one of a reply's lists.
+pub fn numbers(reply: Reply, list: Str, field: Str) -> List<Int> {
+  List.filled_by(reply.int_at("{list}.size"), i => reply.int_at("{list}.{i}.{field}"))
 }
 
-// Returns one field of each record in one of a reply's lists.
 pub fn texts(reply: Reply, list: Str, field: Str) -> List<Text> {
   List.filled_by(reply.int_at("{list}.size"), i => reply.text_at("{list}.{i}.{field}"))
 }
@@ -111,14 +113,23 @@ pub fn calibrate(installation: Int, until: Str? = none) -> Reply {
   admin().post("/calibrations", calibration.finish())
 }
 
-// Adds a schedule for every 30 days. `subject` is "part_id" or "position_id".
-pub fn new_schedule(subject: Str, id: Int, due_at: Str? = none, blocks: Bool = true) -> Int {
+// `subject` is "part_id" or "position_id".
+pub fn new_schedule(
+  subject: Str,
+  id: Int,
+  due_at: Str? = none,
+  blocks: Bool = true,
+  every_days: Int = 30,
+) -> Int {
   var schedule = json
     .object()
     .object("about", json.object().put(subject, id))
     .put("title", "Service")
-    .put("every_days", 30)
+    .put("every_days", every_days)
     .put("blocks", blocks)
   if due_at is some(first) { schedule = schedule.put("due_at", first) }
   created(admin().post("/schedules", schedule.finish()))
 }
+
+pub fn service(schedule: Int) -> Reply { admin().post("/schedules/{schedule}/services", `{}`) }
+pub fn retire(schedule: Int) -> Reply { admin().post("/schedules/{schedule}/retire", "") }

@@ -1,7 +1,7 @@
 import keys
-import server/scenarios
+import server/scenarios { wait }
 import ./crew {
-  admin, created, is_conflict, new_part, new_position, new_schedule, new_telescope, put_in,
+  admin, created, is_conflict, new_part, new_position, new_schedule, new_telescope, put_in, service,
   swap_parts, take_out, with_server,
 }
 
@@ -42,6 +42,55 @@ test "a service restarts the interval, whether it's early or late" {
 
     expect crew.texts(admin().get("/schedules/{id}/services"), "items", "note")
       == ["Oiled", "Oiled"]
+  })
+}
+
+test "a schedule counts its own interval, from its creation and from each service" {
+  (every_days, first, second) = each(
+    (1, "2027-03-02T09:", "2027-03-02T10:"),
+    (7, "2027-03-08T09:", "2027-03-08T10:"),
+    (36_500, "2127-02-05T09:", "2127-02-05T10:"),
+  )
+
+  with_server(() => {
+    id = new_schedule("part_id", new_part("pump", "A"), every_days: every_days)
+    expect due_at(id).starts_with(first)
+    wait(1h)
+    _ = created(service(id))
+    expect due_at(id).starts_with(second)
+  })
+}
+
+test "a service clears no other schedule, even of the same part or position" {
+  with_server(() => {
+    antu = new_telescope("Antu")
+    (cooler, a) = (new_position(antu, "cooler", "pump"), new_part("pump", "A"))
+    _ = created(swap_parts([put_in(cooler, a)]))
+    subjects = [("part_id", a), ("position_id", cooler), ("part_id", a), ("position_id", cooler)]
+    all = subjects.map(((subject, id)) => new_schedule(subject, id, "2027-01-01T00:00:00Z"))
+
+    serviced = each(all)
+    _ = created(service(serviced))
+    readiness = admin().get("/telescopes/{antu}/readiness")
+    expect crew.numbers(readiness, "blockers", "schedule.id") == all.filter(id => id != serviced)
+    for id in all {
+      logged = admin().get("/schedules/{id}/services").int_at("items.size")
+      expect logged == if id == serviced { 1 } else { 0 }
+    }
+  })
+}
+
+test "a swap doesn't report a retired schedule as having traveled or stayed" {
+  with_server(() => {
+    (cooler, a) = (new_position(new_telescope("Antu"), "cooler", "pump"), new_part("pump", "A"))
+    (oil, bolts) = (new_schedule("part_id", a), new_schedule("position_id", cooler))
+    for id in [new_schedule("part_id", a), new_schedule("position_id", cooler)] {
+      expect crew.retire(id).status() == 200
+    }
+
+    report = swap_parts([put_in(cooler, a)])
+    expect crew.ids(report, "traveled.schedules") == [oil]
+    expect crew.ids(report, "stayed.schedules") == [bolts]
   })
 }
 
