@@ -188,5 +188,31 @@ pub Migrations is db.Schema {
         """,
     ),
     db_rules.on_update("job_keeps_its_kind", "job", "new.kind = old.kind"),
+    db_rules.on_delete("schedule_is_kept", "schedule", "false"),
+    db_rules.on_update(
+      "schedule_keeps_its_subject",
+      "schedule",
+      """
+        new.part_id is not distinct from old.part_id
+          and new.position_id is not distinct from old.position_id
+        """,
+    ),
+    // now() is when the transaction began, so this finds a service that's saved with the change.
+    db_rules.on_update(
+      "due_time_moves_with_a_service",
+      "schedule",
+      """
+        new.due_at = old.due_at or exists (
+          select 1 from service where service.schedule_id = new.id and service.recorded_at = now())
+        """,
+    ),
+    db_rules.on_delete("calibration_is_kept", "calibration", "false"),
+    db_rules.on_delete("installation_is_kept", "installation", "false"),
+    db_rules.on_delete("position_is_kept", "position", "false"),
+    db_rules.on_update(
+      "position_keeps_its_telescope",
+      "position",
+      "new.telescope_id = old.telescope_id",
+    ),
   ]
 }

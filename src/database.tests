@@ -1,7 +1,7 @@
 // No route should be able to make these writes, so they're sent straight to the database.
 import keys
 import sql
-import server/scenarios
+import server/scenarios { wait }
 import server/test_db
 import ./crew { created, new_part, new_position, new_telescope, put_in, swap_parts, with_server }
 
@@ -51,6 +51,51 @@ test "the database keeps a fault with its part" {
   })
 }
 
+test "the database keeps a schedule with its part or its position" {
+  with_server(() => {
+    antu = new_telescope("Antu")
+    (here, there) = (new_position(antu, "here", "pump"), new_position(antu, "there", "pump"))
+    (a, b) = (new_part("pump", "A"), new_part("pump", "B"))
+    (oil, bolts) = (crew.new_schedule("part_id", a), crew.new_schedule("position_id", here))
+
+    rule = "schedule_keeps_its_subject"
+    expect breaks(rule, "update schedule set part_id = {b} where id = {oil}")
+    expect breaks(rule, "update schedule set position_id = {there} where id = {bolts}")
+    expect breaks(rule, "update schedule set part_id = null, position_id = {here}")
+    expect breaks("schedule_has_one_subject", "update schedule set part_id = null")
+    expect breaks("schedule_is_kept", "delete from schedule")
+  })
+}
+
+test "the database moves a due time only with a new service of that schedule" {
+  with_server(() => {
+    a = new_part("pump", "A")
+    (oil, bearing) = (crew.new_schedule("part_id", a), crew.new_schedule("part_id", a))
+    _ = created(crew.service(bearing))
+    wait(1h)
+
+    rule = "due_time_moves_with_a_service"
+    put_off: Sql = "update schedule set due_at = '2030-01-01Z' where id = {bearing}"
+    expect breaks(rule, put_off)
+    expect breaks(rule, """
+      with logged as (insert into service (schedule_id, note, recorded_by) values ({oil}, '', 1))
+      {put_off}
+      """)
+  })
+}
+
+test "the database keeps a position on its telescope, and every installation" {
+  with_server(() => {
+    (antu, yepun) = (new_telescope("Antu"), new_telescope("Yepun"))
+    cooler = new_position(antu, "cooler", "pump")
+    expect breaks("position_is_kept", "delete from position")
+    expect breaks("position_keeps_its_telescope", "update position set telescope_id = {yepun}")
+
+    _ = created(swap_parts([put_in(cooler, new_part("pump", "A"))]))
+    expect breaks("installation_is_kept", "delete from installation")
+  })
+}
+
 test "the database keeps no open check for a part that has been removed" {
   with_server(() => {
     cooler = new_position(new_telescope("Antu"), "cooler", "pump", checks: ["Leak test"])
@@ -66,5 +111,15 @@ test "the database won't move a calibration to a later installation" {
     _ = created(crew.calibrate(1))
     _ = created(swap_parts([crew.exchange(drive, motor, motor)]))
     expect breaks("calibration_is_final", "update calibration set installation_id = 2")
+  })
+}
+
+test "the database won't delete a calibration, which would put the one before it back in force" {
+  with_server(() => {
+    drive = new_position(new_telescope("Antu"), "drive", "motor")
+    _ = created(swap_parts([put_in(drive, new_part("motor", "M"))]))
+    _ = created(crew.calibrate(1))
+    latest = created(crew.calibrate(1, until: "2027-03-01T10:00:00Z"))
+    expect breaks("calibration_is_kept", "delete from calibration where id = {latest}")
   })
 }

@@ -66,7 +66,8 @@ def largest_swap():
     for part in parts:
         about = {"part_id": part}
         create("/faults", {"about": about, "title": longest_name(0), "note": note})
-        create("/schedules", {"about": about, "title": longest_name(0), "every_days": 36500})
+        oil = create("/schedules", {"about": about, "title": longest_name(0), "every_days": 36500})
+        create(f"/schedules/{oil}/services", {"note": note})
 
     fill = [{"position_id": at, "install": part} for at, part in zip(positions, parts)]
     expect(400, "/swaps", {"changes": fill + fill[:1]})
