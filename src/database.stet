@@ -214,5 +214,36 @@ pub Migrations is db.Schema {
       "position",
       "new.telescope_id = old.telescope_id",
     ),
+    db_rules.on_insert(
+      "installation_gets_its_checks",
+      "installation",
+      """
+        exists (
+          select 1 from position
+          where position.id = new.position_id
+            and position.checks <@ array(
+              select title from job
+              where installation_id = new.id and state = 'open' and kind = 'check' and blocks)
+            and position.needs_calibration = exists (
+              select 1 from job
+              where installation_id = new.id and state = 'open' and kind = 'calibration' and blocks))
+        """,
+    ),
+    db_rules.on_update(
+      "check_is_canceled_by_removal",
+      "job",
+      """
+        new.state <> 'canceled' or not exists (
+          select 1 from installation where id = old.installation_id and removed_in_swap is null)
+        """,
+    ),
+    db_rules.on_update(
+      "calibration_job_needs_calibration",
+      "job",
+      """
+        old.kind <> 'calibration' or new.state = 'canceled'
+          or exists (select 1 from calibration where installation_id = old.installation_id)
+        """,
+    ),
   ]
 }

@@ -96,6 +96,41 @@ test "the database keeps a position on its telescope, and every installation" {
   })
 }
 
+test "the database refuses an installation that lacks one of its position's checks" {
+  with_server(() => {
+    antu = new_telescope("Antu")
+    drive = new_position(antu, "drive", "motor", checks: ["Slew", "Brake"], needs_calibration: true)
+    motor = new_part("motor", "M")
+    _ = created(swap_parts([put_in(drive, motor)]))
+    _ = created(swap_parts([crew.take_out(drive, motor)]))
+
+    // The new installation gets copies of the first one's three jobs, with one of them spoiled.
+    spoiled = each(1..=3)
+    (is_left_out, rule) = (each(true, false), "installation_gets_its_checks")
+    expect breaks(rule, """
+      with added as ({install(drive, motor)} returning id)
+      insert into job (kind, title, installation_id, blocks, opened_by)
+      select kind, title, added.id, job.id <> {spoiled}, 1 from job, added
+      where not (job.id = {spoiled} and {is_left_out})
+      """)
+  })
+}
+
+test "the database won't let a check or a calibration be skipped while its part is in place" {
+  with_server(() => {
+    antu = new_telescope("Antu")
+    moves = ["azimuth", "elevation"].map(name => {
+      drive = new_position(antu, name, "motor", checks: ["Slew"], needs_calibration: true)
+      put_in(drive, new_part("motor", name))
+    })
+
+    _ = created(swap_parts(moves))
+    _ = created(crew.calibrate(2))
+    expect breaks("check_is_canceled_by_removal", "update job set state = 'canceled' where id = 1")
+    expect breaks("calibration_job_needs_calibration", "update job set state = 'done' where id = 2")
+  })
+}
+
 test "the database keeps no open check for a part that has been removed" {
   with_server(() => {
     cooler = new_position(new_telescope("Antu"), "cooler", "pump", checks: ["Leak test"])
