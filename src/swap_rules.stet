@@ -22,6 +22,9 @@ pub fn refusal(current: [Installation], changes: [Change]) -> Refusal? {
   // A swap is accepted exactly when it's possible.
   claim (result is none) == is_possible(current, changes)
 
+  // The reason for a refusal is true of the part and the position that it names.
+  claim if result is some(reason) { applies(reason, current, changes) }
+
   // It never leaves a part in two positions, or two parts in one.
   claim if result is none and is_one_to_one(current) {
     every here: PositionId, there: PositionId, one: PartId, other: PartId {
@@ -126,4 +129,38 @@ spec fn can_be_made(change: Change, current: [Installation], changes: [Change]) 
       removes(changes, now.position_id, now.part_id)
     }
   }
+}
+
+spec fn applies(reason: Refusal, current: [Installation], changes: [Change]) -> Bool {
+  match reason {
+    :position_repeated(position) => any later in 0..changes.size, earlier in 0..later {
+      changes[earlier].position.id == position and changes[later].position.id == position
+    }
+    :part_repeated(part) => any later in 0..changes.size, earlier in 0..later {
+      changes[earlier].install?.id == some(part) and changes[later].install?.id == some(part)
+    }
+    :not_there(part, position) =>
+      removes(changes, position, part) and not holds(current, position, part)
+    :incompatible(part, position) => any change in changes {
+      change.position.id == position
+        and change.install is some(new)
+        and new.id == part
+        and not change.position.accepts.has(new.model)
+    }
+    :occupied(position, part) => stays(current, changes, position, part) and any change in changes {
+      change.position.id == position and change.install is not none
+    }
+    :in_use(part, position) => stays(current, changes, position, part) and any change in changes {
+      change.install?.id == some(part) and change.position.id != position
+    }
+  }
+}
+
+spec fn stays(
+  current: [Installation],
+  changes: [Change],
+  position: PositionId,
+  part: PartId,
+) -> Bool {
+  holds(current, position, part) and not removes(changes, position, part)
 }
