@@ -36,17 +36,32 @@ pub fn assess(positions: [Position], records: Records, now: Moment) -> Verdict {
     }
   }
 
+  // There's always a reason, and none is listed twice unless it was given twice.
+  claim if result is :blocked(blockers) { not blockers.is_empty() }
+  claim if result is :blocked(blockers)
+      and positions.all_distinct(position => position.id)
+      and has_no_repeats(records) {
+    blockers.all_distinct(blocker => blocker)
+  }
+
   if positions.is_empty() { return :no_positions }
-  blockers = positions.flat_map(position => {
-    causes_at(position, records, now).map(cause => Blocker { position_id: position.id, cause })
-  })
+  blockers = positions.flat_map(position => blockers_at(position, records, now))
+  proof positions_share_no_blocker(positions, position => blockers_at(position, records, now))
 
   if blockers.is_empty() { :ready } else { :blocked(blockers) }
+}
+
+fn blockers_at(position: Position, records: Records, now: Moment) -> List<Blocker> {
+  claim every blocker in result { blocker.position_id == position.id }
+  claim if has_no_repeats(records) { result.all_distinct(blocker => blocker) }
+
+  causes_at(position, records, now).map(cause => Blocker { position_id: position.id, cause })
 }
 
 fn causes_at(position: Position, records: Records, now: Moment) -> List<Cause> {
   claim every cause: Cause { result.has(cause) == blocks(cause, position, records, now) }
   claim result.is_empty() == is_fit(position, records, now)
+  claim if has_no_repeats(records) { result.all_distinct(cause => cause) }
 
   open_jobs = records.jobs.filter(job => {
     is_at(job.about, position) and job.blocks and job.state == :open
@@ -147,4 +162,27 @@ spec fn is_in_force(calibration: Calibration, position: Position) -> Bool {
 
 spec fn has_expired(calibration: Calibration, now: Moment) -> Bool {
   calibration.valid_until is some(end) and now >= end
+}
+
+spec fn has_no_repeats(records: Records) -> Bool {
+  records.jobs.all_distinct(job => job.id)
+    and records.schedules.all_distinct(schedule => schedule.id)
+    and records.calibrations.all_distinct(calibration => calibration.id)
+}
+
+// Each blocker names its position, so joining the positions' lists repeats none.
+proof fn positions_share_no_blocker(
+  positions: [Position],
+  found_at: fn(Position) -> List<Blocker>,
+) {
+  claim if positions.all_distinct(position => position.id) and every position in positions {
+    found_at(position).all_distinct(blocker => blocker)
+      and every blocker in found_at(position) { blocker.position_id == position.id }
+  } {
+    positions.flat_map(found_at).all_distinct(blocker => blocker)
+  }
+
+  if positions.size > 0 {
+    positions_share_no_blocker(positions[..positions.size - 1], found_at)
+  }
 }
