@@ -25,7 +25,7 @@ pub fn create(technician: Technician, edit tx: Tx, position: Position, id: Insta
 // Returns the kind and the title of each job that a newly installed part needs.
 fn needed_at(position: Position) -> List<(Kind, Text)> {
   // It gets each of the position's checks, a calibration if that's needed, and nothing else.
-  claim every title in position.checks { result.has((:check, title)) }
+  claim every at, title in position.checks { result.get(at) == some((:check, title)) }
   claim result.any(job => job.0 == :calibration) == position.needs_calibration
   claim result.size == position.checks.size + if position.needs_calibration { 1 } else { 0 }
 

@@ -7,7 +7,7 @@ import ./access { Crew, PositionId, TelescopeId }
 import ./calibrations
 import ./jobs { Job }
 import ./positions { Position }
-import ./readiness_rules { Blocker, Records }
+import ./readiness_rules { Blocker, Records, Verdict }
 import ./schedules { Schedule }
 import ./telescopes
 
@@ -54,6 +54,20 @@ fn show_readiness(_: Crew, edit tx: Tx, request: http.Request, id: TelescopeId) 
   // This tries each record at each position, which is too slow to hold a core for on a telescope
   // with thousands of both.
   verdict = request.compute(() => readiness_rules.assess(places, records, now))
+  present(id, places, verdict, now)
+}
+
+fn present(id: TelescopeId, places: [Position], verdict: Verdict, now: Moment) -> Readiness {
+  claim result.ready == (verdict is :ready)
+
+  // The reply shows each of the verdict's blockers, and no others.
+  claim match verdict {
+    :ready => result.blockers.is_empty()
+    :no_positions => result.blockers is [only] and only.reason == :no_positions
+    :blocked(found) => result.blockers.size == found.size
+      and every at, blocker in found { shows(result.blockers[at], blocker) }
+  }
+
   names = Map.of(places, place => (place.id, copy place.name))
   blockers: List<Explained> = match verdict {
     :ready => []
@@ -112,5 +126,21 @@ fn describe(job: Job) -> (Reason, Text) {
     :fault if job.about.part_id is none => (:open_fault, "fault in the position")
     :fault => (:open_fault, "fault in the part")
     :check | :calibration => (:open_check, "check not done")
+  }
+}
+
+// ## What the claims mean
+
+// It has the blocker's position, its reason and its record.
+spec fn shows(shown: Explained, blocker: Blocker) -> Bool {
+  shown.position_id == some(blocker.position_id) and match blocker.cause {
+    :empty_position => shown.reason == :empty_position
+    :not_calibrated => shown.reason == :not_calibrated
+    :calibration_expired(calibration) => shown.reason == :calibration_expired
+      and shown.calibration is some(view)
+      and view.calibration.value == calibration
+    :open_job(job) => shown.job == some(job)
+      and if job.kind == :fault { shown.reason == :open_fault } else { shown.reason == :open_check }
+    :overdue(schedule) => shown.reason == :overdue_schedule and shown.schedule == some(schedule)
   }
 }

@@ -43,6 +43,15 @@ data Report is Json {
 data Records is Json { jobs: List<Job>, schedules: List<Schedule> }
 
 fn record_swap(technician: Technician, edit tx: Tx, new: NewSwap) -> Created<Report> {
+  // Only changes that `refusal` has accepted are saved, and a swap that succeeds has saved them.
+  claim before remove_parts(_, _, _, saved) { last swap_rules.refusal(_, saved) returned none }
+  claim before install_parts(_, _, _, saved) { last swap_rules.refusal(_, saved) returned none }
+  claim if succeeds { remove_parts returned _ and install_parts returned _ }
+
+  // A swap changes no schedule, and records no calibration.
+  claim access.schedules_for never called
+  claim access.calibrations_for never called
+
   var changes = List<Change>()
   for change in new.changes { changes.push(look_up(edit tx, change)) }
   if swap_rules.refusal(involved(edit tx, changes), changes) is some(reason) {
