@@ -1,19 +1,22 @@
-// Runs generated work on the server and on a plain model of SPEC.md, and compares what each tells
-// the operator. The model has no installations. It just wipes a position's slate at each removal.
+// Runs generated work on the server and on a plain model of SPEC.md and NOTES.md, and compares what
+// each says. The model has no installations. It just wipes a position's slate at each removal.
+import json
 import keys
 import server/scenarios { Reply, wait }
 import ./crew {
   Move, admin, calibrate, created, finish, new_fault, new_part, new_position, new_schedule,
-  new_telescope, put_in, swap_parts, with_server,
+  new_telescope, swap_parts, with_server,
 }
 
 with scenarios, Keys, keys.KeyChecks = crew.test_keys()
 
+// ## What can happen
+
 // These are created in order, so that each one's id is its place here.
-table Place | id: Int | telescope: Int | accepts: Str | check: Str? | is_calibrated: Bool {
-  cooler    | 1       | 1              | "pump"       | "Leak test" | true
-  drive     | 2       | 1              | "motor"      | none        | true
-  chiller   | 3       | 2              | "pump"       | none        | false
+table Place | id: Int | telescope: Int | model: Str {
+  cooler    | 1       | 1              | "pump"
+  drive     | 2       | 1              | "motor"
+  chiller   | 3       | 2              | "pump"
 }
 
 table Piece | id: Int | model: Str {
@@ -22,42 +25,80 @@ table Piece | id: Int | model: Str {
   motor     | 3       | "motor"
 }
 
+// The model counts whole days. Requests take a moment too, so a deadline has passed on its day.
+table Span | days: Int {
+  day      | 1
+  two_days | 2
+  week     | 7
+}
+
 type Owner = piece(Piece) | place(Place)
+type Setting = has_check | needs_calibration | may_be_empty | takes_any_model
 data Edit { place: Place, remove: Piece?, install: Piece? }
+
+// This picks one of the open jobs, or one of the schedules, counting round.
+type Pick = Int where 0 <= it < 8
 
 type Action =
   | move(Piece, Place?)    // to a position or the store, with whatever removals that needs
   | any_swap(Edit, Edit?)  // which is seldom possible
-  | fault(Owner, Bool)
-  | overdue_schedule(Owner)
-  | calibrate(Place)
+  | fault(Owner, blocks: Bool)
+  | close(Pick)
+  | schedule(Owner, every: Span, is_overdue: Bool, blocks: Bool)
+  | service(Pick)
+  | retire(Pick)
+  | calibrate(Place, lasts: Span?)
   | finish_work(Place)
+  | change(Place, Setting, Bool)
+  | wait(Span)
 
-type Actions = List<Action> where it.size <= 14
+type Actions = List<Action> where it.size <= 24
 
-data Work { id: Int, owner: Owner, blocks: Bool }
+// ## The model
 
-data Slot {
-  piece: Piece? = none,
-  installation: Int = 0,
-  has_open_check: Bool = false,
-  is_calibrated: Bool = false,
+// A check, or a job to calibrate, is owned by its position until the part is removed.
+data Job { id: Int, kind: Text, owner: Owner, blocks: Bool = true }
+
+data Schedule {
+  id: Int,
+  owner: Owner,
+  every: Span,
+  due_day: Int,
+  blocks: Bool,
+  is_retired: Bool = false,
 }
 
-data Model { slots: List<Slot>, faults: List<Work> = [], overdue: List<Work> = [] }
+data Calibration { id: Int, end_day: Int? }
+data Slot { piece: Piece? = none, installation: Int = 0, calibration: Calibration? = none }
+
+data Model {
+  today: Int = 0,
+  slots: List<Slot>,
+  settings: Map<(Place, Setting), Bool> = Map(),
+  open_jobs: List<Job> = [],
+  schedules: List<Schedule> = [],
+}
+
+fn Model.is_set(self, place: Place, setting: Setting) -> Bool {
+  @settings.get((place, setting)) else false
+}
 
 fn Model.place_of(self, piece: Piece) -> Place? {
   Place.all.first_where(place => @slots[Int(place)].piece == piece)
 }
 
-fn Model.is_at(self, work: Work, place: Place) -> Bool {
-  match work.owner {
-    :piece(piece) => @place_of(piece) == place
-    :place(own) => own == place
+fn Model.whereabouts(self, owner: Owner) -> Place? {
+  match owner {
+    :piece(piece) => @place_of(piece)
+    :place(place) => place
   }
 }
 
-// Returns the model after the swap, or none if the swap is impossible.
+fn Model.fits(self, piece: Piece, place: Place) -> Bool {
+  piece.model == place.model or @is_set(place, :takes_any_model)
+}
+
+// Returns the model after the swap, but for its new checks, or none if the swap is impossible.
 fn Model.after(self, edits: [Edit]) -> Model? {
   var next = copy self
   for change in edits {
@@ -66,38 +107,53 @@ fn Model.after(self, edits: [Edit]) -> Model? {
     piece = change.remove else continue
     if next.place_of(piece) != change.place { return none }
     next.slots[Int(change.place)] = Slot {}
+    next.open_jobs.retain(job => job.kind == "fault" or job.owner != :place(change.place))
   }
 
   for change in edits {
     piece = change.install else continue
-    if next.place_of(piece) is not none or piece.model != change.place.accepts { return none }
+    if next.place_of(piece) is not none or not @fits(piece, change.place) { return none }
     if next.slots[Int(change.place)].piece is not none { return none }
-    next.slots[Int(change.place)] = Slot { piece, has_open_check: change.place.check is not none }
+    next.slots[Int(change.place)] = Slot { piece }
   }
 
   next
+}
+
+// Returns the kinds of job that a part gets when it's put in here.
+fn Model.checks_at(self, place: Place) -> List<Text> {
+  var kinds = List<Text>()
+  if @is_set(place, :has_check) { kinds.push("check") }
+  if @is_set(place, :needs_calibration) { kinds.push("calibration") }
+  kinds
 }
 
 fn Model.blockers(self, place: Place) -> List<Text> {
   slot = @slots[Int(place)]
   var found = List<Text>()
   if slot.piece is none {
-    found.push("empty_position")
-  } else if place.is_calibrated and not slot.is_calibrated {
-    found.append(["not_calibrated", "open_check"])
+    if not @is_set(place, :may_be_empty) { found.push("empty_position") }
+  } else if @is_set(place, :needs_calibration) {
+    if slot.calibration is none { found.push("not_calibrated") }
+    if slot.calibration is some(latest) and latest.end_day is some(end) and end <= @today {
+      found.push("calibration_expired {latest.id}")
+    }
   }
 
-  if slot.has_open_check { found.push("open_check") }
-  for work in @faults {
-    if work.blocks and @is_at(work, place) { found.push("open_fault {work.id}") }
+  for job in @open_jobs {
+    if not job.blocks or @whereabouts(job.owner) != place { continue }
+    found.push(if job.kind == "fault" { "open_fault {job.id}" } else { "open_check {job.id}" })
   }
 
-  for work in @overdue {
-    if @is_at(work, place) { found.push("overdue_schedule {work.id}") }
+  for schedule in @schedules {
+    if not schedule.blocks or schedule.is_retired or @today < schedule.due_day { continue }
+    if @whereabouts(schedule.owner) == place { found.push("overdue_schedule {schedule.id}") }
   }
 
   found.map(blocker => "{place.id} {blocker}")
 }
+
+// ## Acting on both
 
 fn Model.swap(edit self, edits: [Edit]) {
   reply = swap_parts(edits.map(change => {
@@ -111,8 +167,18 @@ fn Model.swap(edit self, edits: [Edit]) {
 
   _ = created(reply)
   self = next
-  for i, id in crew.ids(reply, "installed") {
-    @slots[reply.int_at("installed.{i}.position_id") - 1].installation = id
+
+  // Only the ids of the new records are taken from the reply.
+  var installed = 0, checks = 0
+  for change in edits {
+    if change.install is none { continue }
+    @slots[Int(change.place)].installation = reply.int_at("installed.{installed}.id")
+    installed += 1
+    for kind in @checks_at(change.place) {
+      id = reply.int_at("new_checks.{checks}.id")
+      @open_jobs.push(Job { id, kind, owner: :place(change.place) })
+      checks += 1
+    }
   }
 }
 
@@ -129,20 +195,63 @@ fn Model.move(edit self, piece: Piece, to: Place?) {
   if not edits.is_empty() { @swap(edits) }
 }
 
+fn Model.close(edit self, job: Job) {
+  is_allowed = job.kind != "calibration"
+  expect finish(job.id).status() == if is_allowed { 200 } else { 409 }
+  if is_allowed { @open_jobs.retain(other => other.id != job.id) }
+}
+
+fn Model.service(edit self, at: Int) {
+  edit schedule = @schedules[at]
+  expect crew.service(schedule.id).status() == if schedule.is_retired { 409 } else { 201 }
+  if not schedule.is_retired { schedule.due_day = @today + schedule.every.days }
+}
+
+fn Model.retire(edit self, at: Int) {
+  edit schedule = @schedules[at]
+  expect crew.retire(schedule.id).status() == if schedule.is_retired { 409 } else { 200 }
+  schedule.is_retired = true
+}
+
+fn Model.calibrate(edit self, place: Place, lasts: Span?) {
+  edit slot = @slots[Int(place)]
+  if slot.piece is none { return }
+  until = lasts.map(span => "{Clock.now() + 24h * span.days}")
+  id = created(calibrate(slot.installation, until))
+  slot.calibration = Calibration { id, end_day: lasts.map(span => @today + span.days) }
+  @open_jobs.retain(job => job.kind != "calibration" or job.owner != :place(place))
+}
+
 // Does every job and service that the server lists at this position, apart from a calibration.
 fn Model.finish_work(edit self, place: Place) {
-  open = admin().get("/jobs?state=open&at_position_id={place.id}")
-  for i, id in crew.ids(open, "items") {
-    if open.text_at("items.{i}.kind") != "calibration" { expect finish(id).status() == 200 }
+  jobs = @open_jobs.filter(job => @whereabouts(job.owner) == place)
+  expect crew.ids(admin().get("/jobs?state=open&at_position_id={place.id}"), "items")
+    == jobs.map(job => job.id)
+  for job in jobs { @close(job) }
+
+  here = @schedules.filter(one => not one.is_retired and @whereabouts(one.owner) == place)
+  ids = here.map(schedule => schedule.id)
+  expect crew.ids(admin().get("/schedules?at_position_id={place.id}"), "items") == ids
+  for at in 0..@schedules.size {
+    if ids.has(@schedules[at].id) { @service(at) }
+  }
+}
+
+fn Model.change(edit self, place: Place, setting: Setting, is_on: Bool) {
+  checks: List<Str> = if is_on { ["Test"] } else { [] }
+  models: List<Str> = if is_on { ["pump", "motor"] } else { [place.model] }
+  patch = match setting {
+    :has_check => json.object().put("checks", checks)
+    :takes_any_model => json.object().put("accepts", models)
+    :needs_calibration | :may_be_empty => json.object().put(setting.name, is_on)
   }
 
-  for id in crew.ids(admin().get("/schedules?at_position_id={place.id}"), "items") {
-    _ = created(admin().post("/schedules/{id}/services", `{}`))
-  }
-
-  @slots[Int(place)].has_open_check = false
-  @faults = @faults.filter(work => not @is_at(work, place))
-  @overdue = @overdue.filter(work => not @is_at(work, place))
+  var next = copy self
+  next.settings[(place, setting)] = is_on
+  is_allowed = not (@slots[Int(place)].piece is some(piece) and not next.fits(piece, place))
+  status = admin().patch("/positions/{place.id}", patch.finish()).status()
+  expect status == if is_allowed { 200 } else { 409 }
+  if is_allowed { self = next }
 }
 
 fn Owner.subject(self) -> (Text, Int) {
@@ -158,30 +267,37 @@ fn Model.act(edit self, action: Action) {
     :any_swap(first, second) => @swap([some(first), second].filter_map(change => change))
     :fault(owner, blocks) => {
       (subject, id) = owner.subject()
-      @faults.push(Work { id: new_fault(subject, id, blocks), owner, blocks })
+      @open_jobs.push(Job { id: new_fault(subject, id, blocks), kind: "fault", owner, blocks })
     }
-    :overdue_schedule(owner) => {
-      (subject, id) = owner.subject()
-      @overdue.push(Work {
-        id: new_schedule(subject, id, "2027-01-01T00:00:00Z"),
-        owner,
-        blocks: true,
-      })
+    :close(pick) => if not @open_jobs.is_empty() { @close(@open_jobs[pick % @open_jobs.size]) }
+    :schedule(owner, span, is_overdue, blocks) => {
+      (subject, subject_id) = owner.subject()
+      due_at: Str? = if is_overdue { "2027-03-01T09:00:00Z" } else { none }  // when day 0 began
+      id = new_schedule(subject, subject_id, due_at, blocks, span.days)
+      due_day = if is_overdue { 0 } else { @today + span.days }
+      @schedules.push(Schedule { id, owner, every: span, due_day, blocks })
     }
-    :calibrate(place) => if @slots[Int(place)].piece is not none {
-      _ = created(calibrate(@slots[Int(place)].installation))
-      @slots[Int(place)].is_calibrated = true
-    }
+    :service(pick) => @service(pick % @schedules.size)
+    :retire(pick) => @retire(pick % @schedules.size)
+    :calibrate(place, lasts) => @calibrate(place, lasts)
     :finish_work(place) => @finish_work(place)
+    :change(place, setting, is_on) => @change(place, setting, is_on)
+    :wait(span) => {
+      wait(24h * span.days)
+      @today += span.days
+    }
   }
 }
+
+// ## Comparing
 
 fn blockers_in(reply: Reply) -> List<Text> {
   List.filled_by(reply.int_at("blockers.size"), i => {
     reason = reply.text_at("blockers.{i}.reason")
     record = match reason {
-      "open_fault" => " {reply.int_at("blockers.{i}.job.id")}"
+      "open_fault" | "open_check" => " {reply.int_at("blockers.{i}.job.id")}"
       "overdue_schedule" => " {reply.int_at("blockers.{i}.schedule.id")}"
+      "calibration_expired" => " {reply.int_at("blockers.{i}.calibration.id")}"
       else => ""
     }
 
@@ -203,18 +319,26 @@ fn Model.compare(self) {
 fn set_up() -> Model {
   for name in ["Antu", "Yepun"] { _ = new_telescope(name) }
   for piece in Piece.all { _ = new_part(piece.model, piece.name) }
-  for place in Place.all {
-    titles: List<Str> = if place.check is some(title) { [title] } else { [] }
-    _ = new_position(place.telescope, place.name, place.accepts, titles, place.is_calibrated)
-  }
+  for place in Place.all { _ = new_position(place.telescope, place.name, place.model) }
 
   var model = Model { slots: List.filled(Place.all.size, Slot {}) }
-  for (piece, place) in [(Piece.pump_a, Place.cooler), (:motor, :drive), (:pump_b, :chiller)] {
-    for action in [Action.move(piece, place), :calibrate(place), :finish_work(place)] {
-      model.act(action)
-    }
-  }
+  actions: List<Action> = [
+    :change(:cooler, :has_check, true),
+    :change(:cooler, :needs_calibration, true),
+    :change(:drive, :needs_calibration, true),
+    :move(:pump_a, :cooler),
+    :move(:motor, :drive),
+    :move(:pump_b, :chiller),
+    :calibrate(:cooler, none),
+    :calibrate(:drive, :week),
+    :finish_work(:cooler),
+    :schedule(:piece(:pump_a), :two_days, false, true),
+    :schedule(:piece(:pump_a), :week, false, true),
+    :schedule(:place(:cooler), :week, false, true),
+  ]
 
+  for action in actions { model.act(action) }
+  expect Place.all.all(place => model.blockers(place).is_empty())
   model
 }
 
