@@ -2,6 +2,7 @@
 // each says. The model has no installations. It just wipes a position's slate at each removal.
 import json
 import keys
+import time
 import server/scenarios { Reply, wait }
 import ./crew {
   Move, admin, calibrate, created, finish, new_fault, new_part, new_position, new_schedule,
@@ -24,6 +25,8 @@ table Piece | id: Int | model: Str {
   pump_b    | 2       | "pump"
   motor     | 3       | "motor"
 }
+
+const day_0 = time.parse("2027-03-01T09:00:00Z") else panic("it's a valid time")
 
 // The model counts whole days. Requests take a moment too, so a deadline has passed on its day.
 table Span | days: Int {
@@ -128,6 +131,10 @@ fn Model.checks_at(self, place: Place) -> List<Text> {
   kinds
 }
 
+fn Model.has_expired(self, calibration: Calibration) -> Bool {
+  calibration.end_day is some(end) and end <= @today
+}
+
 fn Model.blockers(self, place: Place) -> List<Text> {
   slot = @slots[Int(place)]
   var found = List<Text>()
@@ -135,7 +142,7 @@ fn Model.blockers(self, place: Place) -> List<Text> {
     if not @is_set(place, :may_be_empty) { found.push("empty_position") }
   } else if @is_set(place, :needs_calibration) {
     if slot.calibration is none { found.push("not_calibrated") }
-    if slot.calibration is some(latest) and latest.end_day is some(end) and end <= @today {
+    if slot.calibration is some(latest) and @has_expired(latest) {
       found.push("calibration_expired {latest.id}")
     }
   }
@@ -166,7 +173,7 @@ fn Model.swap(edit self, edits: [Edit]) {
   }
 
   _ = created(reply)
-  self = next
+  before = replace(edit self, next)
 
   // Only the ids of the new records are taken from the reply.
   var installed = 0, checks = 0
@@ -180,6 +187,8 @@ fn Model.swap(edit self, edits: [Edit]) {
       checks += 1
     }
   }
+
+  @compare_report(before, edits, reply)
 }
 
 fn Model.move(edit self, piece: Piece, to: Place?) {
@@ -272,7 +281,7 @@ fn Model.act(edit self, action: Action) {
     :close(pick) => if not @open_jobs.is_empty() { @close(@open_jobs[pick % @open_jobs.size]) }
     :schedule(owner, span, is_overdue, blocks) => {
       (subject, subject_id) = owner.subject()
-      due_at: Str? = if is_overdue { "2027-03-01T09:00:00Z" } else { none }  // when day 0 began
+      due_at: Text? = if is_overdue { time.format(day_0) } else { none }
       id = new_schedule(subject, subject_id, due_at, blocks, span.days)
       due_day = if is_overdue { 0 } else { @today + span.days }
       @schedules.push(Schedule { id, owner, every: span, due_day, blocks })
@@ -305,7 +314,84 @@ fn blockers_in(reply: Reply) -> List<Text> {
   })
 }
 
-fn Model.compare(self) {
+// Returns some fields of each record in one of a reply's lists, with 0 for one that's left out.
+fn rows_in(reply: Reply, list: Str, fields: [Str]) -> List<Text> {
+  records = json.parse(reply.json_at(list))
+  List.filled_by(reply.int_at("{list}.size"), i => {
+    record = records.root().item(i)
+    fields
+      .map(field => record.at(field).as_text() else "{record.at(field).opt_int() else 0}")
+      .join(" ")
+  })
+}
+
+const job_fields: [Str] = ["id", "kind", "at_position_id", "at_telescope_id"]
+const schedule_fields: [Str] = ["id", "at_position_id", "at_telescope_id"]
+
+fn Model.location(self, owner: Owner) -> Text {
+  place = @whereabouts(owner) else return "0 0"
+  "{place.id} {place.telescope}"
+}
+
+fn Model.job_rows(self, is_wanted: fn(Job) -> Bool) -> List<Text> {
+  @open_jobs.filter(is_wanted).map(job => "{job.id} {job.kind} {@location(job.owner)}")
+}
+
+fn Model.schedule_rows(self, is_wanted: fn(Owner) -> Bool) -> List<Text> {
+  wanted = @schedules.filter(schedule => not schedule.is_retired and is_wanted(schedule.owner))
+  wanted.map(schedule => "{schedule.id} {@location(schedule.owner)}")
+}
+
+// Compares all of a swap's report. `self` is the model after the swap.
+fn Model.compare_report(self, before: Model, edits: [Edit], report: Reply) {
+  pairing = ["position_id", "part_id"]
+  expect rows_in(report, "removed", pairing).sorted()
+    == edits.filter_map(one => one.remove.map(piece => "{one.place.id} {piece.id}")).sorted()
+  expect rows_in(report, "installed", pairing)
+    == edits.filter_map(one => one.install.map(piece => "{one.place.id} {piece.id}"))
+
+  moved = edits.filter_map(one => one.remove) + edits.filter_map(one => one.install)
+  for (list, owners) in [
+    ("traveled", moved.map(piece => Owner.piece(piece))),
+    ("stayed", edits.map(one => Owner.place(one.place))),
+  ] {
+    expect rows_in(report, "{list}.jobs", job_fields)
+      == @job_rows(job => job.kind == "fault" and owners.has(job.owner))
+    expect rows_in(report, "{list}.schedules", schedule_fields)
+      == @schedule_rows(owner => owners.has(owner))
+  }
+
+  voided = edits.filter_map(one => before.slots[Int(one.place)].calibration?.id)
+  expect rows_in(report, "voided_calibrations", ["id", "status"])
+    == voided.sorted().map(id => "{id} voided")
+
+  canceled = before.open_jobs.filter(job => not @open_jobs.has(job))
+  expect rows_in(report, "canceled_checks", ["id", "state"])
+    == canceled.map(job => "{job.id} canceled")
+  expect rows_in(report, "new_checks", job_fields)
+    == @job_rows(job => not before.open_jobs.has(job))
+}
+
+// Readiness doesn't show what's in the store, or what doesn't block, so this compares the lists.
+fn Model.compare_lists(self) {
+  expect rows_in(admin().get("/parts"), "items", ["position_id"])
+    == Piece.all.map(piece => "{@place_of(piece)?.id else 0}")
+  expect rows_in(admin().get("/jobs?state=open"), "items", job_fields) == @job_rows(_ => true)
+
+  schedules = admin().get("/schedules")
+  expect rows_in(schedules, "items", schedule_fields) == @schedule_rows(_ => true)
+  for i, schedule in @schedules.filter(one => not one.is_retired) {
+    day = time.format(day_0 + 24h * schedule.due_day)
+    expect schedules.text_at("items.{i}.due_at").starts_with(day.first_bytes(10))
+  }
+
+  calibrations = rows_in(admin().get("/calibrations"), "items", ["id", "status"])
+  valid = @slots.filter_map(slot => slot.calibration).filter(one => not @has_expired(one))
+  expect calibrations.filter(row => row.ends_with("valid")).sorted()
+    == valid.map(one => "{one.id} valid").sorted()
+}
+
+fn Model.compare_readiness(self) {
   for telescope in 1..=2 {
     reply = admin().get("/telescopes/{telescope}/readiness")
     places = Place.all.filter(place => place.telescope == telescope)
@@ -348,7 +434,9 @@ test "the server agrees with a plain model of the spec" (actions: Actions) {
     var model = set_up()
     for action in actions {
       model.act(action)
-      model.compare()
+      model.compare_readiness()
     }
+
+    model.compare_lists()
   })
 }
