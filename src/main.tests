@@ -45,6 +45,7 @@ type Pick = Int where 0 <= it < 8
 type Action =
   | move(Piece, Place?)    // to a position or the store, with whatever removals that needs
   | any_swap(Edit, Edit?)  // which is seldom possible
+  | reseat_all             // which leaves checks open at several positions at once
   | fault(Owner, blocks: Bool)
   | close(Pick)
   | schedule(Owner, every: Span, is_overdue: Bool, blocks: Bool)
@@ -274,6 +275,13 @@ fn Model.act(edit self, action: Action) {
   match action {
     :move(piece, to) => @move(piece, to)
     :any_swap(first, second) => @swap([some(first), second].filter_map(change => change))
+    :reseat_all => {
+      edits = Piece.all.filter_map(piece => {
+        Edit { place: try @place_of(piece), remove: piece, install: piece }
+      })
+
+      if not edits.is_empty() { @swap(edits) }
+    }
     :fault(owner, blocks) => {
       (subject, id) = owner.subject()
       @open_jobs.push(Job { id: new_fault(subject, id, blocks), kind: "fault", owner, blocks })
