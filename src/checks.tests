@@ -1,4 +1,5 @@
 import keys
+import tasks
 import server/scenarios
 import ./crew {
   admin, created, exchange, finish, is_conflict, new_part, new_position, new_telescope, put_in,
@@ -38,5 +39,24 @@ test "a change to a position's checks applies to later installations" {
     expect admin().patch("/positions/{cooler}", `{"checks":["Leak test"]}`).status() == 200
     expect admin().get("/jobs").int_at("items.size") == 0
     expect swap_parts([exchange(cooler, a, a)]).text_at("new_checks.0.title") == "Leak test"
+  })
+}
+
+test "a check that's closed during a swap is done or canceled, and never counts for the new part" {
+  with_server(() => {
+    cooler = new_position(new_telescope("Antu"), "cooler", "pump", checks: ["Leak test"])
+    a = new_part("pump", "A")
+    _ = created(swap_parts([put_in(cooler, a)]))
+    replies = simulate(only: [], () => tasks.map_index(2, i => {
+      if i == 0 { finish(1) } else { swap_parts([exchange(cooler, a, a)]) }
+    }))
+
+    canceled = crew.ids(replies[1], "canceled_checks")
+    states = crew.texts(admin().get("/jobs"), "items", "state")
+    if is_conflict(replies[0], "not_open") {
+      expect canceled == [1] and states == ["canceled", "open"]
+    } else {
+      expect replies[0].status() == 200 and canceled.is_empty() and states == ["done", "open"]
+    }
   })
 }

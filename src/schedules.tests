@@ -1,4 +1,5 @@
 import keys
+import tasks
 import server/scenarios { wait }
 import ./crew {
   admin, created, is_conflict, new_part, new_position, new_schedule, new_telescope, put_in, service,
@@ -102,6 +103,23 @@ test "a retired schedule is kept, and takes no more services" {
     expect is_conflict(admin().post("/schedules/{id}/retire", ""), "retired")
     expect is_conflict(admin().post("/schedules/{id}/services", `{}`), "retired")
     expect listed("").is_empty() and listed("retired=true") == [id]
+  })
+}
+
+test "a service that races a retirement is logged exactly when it moves the due time" {
+  with_server(() => {
+    id = new_schedule("part_id", new_part("pump", "A"), "2027-01-01T00:00:00Z")
+    replies = simulate(only: [], () => tasks.map_index(2, i => {
+      if i == 0 { service(id) } else { crew.retire(id) }
+    }))
+
+    expect replies[1].text_at("due_at") == due_at(id)
+    logged = crew.ids(admin().get("/schedules/{id}/services"), "items")
+    if is_conflict(replies[0], "retired") {
+      expect logged.is_empty() and due_at(id).starts_with("2027-01-01")
+    } else {
+      expect logged == [created(replies[0])] and due_at(id).starts_with("2027-03-31")
+    }
   })
 }
 
