@@ -91,3 +91,18 @@ test "a calibration that races a swap never counts for the new installation" {
     expect crew.ids(admin().get("/jobs?state=open"), "items") == [2]
   })
 }
+
+test "calibrations are listed by their position or their part" {
+  with_server(() => {
+    (drive, motor, first) = set_up()
+    spare = new_part("motor", "N")
+    rotator = new_position(1, "rotator", "motor")
+    _ = created(calibrate(first))
+    report = swap_parts([exchange(drive, motor, spare), put_in(rotator, motor)])
+    for id in crew.ids(report, "installed") { _ = created(calibrate(id)) }
+
+    for (query, expected) in [("position_id={drive}", [1, 2]), ("part_id={motor}", [1, 3])] {
+      expect crew.ids(admin().get("/calibrations?{query}"), "items") == expected
+    }
+  })
+}

@@ -1,3 +1,4 @@
+import json
 import keys
 import server/scenarios
 import ./crew {
@@ -56,6 +57,36 @@ test "a fault is about exactly one part or position that exists" {
       (`{"position_id":1}`, 404),
     ] {
       expect admin().post("/faults", `{"title":"Rattles","about":` + about + "}").status() == status
+    }
+  })
+}
+
+test "a fault past the first page is on the next, and readiness lists them all" {
+  with_server(() => {
+    antu = new_telescope("Antu")
+    cooler = new_position(antu, "cooler", "pump")
+    faults = List.filled_by(101, _ => new_fault("position_id", cooler))
+    first = admin().get("/jobs?state=open")
+    expect crew.ids(first, "items") == faults[..100]
+    expect open_jobs("after={first.text_at("next").percent_encode()}") == faults[100..]
+    expect admin().get("/telescopes/{antu}/readiness").int_at("blockers.size") == 1 + faults.size
+  })
+}
+
+test "a title has 1 to 100 characters with no space at either end, and a note up to 4,000" {
+  with_server(() => {
+    about = json.object().put("part_id", new_part("pump", "A"))
+    for (title, note, status) in [
+      ("ñ".repeat(100), "ñ".repeat(4000), 201),
+      ("ñ".repeat(101), "", 400),
+      ("", "", 400),
+      (" Rattles", "", 400),
+      ("Rattles\u{a0}", "", 400),
+      ("Rat\u{0}tles", "", 400),
+      ("Rattles", "ñ".repeat(4001), 400),
+    ] {
+      fault = json.object().object("about", about).put("title", title).put("note", note)
+      expect admin().post("/faults", fault.finish()).status() == status
     }
   })
 }

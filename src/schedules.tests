@@ -24,6 +24,7 @@ test "a part's schedule travels with its due time, and a position's stays" {
     expect crew.ids(report, "traveled.schedules") == [oil]
     expect crew.ids(report, "stayed.schedules") == [bolts]
     expect listed("at_telescope_id={yepun}") == [oil] and listed("at_position_id={here}") == [bolts]
+    expect listed("at_telescope_id={antu}") == [bolts]
     expect listed("part_id={a}") == [oil] and due_at(oil) == before
   })
 }
@@ -133,5 +134,26 @@ test "a due time at either end of the calendar reads back, and one beyond it is 
     ancient =
       `{"about":{"part_id":1},"title":"Oil","every_days":1,"due_at":"-010000-01-01T00:00:00Z"}`
     expect admin().post("/schedules", ancient).status() == 400
+  })
+}
+
+test "a schedule is about one part or position that exists, and repeats in 1 to 36,500 days" {
+  with_server(() => {
+    _ = new_part("pump", "A")
+    for (about, every_days, status) in [
+      (`{}`, 1, 400),
+      (`{"part_id":1,"position_id":1}`, 1, 400),
+      (`{"installation_id":1}`, 1, 400),
+      (`{"part_id":2}`, 1, 404),
+      (`{"position_id":1}`, 1, 404),
+      (`{"part_id":1}`, 0, 400),
+      (`{"part_id":1}`, 36_501, 400),
+    ] {
+      body = "\{\"title\":\"Oil\",\"about\":{about},\"every_days\":{every_days}}"
+      expect admin().post("/schedules", body).status() == status
+    }
+
+    expect service(1).status() == 404 and crew.retire(1).status() == 404
+    expect listed("").is_empty()
   })
 }

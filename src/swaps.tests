@@ -44,8 +44,10 @@ test "an impossible swap is refused whole" {
     expect is_conflict(swap_parts([put_in(yepun, a)]), "in_use")
     expect is_conflict(swap_parts([put_in(yepun, b), take_out(antu, b)]), "not_there")
     expect is_conflict(swap_parts([take_out(antu, a), put_in(yepun, motor)]), "incompatible")
-    expect swap_parts([exchange(antu, a, b), put_in(yepun, b)]).text_at("code") == "part_repeated"
-    expect swap_parts([take_out(antu, a), put_in(antu, b)]).text_at("code") == "position_repeated"
+    part_twice = swap_parts([exchange(antu, a, b), put_in(yepun, b)])
+    expect part_twice.status() == 400 and part_twice.text_at("code") == "part_repeated"
+    position_twice = swap_parts([take_out(antu, a), put_in(antu, b)])
+    expect position_twice.status() == 400 and position_twice.text_at("code") == "position_repeated"
     expect swap_parts([take_out(antu, a), put_in(yepun, 99)]).status() == 404
     expect swap_parts([take_out(antu, a), put_in(99, a)]).status() == 404
     expect swap_parts([]).status() == 400
