@@ -17,13 +17,15 @@
 3. A calibration stops counting once its part is removed, even if the part comes back.
 4. Every part that's put in gets the checks that its position needs.
 5. A telescope is never called ready while something blocks it, and the operator is told every
-   blocking record, with its reason.
+   blocking record, once, with its reason.
 6. A swap is recorded whole or not at all, and only if it matches where the parts really were.
 
 ## Other rules
 - A swap takes effect when it's recorded. It can't be backdated or undone, and a mistake is put right
   by another swap, which needs its own checks and calibration.
 - A part that's taken out and put straight back loses its calibration, like any other.
+- A swap's report lists the open faults and unretired schedules of every part that it removes or
+  installs, and of every position that it names. It lists only the latest calibration as voided.
 - A fault that was filed against the wrong part or position is closed and reported again.
 - A job of the kind `calibration` is closed only by recording a calibration. Until then, readiness
   lists both that job and the position that isn't calibrated.
@@ -33,6 +35,8 @@
 - A calibration expires, and a schedule is overdue, at the very instant given.
 - A schedule is next due `every_days` × 24 hours after its latest service was recorded, or after it
   was created if it was given no `due_at`. A part's schedule keeps running in the store.
+- A service moves only its own schedule's due time, and nothing else moves it. A retired schedule
+  never blocks, and takes no more services.
 - An empty position blocks unless it `may_be_empty`. Its own faults and schedules block either way.
 - A change to a position's `checks` applies to later installations. One to `needs_calibration` or
   `may_be_empty` affects readiness at once, but opens and closes no job.

@@ -89,18 +89,39 @@ To retry a write safely, send it with an `idempotency-key` header. `GET /healthz
 **Proved,** of the functions that decide, for any records that they're given:
 - A swap is accepted exactly when each removed part was where it says, each installed part is
   compatible and free, its position is free, and nothing is listed twice. An accepted swap never
-  leaves a part in two positions, or two parts in one.
+  leaves a part in two positions, or two parts in one. The reason for a refusal is true of the part
+  and the position that it names, though any true reason may be the one that's chosen.
+- Only accepted changes reach the code that saves a swap, and a swap never writes a schedule or a
+  calibration.
 - A telescope is ready exactly when it has positions and nothing blocks them. Otherwise the blockers
-  are all those that apply, and no others. A part's faults and schedules count at the position that
-  holds it now, and a position's count there whatever it holds.
+  are all those that apply, and no others, and none is repeated unless a record was loaded twice. A
+  part's faults and schedules count at the position that holds it now, and a position's count there
+  whatever it holds.
+- The reply that's made from that verdict has the same `ready`, and each blocker's position, reason
+  and record.
 - A calibration counts only for the installation that it was made in, and never once it's marked void.
 - The checks chosen for a new installation are its position's, with a calibration if that's needed.
 
-**Checked by the database on every write:** parts and positions are one to one and compatible, an
-installation that has ended never resumes, a calibration is never edited, a fault is never deleted,
-canceled or moved to another part or position, and no check stays open after its part is removed.
+The proofs stop at the SQL. They don't show that the right records are loaded, or that a statement
+saves what was decided. Nor do they cover a message's wording, a refusal's status and code, or JSON.
 
-**Only tested:** the SQL that loads those records and saves the decisions, including the voiding of
-calibrations and the creation of checks; the replies and lists; due dates; roles; and that a swap is
-saved whole, and once, despite races, crashes and retries. Generated work is compared with a plain
-model of the spec, and test/largest.py runs the largest requests on two copies of the built server.
+**Checked by the database** on every insert, update and delete, whoever sends it:
+- Parts and positions are one to one and compatible, and an installation that has ended never resumes.
+- No job, schedule, calibration, installation or position is deleted.
+- A fault or a schedule never moves to another part or position, nor a position to another telescope.
+  A fault is never canceled, and a calibration is never edited.
+- A new installation has an open, blocking job for each of its position's checks, and for its
+  calibration if it needs one. Those are canceled only once the part is removed, and none stays open
+  after that. A job to calibrate is done only if its installation has a calibration.
+- A schedule's due time moves only when a service of that schedule is saved with it.
+
+**Only tested:** the SQL that loads those records and saves the decisions, including which
+calibrations are void or superseded, and that a swap closes no fault; a swap's report and the lists;
+how far a service moves a due time; roles and limits; and that a swap is saved whole, and once,
+despite races, crashes and retries.
+- src/main.tests runs generated swaps, faults, services, retirements, calibrations, changes to
+  positions and waits, on the server and on a plain model of the spec with three positions and three
+  parts. It compares readiness after each step, each swap's report, and the lists at the end.
+- src/access.tests tries the routes as each role, and sends generated requests in search of a 500.
+- The simulations try a sample of the possible crashes and orders, and not all of them.
+- test/largest.py runs the largest requests on two copies of the built server.
