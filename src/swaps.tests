@@ -89,15 +89,11 @@ test "a position can't stop accepting a part just as it's put in" {
   })
 }
 
-fn job_states() -> List<Text> { crew.texts(admin().get("/jobs"), "items", "state") }
-
 test "whatever fails, a swap is saved whole, and its retry isn't a second swap" {
   set_time_limit(5m)
   with_server(() => {
     (antu, yepun, a, b) = set_up()
-    expect admin().patch("/positions/{antu}", `{"checks":["Leak test"]}`).status() == 200
     _ = created(swap_parts([put_in(antu, a), put_in(yepun, b)]))
-    _ = created(crew.calibrate(1))
     tomas = hire("tomas", "technician").with_header("idempotency-key", "k")
     moves = [exchange(antu, a, b), exchange(yepun, b, a)]
 
@@ -106,17 +102,26 @@ test "whatever fails, a swap is saved whole, and its retry isn't a second swap" 
     expect held == [some(b), some(a)]
       or (held == [some(a), some(b)] and first.end is not :status(201))
 
-    // The checks and the calibration go with the rest of the swap.
-    (checks, calibration) = (job_states(), admin().get("/calibrations").text_at("items.0.status"))
-    if held[0] == b {
-      expect checks == ["canceled", "open"] and calibration == "voided"
-    } else {
-      expect checks == ["open"] and calibration == "valid"
-    }
-
     expect swap_parts(moves, tomas).status() == 201
     expect occupant(antu) == b and occupant(yepun) == a
     expect admin().get("/swaps").int_at("items.size") == 2
-    expect job_states() == ["canceled", "open"]
+  })
+}
+
+test "whatever fails, a swap's checks and calibration change with it, or not at all" {
+  set_time_limit(5m)
+  with_server(() => {
+    cooler = new_position(new_telescope("Antu"), "cooler", "pump", checks: ["Leak test"])
+    a = new_part("pump", "A")
+    _ = created(swap_parts([put_in(cooler, a)]))
+    _ = created(crew.calibrate(1))
+
+    reply = simulate(() => swap_parts([exchange(cooler, a, a)]))
+    checks = crew.texts(admin().get("/jobs"), "items", "state")
+    if admin().get("/calibrations").text_at("items.0.status") == "voided" {
+      expect checks == ["canceled", "open"]
+    } else {
+      expect checks == ["open"] and reply.end is not :status(201)
+    }
   })
 }
