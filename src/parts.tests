@@ -1,3 +1,4 @@
+import json
 import keys
 import server/scenarios
 import ./crew { admin, created, hire, is_conflict, new_part, with_server }
@@ -38,5 +39,21 @@ test "an admin corrects a mistyped part, unless its position would no longer acc
     expect admin().patch("/parts/{id}", `{"model":"motor"}`).status() == 409
     expect admin().patch("/parts/{id}", `{"serial":"a-2"}`).status() == 409
     expect admin().patch("/parts/99", `{}`).status() == 404
+  })
+}
+
+// Some keyboards type an accent as a character of its own, and pasted text brings invisible ones.
+test "a part isn't registered again under text that looks the same" {
+  (model, serial) = each(
+    ("Bomba de vaci\u{301}o", "A-17"),
+    ("Bomba de vacío", "\u{feff}A-17"),
+    ("Bomba\u{a0}de vacío", "A-17"),
+  )
+
+  with_server(() => {
+    id = new_part("Bomba de vacío", "A-17")
+    again = json.object().put("model", model).put("serial", serial).finish()
+    expect is_conflict(admin().post("/parts", again), "serial_taken")
+    expect crew.ids(admin().get("/parts?serial={serial.percent_encode()}"), "items") == [id]
   })
 }
