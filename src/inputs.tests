@@ -1,0 +1,73 @@
+// Tries each route that reads one kind of value, with many ways of writing that value.
+import json
+import keys
+import unicode
+import server/scenarios
+import ./crew { admin, new_part, new_position, new_telescope, with_server }
+
+with scenarios, Keys, keys.KeyChecks = crew.test_keys()
+
+// ## Names
+
+// Each list has ways to type or paste one name. A person can tell any two lists apart.
+fn spellings() -> List<List<Text>> {
+  chars = List.filled_by(0xe1000, code => Char.of(u32(code))).filter_map(char => char)
+  invisible = chars.filter(char => unicode.is_default_ignorable(char)).map(char => "{char}")
+  [
+    ["Nandu", "NANDU", "\u{ff2e}andu"],
+    ["Ñandu", "ñandu", "N\u{303}andu", "n\u{303}andu"],
+    ["Ñandú", "ÑANDÚ", "N\u{303}andu\u{301}", "Ñandu\u{200d}\u{301}"],
+    ["5 \u{b5}m", "5 \u{3bc}m"],
+    ["A-17", "\u{feff}A-17", "A-17 \u{200b}"],
+    ["A 17", "A \u{200b} 17"] + chars.filter(char => char.is_space()).map(char => "A {char}17"),
+    ["A17"] + invisible.chunks(97).map(some_of_them => "A{some_of_them.join("")}17"),
+  ]
+}
+
+// Where a name can be given. The last three correct a record that's there already.
+type Use = telescope | position | model | serial | new_name | new_model | new_serial
+
+// Returns true if the name was accepted, and false if it's taken. Each `turn` is another number.
+fn Use.accepts(self, name: Str, turn: Int) -> Bool {
+  setup = json.object().put("accepts", ["pump"]).put("needs_calibration", false)
+  reply = match self {
+    :telescope => admin().post("/telescopes", with_name("name", name))
+    :position => admin().post("/telescopes/1/positions", setup.put("name", name).finish())
+    :model => admin().post("/parts", json.object().put("model", name).put("serial", "A").finish())
+    :serial => admin().post("/parts", json.object().put("model", "P").put("serial", name).finish())
+    :new_name =>
+      admin().patch("/positions/{new_position(1, "{turn}", "pump")}", with_name("name", name))
+    :new_model => admin().patch("/parts/{new_part("{turn}", "A")}", with_name("model", name))
+    :new_serial => admin().patch("/parts/{new_part("P", "{turn}")}", with_name("serial", name))
+  }
+
+  expect reply.status() is 200 | 201 | 409
+  reply.status() != 409
+}
+
+fn with_name(field: Str, name: Str) -> Text { json.object().put(field, name).finish() }
+
+test "a name is taken exactly when it reads the same as another, however each was typed" {
+  set_time_limit(2m)
+  use = each(Use.all)
+  with_server(() => {
+    _ = new_telescope("Antu")
+    var turn = 0
+    for names in spellings() {
+      for at, name in names {
+        turn += 1
+        expect use.accepts(name, turn) == (at == 0)
+      }
+    }
+  })
+}
+
+test "a part is found by any serial number that reads the same as its own, and by no other" {
+  with_server(() => {
+    for (id, names) in spellings().map(names => (new_part("pump", names[1]), copy names)) {
+      for name in names {
+        expect crew.ids(admin().get("/parts?serial={name.percent_encode()}"), "items") == [id]
+      }
+    }
+  })
+}
