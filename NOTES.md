@@ -41,8 +41,11 @@
 - A change to a position's `checks` applies to later installations. One to `needs_calibration` or
   `may_be_empty` affects readiness at once, but opens and closes no job.
 - A change to `accepts`, or to a part's model, is refused if an installed part would no longer fit.
-- A position accepts a model by its exact spelling. Case is ignored in refusing a second telescope of
-  one name, a second position of one name on a telescope, or a second part of one model and serial.
+- A position accepts a model by its exact spelling, and `/parts?model=` finds it by that too.
+- A second telescope of one name, a second position of one name on a telescope, or a second part of
+  one model and serial is refused if it reads the same. That ignores case, invisible characters, the
+  kind and number of spaces between words, and how a letter was typed. Accents count. `/parts?serial=`
+  compares in the same way. A duplicate that an earlier release let in ends in `(duplicate N)`.
 - Nothing is deleted. A scrapped part stays in the store, and a disused position is set to
   `may_be_empty`.
 - ADMIN_TOKEN signs in as account 1, and is revoked only by changing that setting.

@@ -20,7 +20,8 @@ Postgres 14 or later has to be installed.
 
 For production, `stet release` builds it in out/. It reads DATABASE_URL and ADMIN_TOKEN, and
 optionally HOST, PORT and HOSTS (the names that it answers to). It creates its own tables, and
-several copies can share a database.
+several copies can share a database. Create that with the encoding UTF8 and a UTF-8 locale, since
+under the plain C locale Postgres doesn't know that Ñ and ñ are one letter.
 
 In a shell with the same ADMIN_TOKEN, this brings a telescope to ready, and then reseats its pump:
 

@@ -52,6 +52,10 @@ pub fn account_id(caller: Crew) -> Int {
 
 // ## Tables
 
+// Statements may call this function of the database's. It reads no table.
+pub const functions = tables.views_and_functions(["name_key"])
+pub fn allow_functions() { tables.any_views_and_functions() }
+
 pub type Accounts {}
 
 Accounts is tables.OfMember {

@@ -2,12 +2,14 @@
 import server/db
 import server/db_rules
 import server/idempotency_sql
+import ./access
 
 pub type Migrations {}
 
 // At startup the server runs any of these that it hasn't run before. To change a table, add a step
 // at the end, and never edit one that has run.
 pub Migrations is db.Schema {
+  plain = access.functions
   steps = [
     // Another app has another id, so neither starts on the other's database. Only change it if you
     // copy this project to begin a new app.
@@ -243,6 +245,49 @@ pub Migrations is db.Schema {
       """
         old.kind <> 'calibration' or new.state = 'canceled'
           or exists (select 1 from calibration where installation_id = old.installation_id)
+        """,
+    ),
+    // Two names have the same key if they read the same. It ignores invisible characters (Unicode's
+    // default ignorables), how an accent was typed, the kind and number of spaces, and case.
+    db.step(
+      "create_name_key",
+      """
+        create function name_key(name text) returns text language sql immutable strict
+        return lower(btrim(regexp_replace(
+          normalize(regexp_replace(name,
+            '[\\u00ad\\u034f\\u061c\\u115f\\u1160\\u17b4\\u17b5\\u180b-\\u180f\\u200b-\\u200f'
+              || '\\u202a-\\u202e\\u2060-\\u206f\\u3164\\ufe00-\\ufe0f\\ufeff\\uffa0\\ufff0-\\ufff8'
+              || '\\U0001bca0-\\U0001bca3\\U0001d173-\\U0001d17a\\U000e0000-\\U000e0fff]',
+            '', 'g'), nfkc),
+          '[ \\u0009-\\u000d\\u0085\\u1680\\u2028\\u2029]+', ' ', 'g')))
+        """,
+    ),
+    // These three mark any duplicates that are stored already, which would stop the new index.
+    db.step(
+      "key_telescope_name",
+      """
+        update telescope set name = left(name, 68) || ' (duplicate ' || id || ')'
+          where id not in (select min(id) from telescope group by name_key(name));
+        drop index telescope_name;
+        create unique index telescope_name on telescope (name_key(name))
+        """,
+    ),
+    db.step(
+      "key_position_name",
+      """
+        update position set name = left(name, 68) || ' (duplicate ' || id || ')'
+          where id not in (select min(id) from position group by telescope_id, name_key(name));
+        drop index position_name;
+        create unique index position_name on position (telescope_id, name_key(name))
+        """,
+    ),
+    db.step(
+      "key_part_serial",
+      """
+        update part set serial = left(serial, 68) || ' (duplicate ' || id || ')'
+          where id not in (select min(id) from part group by name_key(serial), name_key(model));
+        drop index part_serial;
+        create unique index part_serial on part (name_key(serial), name_key(model))
         """,
     ),
   ]

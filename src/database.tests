@@ -3,7 +3,11 @@ import keys
 import sql
 import server/scenarios { wait }
 import server/test_db
-import ./crew { created, new_part, new_position, new_telescope, put_in, swap_parts, with_server }
+import ./database
+import ./main
+import ./crew {
+  admin, created, new_part, new_position, new_telescope, put_in, swap_parts, with_server,
+}
 
 with scenarios, Keys, keys.KeyChecks = crew.test_keys()
 
@@ -156,5 +160,37 @@ test "the database won't delete a calibration, which would put the one before it
     _ = created(crew.calibrate(1))
     latest = created(crew.calibrate(1, until: "2027-03-01T10:00:00Z"))
     expect breaks("calibration_is_kept", "delete from calibration where id = {latest}")
+  })
+}
+
+// Runs a scene on a database that had these rows when only the first 28 migrations had been run.
+fn with_old_rows(inserts: [Sql], scene: fn()) {
+  test_db.run(main.main, database.Migrations.steps[..28], inserts: inserts, scene)
+}
+
+test "duplicates that an earlier release let in are marked, and keep their records" {
+  inserts: List<Sql> = [
+    "insert into telescope (name) values ('Ñ'), ('N\u{303}'), ('N')",
+    """
+      insert into position (telescope_id, name, accepts, checks, needs_calibration, may_be_empty)
+      select telescope_id, name, array['pump'], array['Leak test'], false, false
+      from (values (1, 'a b'), (1, 'a  b'), (2, 'a  b')) given (telescope_id, name)
+      """,
+    """
+      insert into part (model, serial)
+      values ('pump', 'A'), ('pump', 'A' || repeat('\u{200b}', 99)), ('fan', 'A')
+      """,
+    "insert into job (title, part_id, blocks, opened_by) values ('Rattles', 2, true, 1)",
+  ]
+
+  with_old_rows(inserts, () => {
+    names =
+      ["/telescopes", "/positions"].map(path => crew.texts(admin().get(path), "items", "name"))
+    expect names[0] == ["Ñ", "N\u{303} (duplicate 2)", "N"]
+    expect names[1] == ["a b", "a  b (duplicate 2)", "a  b"]
+    expect crew.ids(admin().get("/parts?serial=A"), "items") == [1, 3]
+    expect crew.ids(admin().get("/parts?serial=A%20(duplicate%202)"), "items") == [2]
+    expect crew.ids(admin().get("/jobs?part_id=2"), "items") == [1]
+    expect admin().patch("/parts/2", `{"serial":"B"}`).status() == 200
   })
 }

@@ -31,7 +31,7 @@ data Filter is http.Query { model: Text? = none, serial: Text? = none, in_store:
 fn list_parts(_: Crew, filter: Filter, paging: Paging) -> Page<Part> {
   var found = rows()
   if filter.model is some(model) { found = found.where("model = {model}") }
-  if filter.serial is some(serial) { found = found.where("lower(serial) = lower({serial})") }
+  if filter.serial is some(serial) { found = found.where("name_key(serial) = name_key({serial})") }
   if filter.in_store is some(wanted) { found = found.where("(position_id is null) = {wanted}") }
   db.page<Part>(found, "id", paging.page())
 }
