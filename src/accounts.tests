@@ -1,6 +1,6 @@
 import keys
 import server/scenarios { anonymous }
-import ./crew { admin, hire, with_server }
+import ./crew { admin, hire, is_conflict, with_server }
 
 with scenarios, Keys, keys.KeyChecks = crew.test_keys()
 
@@ -22,5 +22,12 @@ test "a revoked token stops working, and its account stays" {
     expect olga.get("/telescopes").status() == 401
     expect admin().get("/accounts").json_at("items.1") == `{"id":2,"name":"olga","role":"operator"}`
     expect admin().delete("/accounts/3/token").status() == 404
+  })
+}
+
+test "account 1 has no token but ADMIN_TOKEN, and doesn't pretend to replace or revoke that" {
+  with_server(() => {
+    expect is_conflict(admin().delete("/accounts/1/token"), "token_is_a_setting")
+    expect is_conflict(admin().post("/accounts/1/token", ""), "token_is_a_setting")
   })
 }
