@@ -31,3 +31,17 @@ test "account 1 has no token but ADMIN_TOKEN, and doesn't pretend to replace or 
     expect is_conflict(admin().post("/accounts/1/token", ""), "token_is_a_setting")
   })
 }
+
+test "for every account, the old token ends exactly when the reply says so, and no other does" {
+  with_server(() => {
+    people = [admin()] + ["operator", "technician", "admin"].map(role => hire(role, role))
+    (at, is_replaced) = (each(0..people.size), each(true, false))
+    path = "/accounts/{at + 1}/token"
+    reply = if is_replaced { admin().post(path, "") } else { admin().delete(path) }
+
+    for whose, person in people {
+      has_ended = whose == at and reply.status() < 300
+      expect person.get("/telescopes").status() == if has_ended { 401 } else { 200 }
+    }
+  })
+}
