@@ -48,7 +48,8 @@
   compares in the same way. A duplicate that an earlier release let in ends in `(duplicate N)`.
 - Nothing is deleted. A scrapped part stays in the store, and a disused position is set to
   `may_be_empty`.
-- ADMIN_TOKEN signs in as account 1, and is revoked only by changing that setting.
+- ADMIN_TOKEN signs in as account 1, and is revoked only by changing that setting. That account has
+  no other token, and a request to replace or revoke its token gets 409.
 - Names and titles have 1 to 100 characters, with no space at either end, and notes have up to 4,000.
   A swap has up to 100 changes, a position up to 50 models and 50 checks, a schedule's interval up to
   36,500 days, and a request's body up to 64 KiB.

@@ -57,7 +57,7 @@ Requests carry a bearer token, and bodies are JSON. A field marked `?` may be le
 | `POST /telescopes/:id/positions` | admin | `name`, `accepts` (models), `needs_calibration`, `checks?` (titles), `may_be_empty?` |
 | `PATCH /positions/:id` | admin | Any of those |
 | `GET /accounts`, `POST /accounts` | admin | `name`, `role` |
-| `POST` or `DELETE /accounts/:id/token` | admin | This replaces or revokes the account's token |
+| `POST` or `DELETE /accounts/:id/token` | admin | This replaces or revokes the account's token. Account 1's is ADMIN_TOKEN, so it gets 409 |
 
 `about` is `{"part_id": N}` or `{"position_id": N}`, and times are in RFC 3339.
 

@@ -290,5 +290,14 @@ pub Migrations is db.Schema {
         create unique index part_serial on part (name_key(serial), name_key(model))
         """,
     ),
+    // A second token for account 1 would outlast a change of ADMIN_TOKEN.
+    db.step(
+      "admin_token_is_a_setting",
+      """
+        update account set token_hash = null where id = 1;
+        alter table account
+          add constraint admin_token_is_a_setting check (id <> 1 or token_hash is null)
+        """,
+    ),
   ]
 }

@@ -194,3 +194,15 @@ test "duplicates that an earlier release let in are marked, and keep their recor
     expect admin().patch("/parts/2", `{"serial":"B"}`).status() == 200
   })
 }
+
+test "the database keeps no token for account 1, even one that an earlier release gave it" {
+  inserts: List<Sql> = [
+    "insert into account (name, role) values ('ana', 'admin')",
+    "update account set token_hash = int8send(id)",
+  ]
+
+  with_old_rows(inserts, () => {
+    expect test_db.rows("select id from account where token_hash is not null") == [["2"]]
+    expect breaks("admin_token_is_a_setting", "update account set token_hash = int8send(id)")
+  })
+}
