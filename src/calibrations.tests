@@ -106,3 +106,11 @@ test "calibrations are listed by their position or their part" {
     }
   })
 }
+
+// Many programs write "never" as the last second of 9999, in their own time zone.
+test "a calibration can't last until a time that its reply couldn't give in RFC 3339" {
+  with_server(() => {
+    (_, _, installation) = set_up()
+    expect calibrate(installation, until: "9999-12-31T23:59:59-03:00").status() == 400
+  })
+}
