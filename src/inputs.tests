@@ -2,7 +2,7 @@
 import json
 import keys
 import unicode
-import server/scenarios
+import server/scenarios { Reply }
 import ./crew { admin, new_part, new_position, new_telescope, with_server }
 
 with scenarios, Keys, keys.KeyChecks = crew.test_keys()
@@ -67,6 +67,46 @@ test "a part is found by any serial number that reads the same as its own, and b
     for (id, names) in spellings().map(names => (new_part("pump", names[1]), copy names)) {
       for name in names {
         expect crew.ids(admin().get("/parts?serial={name.percent_encode()}"), "items") == [id]
+      }
+    }
+  })
+}
+
+// ## Times
+
+type Deadline = due_at | valid_until
+
+fn Deadline.enter(self, at: Str) -> Reply {
+  if self == :valid_until { return crew.calibrate(1, until: at) }
+  schedule = json.object().object("about", json.object().put("part_id", 1)).put("title", "Oil")
+  admin().post("/schedules", schedule.put("every_days", 1).put("due_at", at).finish())
+}
+
+// Each has the same instant in UTC, or none if RFC 3339 has no year for that.
+const times: List<(Text, Text?)> = [
+  ("-000001-06-01T00:00:00Z", none),
+  ("0000-01-01T00:59:59.999999+01:00", none),
+  ("0000-01-01T01:00:00+01:00", "0000-01-01T00:00:00.000Z"),
+  ("2028-02-29T22:00:00-03:00", "2028-03-01T01:00:00.000Z"),
+  ("9999-12-31T23:59:59+14:00", "9999-12-31T09:59:59.000Z"),
+  ("9999-12-31T20:59:59.9999999-03:00", "9999-12-31T23:59:59.999999Z"),
+  ("9999-12-31T21:00:00-03:00", none),
+  ("9999-12-31T23:59:60Z", none),
+  ("+010000-01-01T00:00:00Z", none),
+]
+
+test "a time is either shown in RFC 3339 as the same instant, or refused" {
+  deadline = each(Deadline.all)
+  with_server(() => {
+    cooler = new_position(new_telescope("Antu"), "cooler", "pump")
+    _ = crew.created(crew.swap_parts([crew.put_in(cooler, new_part("pump", "A"))]))
+    for (sent, shown) in times {
+      reply = deadline.enter(sent)
+      has_expired = deadline == :valid_until and sent < "2027"
+      if shown is some(in_utc) and not has_expired {
+        expect reply.text_at(deadline.name) == in_utc
+      } else {
+        expect reply.status() == 400
       }
     }
   })
