@@ -52,4 +52,4 @@
   no other token, and a request to replace or revoke its token gets 409.
 - Names and titles have 1 to 100 characters, with no space at either end, and notes have up to 4,000.
   A swap has up to 100 changes, a position up to 50 models and 50 checks, a schedule's interval up to
-  36,500 days, and a request's body up to 64 KiB.
+  36,500 days, and a request's body up to 64 KiB. A time has to fall in the years 0 to 9999 in UTC.

@@ -10,7 +10,7 @@ import server/row
 import server/verbs { Verbs }
 import ./access { CalibrationId, Crew, InstallationId, PartId, PositionId, SwapId, Technician }
 import ./checks
-import ./inputs { Note, Paging }
+import ./inputs { Deadline, Note, Paging }
 
 pub fn add_routes(edit router: http.Router<Text>) {
   router.read("GET /calibrations", list_calibrations)
@@ -87,7 +87,7 @@ fn list_calibrations(_: Crew, filter: Filter, paging: Paging) -> Page<View> {
 data NewCalibration is Json {
   installation_id: InstallationId,
   note: Note = "",
-  valid_until: Moment? = none,
+  valid_until: Deadline? = none,
 }
 
 fn record_calibration(technician: Technician, edit tx: Tx, new: NewCalibration) -> Created<View> {

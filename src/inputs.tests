@@ -74,9 +74,9 @@ test "a part is found by any serial number that reads the same as its own, and b
 
 // ## Times
 
-type Deadline = due_at | valid_until
+type TimeField = due_at | valid_until
 
-fn Deadline.enter(self, at: Str) -> Reply {
+fn TimeField.enter(self, at: Str) -> Reply {
   if self == :valid_until { return crew.calibrate(1, until: at) }
   schedule = json.object().object("about", json.object().put("part_id", 1)).put("title", "Oil")
   admin().post("/schedules", schedule.put("every_days", 1).put("due_at", at).finish())
@@ -96,15 +96,15 @@ const times: List<(Text, Text?)> = [
 ]
 
 test "a time is either shown in RFC 3339 as the same instant, or refused" {
-  deadline = each(Deadline.all)
+  field = each(TimeField.all)
   with_server(() => {
     cooler = new_position(new_telescope("Antu"), "cooler", "pump")
     _ = crew.created(crew.swap_parts([crew.put_in(cooler, new_part("pump", "A"))]))
     for (sent, shown) in times {
-      reply = deadline.enter(sent)
-      has_expired = deadline == :valid_until and sent < "2027"
+      reply = field.enter(sent)
+      has_expired = field == :valid_until and sent < "2027"
       if shown is some(in_utc) and not has_expired {
-        expect reply.text_at(deadline.name) == in_utc
+        expect reply.text_at(field.name) == in_utc
       } else {
         expect reply.status() == 400
       }

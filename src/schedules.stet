@@ -7,7 +7,7 @@ import server/http { Created }
 import server/row
 import server/verbs { Verbs }
 import ./access { Crew, PartId, PositionId, ScheduleId, ServiceId, Technician, TelescopeId }
-import ./inputs { Name, Note, Paging }
+import ./inputs { Deadline, Name, Note, Paging }
 import ./installations
 import ./subjects { PartOrPosition, Subject }
 
@@ -88,13 +88,13 @@ data NewSchedule is Json {
   about: PartOrPosition,
   title: Name,
   every_days: Days,
-  due_at: Moment? = none,
+  due_at: Deadline? = none,
   blocks: Bool = true,
 }
 
 fn add_schedule(technician: Technician, edit tx: Tx, new: NewSchedule) -> Created<Schedule> {
   subjects.check_exists(edit tx, new.about)
-  due_at = new.due_at else days_from_now(new.every_days)
+  due_at: Moment = new.due_at else days_from_now(new.every_days)
   id = row.required(tx.execute_one<ScheduleId>("""
     insert into {access.schedules_for(technician)}
       (title, part_id, position_id, every_days, due_at, blocks)
