@@ -7,6 +7,7 @@ import time
 import urllib.error
 import urllib.request
 from concurrent.futures import ThreadPoolExecutor
+from datetime import datetime
 
 TOKEN = "the-admin-token-for-this-script"
 PORTS = [int(os.environ["PORT"]), int(os.environ["PORT"]) + 1]
@@ -37,6 +38,19 @@ def expect(status, path, body=None):
 
 def create(path, body):
     return expect(201, path, body)["id"]
+
+
+def every_item(path):
+    page = expect(200, path)
+    items = page["items"]
+    while "next" in page:
+        page = expect(200, f"{path}&after={page['next']}")
+        items += page["items"]
+    return items
+
+
+def moment(text):
+    return datetime.strptime(text, "%Y-%m-%dT%H:%M:%S.%f%z")
 
 
 def wait_until_up(port):
@@ -127,6 +141,22 @@ def race_for_one_spare():
         create("/swaps", {"changes": [{"position_id": at, "remove": part}]})
 
 
+def race_to_reseat():
+    """A swap that has to wait for another is recorded as the later one."""
+    telescope = create("/telescopes", {"name": "Kueyen"})
+    setup = {"name": "cooler", "accepts": ["pump"], "checks": ["Leak"], "needs_calibration": False}
+    at = create(f"/telescopes/{telescope}/positions", setup)
+    part = create("/parts", {"model": "pump", "serial": "loose"})
+    create("/swaps", {"changes": [{"position_id": at, "install": part}]})
+    reseat = {"changes": [{"position_id": at, "remove": part, "install": part}]}
+    with ThreadPoolExecutor(16) as pool:
+        replies = list(pool.map(lambda _: call("/swaps", reseat), range(600)))
+    assert all(status == 201 for status, _ in replies)
+
+    for stay in every_item(f"/installations?part_id={part}")[:-1]:
+        assert moment(stay["installed_at"]) <= moment(stay["removed_at"]), stay
+
+
 def main():
     with open("server.log", "w") as log:
         servers = [
@@ -144,6 +174,7 @@ def main():
         largest_swap()
         huge_telescope()
         race_for_one_spare()
+        race_to_reseat()
     except BaseException:
         print(*open("server.log").readlines()[-20:], sep="")
         raise
