@@ -153,8 +153,13 @@ def race_to_reseat():
         replies = list(pool.map(lambda _: call("/swaps", reseat), range(600)))
     assert all(status == 201 for status, _ in replies)
 
-    for stay in every_item(f"/installations?part_id={part}")[:-1]:
-        assert moment(stay["installed_at"]) <= moment(stay["removed_at"]), stay
+    # Nothing ends before it began, and that includes the checks that the swaps canceled.
+    for path, began, ended in [
+        (f"/installations?part_id={part}", "installed_at", "removed_at"),
+        ("/jobs?state=canceled", "opened_at", "closed_at"),
+    ]:
+        for record in every_item(path):
+            assert ended not in record or moment(record[began]) <= moment(record[ended]), record
 
 
 def main():
@@ -171,10 +176,10 @@ def main():
     try:
         for port in PORTS:
             wait_until_up(port)
+        race_to_reseat()
         largest_swap()
         huge_telescope()
         race_for_one_spare()
-        race_to_reseat()
     except BaseException:
         print(*open("server.log").readlines()[-20:], sep="")
         raise
