@@ -38,7 +38,8 @@ fn needed_at(position: Position) -> List<(Kind, Text)> {
 pub fn cancel(technician: Technician, edit tx: Tx, ended: [InstallationId]) -> List<Job> {
   canceled = tx.execute_all<JobId>("""
     update {access.jobs_for(technician)}
-    set state = 'canceled', closed_by = {access.account_id(technician.caller)}, closed_at = now()
+    set state = 'canceled', closed_by = {access.account_id(technician.caller)},
+      closed_at = clock_timestamp()
     where installation_id = any({ended}) and state = 'open' returning id
     """)
   jobs.with_ids(edit tx, canceled)
@@ -48,7 +49,8 @@ pub fn cancel(technician: Technician, edit tx: Tx, ended: [InstallationId]) -> L
 pub fn finish_calibration(technician: Technician, edit tx: Tx, id: InstallationId) {
   tx.execute("""
     update {access.jobs_for(technician)}
-    set state = 'done', closed_by = {access.account_id(technician.caller)}, closed_at = now()
+    set state = 'done', closed_by = {access.account_id(technician.caller)},
+      closed_at = clock_timestamp()
     where installation_id = {id} and kind = 'calibration' and state = 'open'
     """)
 }

@@ -299,5 +299,13 @@ pub Migrations is db.Schema {
           add constraint admin_token_is_a_setting check (id <> 1 or token_hash is null)
         """,
     ),
+    // now() is when the transaction began, which can be earlier than a record that it then reads.
+    // A service keeps it, for the rule due_time_moves_with_a_service.
+    db.step("time_swap", "alter table swap alter recorded_at set default clock_timestamp()"),
+    db.step("time_job", "alter table job alter opened_at set default clock_timestamp()"),
+    db.step(
+      "time_calibration",
+      "alter table calibration alter recorded_at set default clock_timestamp()",
+    ),
   ]
 }

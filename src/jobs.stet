@@ -124,7 +124,7 @@ fn close_job(technician: Technician, edit tx: Tx, id: JobId, closing: Closing) -
   tx.must_change("""
     update {access.jobs_for(technician)}
     set state = 'done', resolution = {closing.resolution},
-      closed_by = {access.account_id(technician.caller)}, closed_at = now()
+      closed_by = {access.account_id(technician.caller)}, closed_at = clock_timestamp()
     where id = {id}
     """)
   find(edit tx, id)

@@ -109,7 +109,8 @@ fn retire(technician: Technician, edit tx: Tx, id: ScheduleId) -> Schedule {
   _ = find_active(edit tx, id)
   tx.must_change("""
     update {access.schedules_for(technician)}
-    set retired_by = {access.account_id(technician.caller)}, retired_at = now() where id = {id}
+    set retired_by = {access.account_id(technician.caller)}, retired_at = clock_timestamp()
+    where id = {id}
     """)
   find(edit tx, id)
 }
