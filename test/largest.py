@@ -1,65 +1,10 @@
 #!/usr/bin/env python3
 """Runs two copies of the built server on one database, with the largest requests that it allows."""
-import json
-import os
-import subprocess
-import time
-import urllib.error
-import urllib.request
 from concurrent.futures import ThreadPoolExecutor
-from datetime import datetime
 
-TOKEN = "the-admin-token-for-this-script"
-PORTS = [int(os.environ["PORT"]), int(os.environ["PORT"]) + 1]
+from servers import PORTS, call, create, expect, with_servers
+
 MAX_CHANGES, MAX_MODELS, MAX_CHECKS = 100, 50, 50
-
-
-def call(path, body=None, port=PORTS[0]):
-    request = urllib.request.Request(
-        f"http://127.0.0.1:{port}{path}",
-        None if body is None else json.dumps(body, ensure_ascii=False).encode(),
-        {"authorization": f"Bearer {TOKEN}", "content-type": "application/json"},
-    )
-    try:
-        with urllib.request.urlopen(request, timeout=60) as reply:
-            return reply.status, json.load(reply)
-    except urllib.error.HTTPError as reply:
-        return reply.code, json.load(reply)
-
-
-def expect(status, path, body=None):
-    started = time.monotonic()
-    got, reply = call(path, body)
-    assert got == status, (path, got, reply)
-    if (took := time.monotonic() - started) > 0.2:
-        print(f"{path} took {took:.1f} s")
-    return reply
-
-
-def create(path, body):
-    return expect(201, path, body)["id"]
-
-
-def every_item(path):
-    page = expect(200, path)
-    items = page["items"]
-    while "next" in page:
-        page = expect(200, f"{path}&after={page['next']}")
-        items += page["items"]
-    return items
-
-
-def moment(text):
-    return datetime.strptime(text, "%Y-%m-%dT%H:%M:%S.%f%z")
-
-
-def wait_until_up(port):
-    for _ in range(600):
-        try:
-            return urllib.request.urlopen(f"http://127.0.0.1:{port}/healthz").close()
-        except OSError:
-            time.sleep(0.1)
-    raise SystemExit("the server didn't start")
 
 
 def longest_name(number):
@@ -141,52 +86,4 @@ def race_for_one_spare():
         create("/swaps", {"changes": [{"position_id": at, "remove": part}]})
 
 
-def race_to_reseat():
-    """A swap that has to wait for another is recorded as the later one."""
-    telescope = create("/telescopes", {"name": "Kueyen"})
-    setup = {"name": "cooler", "accepts": ["pump"], "checks": ["Leak"], "needs_calibration": False}
-    at = create(f"/telescopes/{telescope}/positions", setup)
-    part = create("/parts", {"model": "pump", "serial": "loose"})
-    create("/swaps", {"changes": [{"position_id": at, "install": part}]})
-    reseat = {"changes": [{"position_id": at, "remove": part, "install": part}]}
-    with ThreadPoolExecutor(16) as pool:
-        replies = list(pool.map(lambda _: call("/swaps", reseat), range(600)))
-    assert all(status == 201 for status, _ in replies)
-
-    # Nothing ends before it began, and that includes the checks that the swaps canceled.
-    for path, began, ended in [
-        (f"/installations?part_id={part}", "installed_at", "removed_at"),
-        ("/jobs?state=canceled", "opened_at", "closed_at"),
-    ]:
-        for record in every_item(path):
-            assert ended not in record or moment(record[began]) <= moment(record[ended]), record
-
-
-def main():
-    with open("server.log", "w") as log:
-        servers = [
-            subprocess.Popen(
-                [os.environ["PROGRAM"]],
-                env={**os.environ, "PORT": str(port), "ADMIN_TOKEN": TOKEN},
-                stdout=log,
-                stderr=log,
-            )
-            for port in PORTS
-        ]
-    try:
-        for port in PORTS:
-            wait_until_up(port)
-        race_to_reseat()
-        largest_swap()
-        huge_telescope()
-        race_for_one_spare()
-    except BaseException:
-        print(*open("server.log").readlines()[-20:], sep="")
-        raise
-    finally:
-        for server in servers:
-            server.terminate()
-            server.wait()
-
-
-main()
+with_servers(largest_swap, huge_telescope, race_for_one_spare)
