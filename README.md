@@ -92,14 +92,14 @@ To retry a write safely, send it with an `idempotency-key` header. `GET /healthz
   compatible and free, its position is free, and nothing is listed twice. An accepted swap never
   leaves a part in two positions, or two parts in one. The reason for a refusal is true of the part
   and the position that it names, though any true reason may be the one that's chosen.
-- Only accepted changes reach the code that saves a swap, and a swap never writes a schedule or a
-  calibration.
+- A swap is judged against all that was loaded for it, and only accepted changes reach the code that
+  saves it. A swap never writes a schedule or a calibration.
 - A telescope is ready exactly when it has positions and nothing blocks them. Otherwise the blockers
   are all those that apply, and no others, and none is repeated unless a record was loaded twice. A
   part's faults and schedules count at the position that holds it now, and a position's count there
   whatever it holds.
-- The reply that's made from that verdict has the same `ready`, and each blocker's position, reason
-  and record.
+- The operator's reply comes from that verdict, on all that was loaded for the telescope. It has the
+  same `ready`, and each blocker's position, reason and record.
 - A calibration counts only for the installation that it was made in, and never once it's marked void.
 - The checks chosen for a new installation are its position's, with a calibration if that's needed.
 

@@ -46,6 +46,15 @@ data Explained {
 }
 
 fn show_readiness(_: Crew, edit tx: Tx, request: http.Request, id: TelescopeId) -> Readiness {
+  // The reply is the verdict on what was loaded for this telescope, as of the time that it gives.
+  claim before records_at(_, asked) { positions.of_telescope(_, id) returned asked }
+  claim before readiness_rules.assess(asked, loaded, _) { records_at(_, asked) returned loaded }
+  claim before present(_, _, decided, as_of) {
+    readiness_rules.assess(_, _, as_of) returned decided
+  }
+
+  claim if succeeds { present returned result }
+
   _ = telescopes.find(edit tx, id)
   places = positions.of_telescope(edit tx, id)
   records = records_at(edit tx, places)

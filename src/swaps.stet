@@ -48,6 +48,9 @@ fn record_swap(technician: Technician, edit tx: Tx, new: NewSwap) -> Created<Rep
   claim before install_parts(_, _, _, saved) { last swap_rules.refusal(_, saved) returned none }
   claim if succeeds { remove_parts returned _ and install_parts returned _ }
 
+  // The changes are judged against the installations that were loaded for them.
+  claim before swap_rules.refusal(current, asked) { involved(_, asked) returned current }
+
   // A swap changes no schedule, and records no calibration.
   claim access.schedules_for never called
   claim access.calibrations_for never called
