@@ -9,6 +9,20 @@
   telescope that receives it is then not ready.
 - **Who may do what?** Operators read and report faults. Technicians also do the maintenance. Admins
   also manage the accounts, telescopes and positions.
+- **Should turning off `needs_calibration` cancel an open job to calibrate?** It doesn't. The
+  telescope stays blocked until someone records a calibration or reseats the part, and a calibration
+  that's entered just to clear the job counts if the setting is turned on again.
+- **Should correcting an installed part's model or serial void its calibration?** It doesn't, and the
+  old values aren't kept. So an admin who retypes a serial in place of recording a swap leaves the
+  telescope ready, on the old part's calibration.
+- **Should `/jobs?part_id=` include the checks of that part's installations?** It lists only the
+  part's faults. Its checks are found by `at_position_id`.
+- **Should a reseat name the installation that it ends?** It names only the part. So one that's sent
+  twice with no `idempotency-key` is recorded twice, and voids a calibration made in between.
+- **How large can a telescope be?** Readiness lists every blocker in one reply, and its time grows
+  with positions × records. With 13 records at each position, 1,000 positions take 0.2 s, 7,000 take
+  6 s and 11,000 take 15 s. About 6,000 open faults with the longest notes get 507 and no answer.
+  Beyond that, it needs an index of the records, and pages or shorter blockers.
 
 ## Rules that must always hold
 1. A part is in at most one position, and a position holds at most one part, of a model it accepts.

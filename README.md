@@ -73,7 +73,8 @@ removed and not installed goes to the store. The reply lists the installations `
 `occupied`, `in_use` or `incompatible`, or 400 if it lists a position or installs a part twice.
 
 **Lists** are for any role. Each returns up to 100 `items`, and a `next` to pass as `?after=`.
-Positions, parts, jobs and schedules can also be read one at a time, as in `GET /jobs/7`.
+Positions, parts, jobs and schedules can also be read one at a time, as in `GET /jobs/7`. A filter
+that isn't listed for its route is ignored.
 
 | `GET` | Filters |
 |-|-|
@@ -84,7 +85,9 @@ Positions, parts, jobs and schedules can also be read one at a time, as in `GET 
 | `/schedules` | `retired`, `part_id`, `at_position_id`, `at_telescope_id` |
 | `/installations`, `/calibrations` | `position_id`, `part_id` |
 
-To retry a write safely, send it with an `idempotency-key` header. `GET /healthz` needs no token.
+To retry a write safely within a day, send it with an `idempotency-key` header. The retry gets the
+first reply, or 409 `already_done` if that was over 1 MiB. `GET /healthz` needs no token, and doesn't
+ask the database.
 
 ## What's proved, and what isn't
 **Proved,** of the functions that decide, for any records that they're given:
@@ -115,6 +118,7 @@ saves what was decided. Nor do they cover a message's wording, a refusal's statu
   calibration if it needs one. Those are canceled only once the part is removed, and none stays open
   after that. A job to calibrate is done only if its installation has a calibration.
 - A schedule's due time moves only when a service of that schedule is saved with it.
+- No two parts have a model and a serial that read the same, and account 1 has no stored token.
 
 **Only tested:** the SQL that loads those records and saves the decisions, including which
 calibrations are void or superseded, and that a swap closes no fault; a swap's report and the lists;
@@ -125,4 +129,6 @@ despite races, crashes and retries.
   parts. It compares readiness after each step, each swap's report, and the lists at the end.
 - src/access.tests tries the routes as each role, and sends generated requests in search of a 500.
 - The simulations try a sample of the possible crashes and orders, and not all of them.
-- test/largest.py runs the largest requests on two copies of the built server.
+- src/inputs.tests tries many ways of typing one name, and the times at each end of the calendar.
+- test/largest.py runs the largest requests on two copies of the built server, and
+  test/overlapping_swaps.py checks that swaps which overlap are dated in their order.
