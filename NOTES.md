@@ -20,7 +20,7 @@
 - **Should a reseat name the installation that it ends?** It names only the part. So one that's sent
   twice with no `idempotency-key` is recorded twice, and voids a calibration made in between.
 - **How large can a telescope be?** Readiness lists every blocker in one reply, and its time grows
-  with positions × records. With 13 records at each position, 1,000 positions take 0.2 s, 7,000 take
+  with positions × records. With a dozen records at each, 1,000 positions take 0.2 s, 7,000 take
   6 s and 11,000 take 15 s. About 6,000 open faults with the longest notes get 507 and no answer.
   Beyond that, it needs an index of the records, and pages or shorter blockers.
 
