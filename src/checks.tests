@@ -1,9 +1,10 @@
+import json
 import keys
 import tasks
-import server/scenarios
+import server/scenarios { TestClient, wait }
 import ./crew {
-  admin, created, exchange, finish, is_conflict, new_part, new_position, new_telescope, put_in,
-  swap_parts, take_out, with_server,
+  admin, created, exchange, finish, hire, is_conflict, new_part, new_position, new_telescope,
+  put_in, swap_parts, take_out, with_server,
 }
 
 with scenarios, Keys, keys.KeyChecks = crew.test_keys()
@@ -58,5 +59,42 @@ test "a check that's closed during a swap is done or canceled, and never counts 
     } else {
       expect replies[0].status() == 200 and canceled.is_empty() and states == ["done", "open"]
     }
+  })
+}
+
+// ## The job to calibrate follows its position's setting
+
+// The two jobs that `crew.set_up_cooler` leaves open.
+const leak_test = 1
+const first_job = 2
+
+fn set_calibration(position: Int, is_needed: Bool, client: TestClient = admin()) {
+  patch = json.object().put("needs_calibration", is_needed).finish()
+  expect client.patch("/positions/{position}", patch).status() == 200
+}
+
+// Returns the reason for each blocker, with its job's id if it has one.
+fn blockers() -> List<Text> {
+  reply = admin().get("/telescopes/1/readiness")
+  expect reply.json_at("ready") == "{reply.int_at("blockers.size") == 0}"
+  List.filled_by(reply.int_at("blockers.size"), i => {
+    reason = reply.text_at("blockers.{i}.reason")
+    if not reason.starts_with("open_") { return reason }
+    "{reason} {reply.int_at("blockers.{i}.job.id")}"
+  })
+}
+
+test "a position that stops needing a calibration is ready without one" {
+  with_server(() => {
+    (cooler, _, _) = crew.set_up_cooler()
+    expect finish(leak_test).status() == 200
+    wait(1h)
+    set_calibration(cooler, false, hire("ana", "admin"))
+    expect blockers().is_empty()
+
+    job = admin().get("/jobs/{first_job}")
+    expect job.text_at("state") == "canceled" and job.int_at("closed_by") == 2
+    expect job.text_at("closed_at").starts_with("2027-03-01T10:00")
+    expect admin().get("/calibrations").int_at("items.size") == 0
   })
 }

@@ -89,6 +89,16 @@ pub fn swap_parts(moves: [Move], client: TestClient = admin()) -> Reply {
   client.post("/swaps", json.object().put("changes", moves).finish())
 }
 
+// Returns a position, the pump that has just been installed there, and a spare. That leaves two
+// jobs open: a leak test, and then one to calibrate.
+pub fn set_up_cooler() -> (Int, Int, Int) {
+  antu = new_telescope("Antu")
+  cooler = new_position(antu, "Cooler", "P-200", checks: ["Leak test"], needs_calibration: true)
+  (a, b) = (new_part("P-200", "A"), new_part("P-200", "B"))
+  _ = created(swap_parts([put_in(cooler, a)]))
+  (cooler, a, b)
+}
+
 pub fn occupant(position: Int) -> Int? {
   json.parse(admin().get("/positions/{position}").body).at("part_id").opt_int()
 }
