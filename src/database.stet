@@ -307,5 +307,21 @@ pub Migrations is db.Schema {
       "time_calibration",
       "alter table calibration alter recorded_at set default clock_timestamp()",
     ),
+    // This isn't an `always` rule, since an earlier release left jobs that don't follow the
+    // setting.
+    db_rules.on_update(
+      "calibration_job_follows_setting",
+      "position",
+      """
+        new.needs_calibration = old.needs_calibration or not exists (
+          select 1 from installation
+          where position_id = new.id and removed_in_swap is null
+            and exists (
+              select 1 from job
+              where installation_id = installation.id and kind = 'calibration' and state = 'open')
+            <> (new.needs_calibration and not exists (
+              select 1 from calibration where installation_id = installation.id)))
+        """,
+    ),
   ]
 }

@@ -135,6 +135,21 @@ test "the database won't let a check or a calibration be skipped while its part 
   })
 }
 
+test "the database won't change a position's need of a calibration and leave its job as it was" {
+  with_server(() => {
+    (cooler, _, spare) = crew.set_up_cooler()
+    chiller = new_position(1, "Chiller", "P-200")
+    _ = created(swap_parts([put_in(chiller, spare)]))
+    expect breaks(
+      "calibration_job_follows_setting",
+      """
+        update position set needs_calibration = not needs_calibration
+        where id = {each(cooler, chiller)}
+        """,
+    )
+  })
+}
+
 test "the database keeps no open check for a part that has been removed" {
   with_server(() => {
     cooler = new_position(new_telescope("Antu"), "cooler", "pump", checks: ["Leak test"])

@@ -63,6 +63,8 @@ type Actions = List<Action> where it.size <= 24
 // A check, or a job to calibrate, is owned by its position until the part is removed.
 data Job { id: Int, kind: Text, owner: Owner, blocks: Bool = true }
 
+fn Job.calibrates(self, place: Place) -> Bool { @kind == "calibration" and @owner == :place(place) }
+
 data Schedule {
   id: Int,
   owner: Owner,
@@ -229,7 +231,7 @@ fn Model.calibrate(edit self, place: Place, lasts: Span?) {
   until = lasts.map(span => "{Clock.now() + 24h * span.days}")
   id = created(calibrate(slot.installation, until))
   slot.calibration = Calibration { id, end_day: lasts.map(span => @today + span.days) }
-  @open_jobs.retain(job => job.kind != "calibration" or job.owner != :place(place))
+  @open_jobs.retain(job => not job.calibrates(place))
 }
 
 // Does every job and service that the server lists at this position, apart from a calibration.
@@ -261,7 +263,24 @@ fn Model.change(edit self, place: Place, setting: Setting, is_on: Bool) {
   is_allowed = not (@slots[Int(place)].piece is some(piece) and not next.fits(piece, place))
   status = admin().patch("/positions/{place.id}", patch.finish()).status()
   expect status == if is_allowed { 200 } else { 409 }
-  if is_allowed { self = next }
+  if is_allowed {
+    self = next
+    @follow_setting(place)
+  }
+}
+
+// After any change, a position has a job to calibrate just if it needs a calibration and has had
+// none since its part was put in.
+fn Model.follow_setting(edit self, place: Place) {
+  slot = @slots[Int(place)]
+  if slot.piece is none { return }
+  if not @is_set(place, :needs_calibration) {
+    @open_jobs.retain(job => not job.calibrates(place))
+  } else if slot.calibration is none and not @open_jobs.any(job => job.calibrates(place)) {
+    // Only the new job's id is taken from the server.
+    id = crew.ids(admin().get("/jobs?state=open"), "items").last() else 0
+    @open_jobs.push(Job { id, kind: "calibration", owner: :place(place) })
+  }
 }
 
 fn Owner.subject(self) -> (Text, Int) {
@@ -436,8 +455,7 @@ fn set_up() -> Model {
   model
 }
 
-test "the server agrees with a plain model of the spec" (actions: Actions) {
-  set_time_limit(5m)
+fn compare_after_each(actions: [Action]) {
   with_server(() => {
     var model = set_up()
     for action in actions {
@@ -447,4 +465,27 @@ test "the server agrees with a plain model of the spec" (actions: Actions) {
 
     model.compare_lists()
   })
+}
+
+test "the server agrees with a plain model of the spec" (actions: Actions) {
+  set_time_limit(5m)
+  compare_after_each(actions)
+}
+
+// Actions of every kind seldom meet at one position, so these all happen at the cooler.
+table Turn     | action: Action {
+  turn_off     | :change(:cooler, :needs_calibration, false)
+  turn_on      | :change(:cooler, :needs_calibration, true)
+  change_other | :change(:cooler, :may_be_empty, true)
+  put_in       | :move(:pump_a, :cooler)
+  take_out     | :move(:pump_a, none)
+  calibrate    | :calibrate(:cooler, :day)
+  expire       | :wait(:day)
+}
+
+type Turns = List<Turn> where it.size <= 12
+
+test "it agrees however a position's need of a calibration changes" (turns: Turns) {
+  set_time_limit(5m)
+  compare_after_each([Action.reseat_all] + turns.map(turn => turn.action))
 }
