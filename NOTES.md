@@ -9,9 +9,6 @@
   telescope that receives it is then not ready.
 - **Who may do what?** Operators read and report faults. Technicians also do the maintenance. Admins
   also manage the accounts, telescopes and positions.
-- **Should turning off `needs_calibration` cancel an open job to calibrate?** It doesn't. The
-  telescope stays blocked until someone records a calibration or reseats the part, and a calibration
-  that's entered just to clear the job counts if the setting is turned on again.
 - **Should correcting an installed part's model or serial void its calibration?** It doesn't, and the
   old values aren't kept. So an admin who retypes a serial in place of recording a swap leaves the
   telescope ready, on the old part's calibration.
@@ -33,6 +30,9 @@
 5. A telescope is never called ready while something blocks it, and the operator is told every
    blocking record, once, with its reason.
 6. A swap is recorded whole or not at all, and only if it matches where the parts really were.
+7. Turning off `needs_calibration` cancels that position's job to calibrate, and nothing else. Any
+   other check is canceled only once its part is removed.
+8. Turning that setting off and on again never lets an uncalibrated part pass as calibrated.
 
 ## Other rules
 - A swap takes effect when it's recorded. It can't be backdated or undone, and a mistake is put right
@@ -41,7 +41,7 @@
 - A swap's report lists the open faults and unretired schedules of every part that it removes or
   installs, and of every position that it names. It lists only the latest calibration as voided.
 - A fault that was filed against the wrong part or position is closed and reported again.
-- A job of the kind `calibration` is closed only by recording a calibration. Until then, readiness
+- A job of the kind `calibration` is done only by recording a calibration. While it's open, readiness
   lists both that job and the position that isn't calibrated.
 - Only an installation's latest calibration counts, even if an earlier one would have lasted longer.
   One with no `valid_until` lasts until the part is removed. One that has already expired is refused.
@@ -53,7 +53,12 @@
   never blocks, and takes no more services.
 - An empty position blocks unless it `may_be_empty`. Its own faults and schedules block either way.
 - A change to a position's `checks` applies to later installations. One to `needs_calibration` or
-  `may_be_empty` affects readiness at once, but opens and closes no job.
+  `may_be_empty` affects readiness at once.
+- Any accepted change to a position that holds a part, even one that alters nothing, is saved with
+  its effect on the job to calibrate, in the admin's name. If the position needs no calibration, an
+  open job is canceled. If it needs one, and the installation has neither an open job nor any
+  calibration, a new blocking job is opened. A canceled job stays canceled. An upgrade changes no
+  job, so one that an earlier release left out of step waits for the next change to its position.
 - A change to `accepts`, or to a part's model, is refused if an installed part would no longer fit.
 - A position accepts a model by its exact spelling, and `/parts?model=` finds it by that too.
 - A second telescope of one name, a second position of one name on a telescope, or a second part of

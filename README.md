@@ -11,6 +11,8 @@ operator asks whether a telescope is ready, and gets every blocking record with 
 | An installation, which is one stay of one part in one position | A calibration, or a leak test | The calibration is void for good, and open checks are canceled |
 
 Each new installation gets its position's checks, and a job to calibrate it if the position needs one.
+That job follows the position's `needs_calibration`. Turning the setting off cancels it, and turning
+it on opens a new one, unless the installation has had a calibration.
 
 ## Running it
 Postgres 14 or later has to be installed.
@@ -115,8 +117,11 @@ saves what was decided. Nor do they cover a message's wording, a refusal's statu
 - A fault or a schedule never moves to another part or position, nor a position to another telescope.
   A fault is never canceled, and a calibration is never edited.
 - A new installation has an open, blocking job for each of its position's checks, and for its
-  calibration if it needs one. Those are canceled only once the part is removed, and none stays open
-  after that. A job to calibrate is done only if its installation has a calibration.
+  calibration if it needs one. None stays open once the part is removed. Before that, only a job to
+  calibrate can be canceled, and only at a position that needs no calibration. It's done only if its
+  installation has a calibration.
+- When a position's `needs_calibration` changes, its part is left with an open job to calibrate just
+  if it now needs a calibration and has had none in this installation.
 - A schedule's due time moves only when a service of that schedule is saved with it.
 - No two parts have a model and a serial that read the same, and account 1 has no stored token.
 

@@ -46,8 +46,11 @@ pub fn sign_in(request: http.SignInRequest, admin_token: keys.Key) -> auth.SignI
   })
 }
 
-pub fn account_id(caller: Crew) -> Int {
-  caller.id.to_int() else panic("sign_in only returns an account's number")
+pub fn account_id(caller: Crew) -> Int { account_number(caller.id) }
+pub fn admin_account_id(admin: Admin) -> Int { account_number(admin.id) }
+
+fn account_number(id: Str) -> Int {
+  id.to_int() else panic("sign_in only returns an account's number")
 }
 
 // ## Tables
@@ -157,6 +160,9 @@ pub fn jobs_for(_: Technician) -> sql.Writable<Jobs, sql.Everyone> { Jobs.rows()
 
 // Anyone on the crew may report a fault.
 pub fn jobs_for_report(_: Crew) -> sql.Writable<Jobs, sql.Everyone> { Jobs.rows() }
+
+// A change to a position may open or cancel its job to calibrate.
+pub fn jobs_for_setup(_: Admin) -> sql.Writable<Jobs, sql.Everyone> { Jobs.rows() }
 
 pub type Calibrations {}
 pub type CalibrationId = Id<Calibrations>

@@ -1,9 +1,13 @@
 // The checks that a swap creates. Each is about one installation, and is canceled when that ends.
+// The job to calibrate also comes and goes with its position's need of a calibration.
 import sql { Row }
 import server/db { Tx }
-import ./access { InstallationId, JobId, Technician }
+import ./access { Admin, InstallationId, JobId, Technician }
+import ./calibrations
 import ./jobs { Job, Kind }
 import ./positions { Position }
+
+const calibration_title: Str = "Calibrate"
 
 data NewCheck is Row {
   kind: Kind,
@@ -30,7 +34,7 @@ fn needed_at(position: Position) -> List<(Kind, Text)> {
   claim result.size == position.checks.size + if position.needs_calibration { 1 } else { 0 }
 
   var needed = position.checks.map(title => (Kind.check, copy title))
-  if position.needs_calibration { needed.push((:calibration, "Calibrate")) }
+  if position.needs_calibration { needed.push((:calibration, calibration_title)) }
   needed
 }
 
@@ -43,6 +47,31 @@ pub fn cancel(technician: Technician, edit tx: Tx, ended: [InstallationId]) -> L
     where installation_id = any({ended}) and state = 'open' returning id
     """)
   jobs.with_ids(edit tx, canceled)
+}
+
+// Cancels or opens the job to calibrate the part in a position that has just been changed. It goes
+// by the setting as it is now, so any change mends a job that an earlier release left out of step.
+pub fn follow_setting(admin: Admin, edit tx: Tx, position: Position) {
+  id = position.installation_id else return
+  admin_id = access.admin_account_id(admin)
+  if not position.needs_calibration {
+    tx.execute("""
+      update {access.jobs_for_setup(admin)}
+      set state = 'canceled', closed_by = {admin_id}, closed_at = clock_timestamp()
+      where installation_id = {id} and kind = 'calibration' and state = 'open'
+      """)
+    return
+  }
+
+  has_job = jobs.open_about(edit tx, installation_ids: [id]).any(job => job.kind == :calibration)
+  if has_job or not calibrations.latest_of(edit tx, [id]).is_empty() { return }
+  tx.insert(access.jobs_for_setup(admin), NewCheck {
+    kind: :calibration,
+    title: calibration_title,
+    installation_id: id,
+    blocks: true,
+    opened_by: admin_id,
+  })
 }
 
 // Closes the job that asked for this installation to be calibrated, if it's still open.

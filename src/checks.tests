@@ -3,8 +3,8 @@ import keys
 import tasks
 import server/scenarios { TestClient, wait }
 import ./crew {
-  admin, created, exchange, finish, hire, is_conflict, new_part, new_position, new_telescope,
-  put_in, swap_parts, take_out, with_server,
+  admin, calibrate, created, exchange, finish, hire, is_conflict, new_fault, new_part, new_position,
+  new_telescope, put_in, swap_parts, take_out, with_server,
 }
 
 with scenarios, Keys, keys.KeyChecks = crew.test_keys()
@@ -73,6 +73,16 @@ fn set_calibration(position: Int, is_needed: Bool, client: TestClient = admin())
   expect client.patch("/positions/{position}", patch).status() == 200
 }
 
+fn turn_off_and_on(position: Int) {
+  for is_needed in [false, true] { set_calibration(position, is_needed) }
+}
+
+fn needs_calibration(position: Int) -> Bool {
+  admin().get("/positions/{position}").json_at("needs_calibration") == "true"
+}
+
+fn job_states() -> List<Text> { crew.texts(admin().get("/jobs"), "items", "state") }
+
 // Returns the reason for each blocker, with its job's id if it has one.
 fn blockers() -> List<Text> {
   reply = admin().get("/telescopes/1/readiness")
@@ -96,5 +106,97 @@ test "a position that stops needing a calibration is ready without one" {
     expect job.text_at("state") == "canceled" and job.int_at("closed_by") == 2
     expect job.text_at("closed_at").starts_with("2027-03-01T10:00")
     expect admin().get("/calibrations").int_at("items.size") == 0
+  })
+}
+
+test "a position that needs a calibration again gets one new job, and isn't ready until it's done" {
+  with_server(() => {
+    (cooler, _, _) = crew.set_up_cooler()
+    expect finish(leak_test).status() == 200
+    set_calibration(cooler, false)
+    ana = hire("ana", "admin")
+    for _ in 0..2 { set_calibration(cooler, true, ana) }
+    expect job_states() == ["done", "canceled", "open"]
+    expect blockers() == ["not_calibrated", "open_check 3"]
+
+    job = admin().get("/jobs/3")
+    expect job.text_at("kind") == "calibration" and job.text_at("title") == "Calibrate"
+    expect job.int_at("about.installation_id") == 1 and job.int_at("opened_by") == 2
+
+    _ = created(calibrate(1))
+    expect job_states() == ["done", "canceled", "done"] and blockers().is_empty()
+  })
+}
+
+test "turning the setting off cancels that position's job to calibrate, and nothing else" {
+  with_server(() => {
+    (cooler, a, b) = crew.set_up_cooler()
+    fault = new_fault("part_id", a)
+    chiller = new_position(1, "Chiller", "P-200", needs_calibration: true)
+    other_job = swap_parts([put_in(chiller, b)]).int_at("new_checks.0.id")
+
+    set_calibration(cooler, false)
+    expect job_states() == ["open", "canceled", "open", "open"]
+    expect blockers() == [
+      "open_check {leak_test}",
+      "open_fault {fault}",
+      "not_calibrated",
+      "open_check {other_job}",
+    ]
+  })
+}
+
+test "a check that's only named Calibrate doesn't follow the setting" {
+  with_server(() => {
+    cooler = new_position(new_telescope("Antu"), "cooler", "pump", checks: ["Calibrate"])
+    _ = created(swap_parts([put_in(cooler, new_part("pump", "A"))]))
+    set_calibration(cooler, true)
+    set_calibration(cooler, false)
+    expect job_states() == ["open", "canceled"]
+  })
+}
+
+test "a part that has a calibration gets no new job from the setting, even once that has expired" {
+  with_server(() => {
+    (cooler, _, _) = crew.set_up_cooler()
+    expect finish(leak_test).status() == 200
+    _ = created(calibrate(1, until: "{Clock.now() + 1m}"))
+    turn_off_and_on(cooler)
+    expect job_states() == ["done", "done"] and blockers().is_empty()
+
+    wait(1m)
+    turn_off_and_on(cooler)
+    expect job_states() == ["done", "done"] and blockers() == ["calibration_expired"]
+  })
+}
+
+test "a change that's refused leaves the job to calibrate open" {
+  with_server(() => {
+    (cooler, _, _) = crew.set_up_cooler()
+    _ = new_position(1, "Chiller", "P-200")
+    patch = each(
+      `{"needs_calibration":false,"accepts":["M-1"]}`,
+      `{"needs_calibration":false,"name":"Chiller"}`,
+    )
+    expect admin().patch("/positions/{cooler}", patch).status() == 409
+    expect needs_calibration(cooler) and job_states() == ["open", "open"]
+  })
+}
+
+test "an empty position gets no job, and the calibration of an earlier stay doesn't spare one" {
+  with_server(() => {
+    (cooler, a, _) = crew.set_up_cooler()
+    expect finish(leak_test).status() == 200
+    _ = created(calibrate(1))
+    _ = created(swap_parts([take_out(cooler, a)]))
+    turn_off_and_on(cooler)
+    expect job_states() == ["done", "done"]
+
+    set_calibration(cooler, false)
+    expect crew.texts(swap_parts([put_in(cooler, a)]), "new_checks", "title") == ["Leak test"]
+    set_calibration(cooler, true)
+    expect job_states() == ["done", "done", "open", "open"]
+    job = admin().get("/jobs/4")
+    expect job.text_at("kind") == "calibration" and job.int_at("about.installation_id") == 2
   })
 }

@@ -323,5 +323,17 @@ pub Migrations is db.Schema {
               select 1 from calibration where installation_id = installation.id)))
         """,
     ),
+    db_rules.on_update(
+      "needed_check_is_not_canceled",
+      "job",
+      """
+        new.state <> 'canceled' or not exists (
+          select 1 from installation, position
+          where installation.id = old.installation_id and installation.removed_in_swap is null
+            and position.id = installation.position_id
+            and (old.kind <> 'calibration' or position.needs_calibration))
+        """,
+    ),
+    db_rules.drop("check_is_canceled_by_removal"),
   ]
 }

@@ -130,8 +130,14 @@ test "the database won't let a check or a calibration be skipped while its part 
 
     _ = created(swap_parts(moves))
     _ = created(crew.calibrate(2))
-    expect breaks("check_is_canceled_by_removal", "update job set state = 'canceled' where id = 1")
+    rule = "needed_check_is_not_canceled"
+    expect breaks(rule, "update job set state = 'canceled' where id = 1")
     expect breaks("calibration_job_needs_calibration", "update job set state = 'done' where id = 2")
+
+    // A position that needs no calibration excuses neither its own check nor another's calibration.
+    expect admin().patch("/positions/2", `{"needs_calibration":false}`).status() == 200
+    expect breaks(rule, "update job set state = 'canceled' where id = 3")
+    expect breaks(rule, "update job set state = 'canceled' where id = 2")
   })
 }
 
@@ -219,5 +225,37 @@ test "the database keeps no token for account 1, even one that an earlier releas
   with_old_rows(inserts, () => {
     expect test_db.rows("select id from account where token_hash is not null") == [["2"]]
     expect breaks("admin_token_is_a_setting", "update account set token_hash = int8send(id)")
+  })
+}
+
+test "jobs that an earlier release left out of step stay so until their position is next changed" {
+  inserts: List<Sql> = [
+    "insert into telescope (name) values ('Antu')",
+    """
+      insert into position (telescope_id, name, accepts, checks, needs_calibration, may_be_empty)
+      select 1, name, array['pump'], array[]::text[], needs_calibration, false
+      from (values ('cooler', true), ('chiller', false)) given (name, needs_calibration)
+      """,
+    "insert into part (model, serial) values ('pump', 'A'), ('pump', 'B')",
+    "insert into swap (note, recorded_by) values ('', 1)",
+    """
+      with added as ({install(1, 1)} returning id)
+      insert into job (kind, title, installation_id, blocks, opened_by)
+      select 'calibration', 'Calibrate', id, true, 1 from added
+      """,
+    install(2, 2),
+    "update position set needs_calibration = not needs_calibration",
+  ]
+
+  with_old_rows(inserts, () => {
+    listed: Sql = "select installation_id, kind, state from job order by id"
+    expect test_db.rows(listed) == [["1", "calibration", "open"]]
+
+    patch = each(`{"needs_calibration":false}`, `{"name":"Cooler"}`, `{}`)
+    expect admin().patch("/positions/1", patch).status() == 200
+    expect test_db.rows(listed) == [["1", "calibration", "canceled"]]
+
+    expect admin().patch("/positions/2", `{"name":"Chiller"}`).status() == 200
+    expect test_db.rows(listed) == [["1", "calibration", "canceled"], ["2", "calibration", "open"]]
   })
 }

@@ -6,6 +6,7 @@ import server/db { Page, Tx }
 import server/http { Created }
 import server/verbs { Verbs }
 import ./access { Admin, Crew, InstallationId, PartId, PositionId, TelescopeId }
+import ./checks
 import ./inputs { Name, Paging }
 import ./installations
 import ./telescopes
@@ -97,5 +98,7 @@ fn change_position(
   positions = access.positions_for(admin)
   before = error.found(tx.find<Editable>(positions, id))
   tx.save(positions, before, Editable { id, setup: patch.applied_to(before.setup) })
-  find(edit tx, id)
+  position = find(edit tx, id)
+  checks.follow_setting(admin, edit tx, position)
+  position
 }
