@@ -127,8 +127,9 @@ saves what was decided. Nor do they cover a message's wording, a refusal's statu
 
 **Only tested:** the SQL that loads those records and saves the decisions, including which
 calibrations are void or superseded, and that a swap closes no fault; a swap's report and the lists;
-how far a service moves a due time; roles and limits; and that a swap is saved whole, and once,
-despite races, crashes and retries.
+how far a service moves a due time; that a change to a position mends a job to calibrate that was out
+of step, and touches no other job; roles and limits; and that, despite races, crashes and retries, a
+swap is saved whole and once, and a change to a position is saved together with its job.
 - src/main.tests runs generated swaps, faults, services, retirements, calibrations, changes to
   positions and waits, on the server and on a plain model of the spec with three positions and three
   parts. It compares readiness after each step, each swap's report, and the lists at the end.

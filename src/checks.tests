@@ -200,3 +200,60 @@ test "an empty position gets no job, and the calibration of an earlier stay does
     expect job.text_at("kind") == "calibration" and job.int_at("about.installation_id") == 2
   })
 }
+
+test "admins who turn the setting on at once open one job" {
+  with_server(() => {
+    (cooler, _, _) = crew.set_up_cooler()
+    set_calibration(cooler, false)
+    _ = simulate(only: [], () => tasks.map_index(2, _ => set_calibration(cooler, true)))
+    expect job_states() == ["open", "canceled", "open"]
+  })
+}
+
+test "a calibration that's recorded as the setting is turned on leaves no job to calibrate" {
+  with_server(() => {
+    (cooler, _, _) = crew.set_up_cooler()
+    set_calibration(cooler, false)
+    _ = simulate(only: [], () => tasks.map_index(2, i => {
+      if i == 0 { set_calibration(cooler, true) } else { _ = created(calibrate(1)) }
+    }))
+
+    expect blockers() == ["open_check {leak_test}"]
+  })
+}
+
+test "a part that's put in as the setting changes has a job to calibrate just if it needs one" {
+  with_server(() => {
+    (cooler, a, b) = crew.set_up_cooler()
+    is_needed = each(true, false)
+    set_calibration(cooler, not is_needed)
+    _ = simulate(only: [], () => tasks.map_index(2, i => {
+      if i == 0 { return set_calibration(cooler, is_needed) }
+      _ = created(swap_parts([exchange(cooler, a, b)]))
+    }))
+
+    open = admin().get("/jobs?state=open")
+    expect crew.texts(open, "items", "kind")
+      == if is_needed { ["check", "calibration"] } else { ["check"] }
+    installation = admin().get("/positions/{cooler}").int_at("installation_id")
+    expect crew.numbers(open, "items", "about.installation_id").all(id => id == installation)
+  })
+}
+
+test "whatever fails, the setting and its job change together, or not at all" {
+  set_time_limit(5m)
+  with_server(() => {
+    (cooler, _, _) = crew.set_up_cooler()
+    is_needed = each(true, false)
+    set_calibration(cooler, not is_needed)
+    before = job_states()
+
+    patch = json.object().put("needs_calibration", is_needed).finish()
+    reply = simulate(() => admin().patch("/positions/{cooler}", patch))
+    if needs_calibration(cooler) == is_needed {
+      expect job_states() == if is_needed { before + ["open"] } else { ["open", "canceled"] }
+    } else {
+      expect job_states() == before and reply.end is not :status(200)
+    }
+  })
+}
