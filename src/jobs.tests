@@ -10,6 +10,15 @@ with scenarios, Keys, keys.KeyChecks = crew.test_keys()
 
 fn open_jobs(query: Str) -> List<Int> { crew.ids(admin().get("/jobs?state=open&{query}"), "items") }
 
+// Returns the id, the kind and the state of each job that's listed.
+fn listed(query: Str) -> List<Text> {
+  reply = admin().get("/jobs?{query}")
+  List.filled_by(reply.int_at("items.size"), i => {
+    (kind, state) = (reply.text_at("items.{i}.kind"), reply.text_at("items.{i}.state"))
+    "{reply.int_at("items.{i}.id")} {kind} {state}"
+  })
+}
+
 test "a part's fault follows it everywhere, and a position's stays behind" {
   with_server(() => {
     (antu, yepun) = (new_telescope("Antu"), new_telescope("Yepun"))
@@ -88,5 +97,28 @@ test "a title has 1 to 100 characters with no space at either end, and a note up
       fault = json.object().object("about", about).put("title", title).put("note", note)
       expect admin().post("/faults", fault.finish()).status() == status
     }
+  })
+}
+
+test "a part's jobs include the checks of each of its stays, past and present" {
+  with_server(() => {
+    (cooler, a, b) = crew.set_up_cooler()
+    expect admin().post("/jobs/1/close", `{"resolution":"Slight weep at the seal"}`).status() == 200
+    fault = new_fault("part_id", a)
+    _ = new_fault("position_id", cooler)
+    expect crew.ids(swap_parts([exchange(cooler, a, b)]), "traveled.jobs") == [fault]
+
+    expect listed("part_id={a}") == ["1 check done", "2 calibration canceled", "3 fault open"]
+    expect admin().get("/jobs?part_id={a}").text_at("items.0.resolution")
+      == "Slight weep at the seal"
+    expect listed("part_id={a}&state=open") == ["3 fault open"]
+    expect listed("part_id={a}&at_position_id={cooler}").is_empty()
+    expect listed("part_id={b}") == ["5 check open", "6 calibration open"]
+
+    _ = created(swap_parts([exchange(cooler, b, a)]))
+    in_place: List<Text> = ["3 fault open", "7 check open", "8 calibration open"]
+    expect listed("part_id={a}") == ["1 check done", "2 calibration canceled"] + in_place
+    expect listed("part_id={a}&at_position_id={cooler}") == in_place
+    expect listed("part_id={b}") == ["5 check canceled", "6 calibration canceled"]
   })
 }
