@@ -82,6 +82,7 @@ data Model {
   slots: List<Slot>,
   settings: Map<(Place, Setting), Bool> = Map(),
   open_jobs: List<Job> = [],
+  logbooks: Map<Piece, List<Int>> = Map(),  // every job that each part has had, oldest first
   schedules: List<Schedule> = [],
 }
 
@@ -102,6 +103,17 @@ fn Model.whereabouts(self, owner: Owner) -> Place? {
 
 fn Model.fits(self, piece: Piece, place: Place) -> Bool {
   piece.model == place.model or @is_set(place, :takes_any_model)
+}
+
+// A part's logbook gets its own faults, and the checks that are opened where it's installed.
+fn Model.open(edit self, job: Job) {
+  @open_jobs.push(job)
+  piece: Piece? = match job.owner {
+    :piece(own) => own
+    :place(place) => if job.kind == "fault" { none } else { @slots[Int(place)].piece }
+  }
+
+  if piece is some(logged) { @logbooks.get_or_insert(logged, []).push(job.id) }
 }
 
 // Returns the model after the swap, but for its new checks, or none if the swap is impossible.
@@ -186,7 +198,7 @@ fn Model.swap(edit self, edits: [Edit]) {
     installed += 1
     for kind in @checks_at(change.place) {
       id = reply.int_at("new_checks.{checks}.id")
-      @open_jobs.push(Job { id, kind, owner: :place(change.place) })
+      @open(Job { id, kind, owner: :place(change.place) })
       checks += 1
     }
   }
@@ -279,7 +291,7 @@ fn Model.follow_setting(edit self, place: Place) {
   } else if slot.calibration is none and not @open_jobs.any(job => job.calibrates(place)) {
     // Only the new job's id is taken from the server.
     id = crew.ids(admin().get("/jobs?state=open"), "items").last() else 0
-    @open_jobs.push(Job { id, kind: "calibration", owner: :place(place) })
+    @open(Job { id, kind: "calibration", owner: :place(place) })
   }
 }
 
@@ -303,7 +315,7 @@ fn Model.act(edit self, action: Action) {
     }
     :fault(owner, blocks) => {
       (subject, id) = owner.subject()
-      @open_jobs.push(Job { id: new_fault(subject, id, blocks), kind: "fault", owner, blocks })
+      @open(Job { id: new_fault(subject, id, blocks), kind: "fault", owner, blocks })
     }
     :close(pick) => if not @open_jobs.is_empty() { @close(@open_jobs[pick % @open_jobs.size]) }
     :schedule(owner, span, is_overdue, blocks) => {
@@ -418,6 +430,20 @@ fn Model.compare_lists(self) {
     == valid.map(one => "{one.id} valid").sorted()
 }
 
+// Reads a part's jobs in short pages, so that most parts need several.
+fn jobs_of(piece: Piece) -> List<Int> {
+  var found = List<Int>(), after = ""
+  loop {
+    page = admin().get("/jobs?part_id={piece.id}&limit=3&after={after.percent_encode()}")
+    found.append(crew.ids(page, "items"))
+    after = json.parse(page.body).at("next").opt_text() else return found
+  }
+}
+
+fn Model.compare_logbooks(self) {
+  for piece in Piece.all { expect jobs_of(piece) == (@logbooks.get(piece) else []) }
+}
+
 fn Model.compare_readiness(self) {
   for telescope in 1..=2 {
     reply = admin().get("/telescopes/{telescope}/readiness")
@@ -464,6 +490,7 @@ fn compare_after_each(actions: [Action]) {
     }
 
     model.compare_lists()
+    model.compare_logbooks()
   })
 }
 
