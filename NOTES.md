@@ -12,8 +12,6 @@
 - **Should correcting an installed part's model or serial void its calibration?** It doesn't, and the
   old values aren't kept. So an admin who retypes a serial in place of recording a swap leaves the
   telescope ready, on the old part's calibration.
-- **Should `/jobs?part_id=` include the checks of that part's installations?** It lists only the
-  part's faults. Its checks are found by `at_position_id`.
 - **Should a reseat name the installation that it ends?** It names only the part. So one that's sent
   twice with no `idempotency-key` is recorded twice, and voids a calibration made in between.
 - **How large can a telescope be?** Readiness lists every blocker in one reply, and its time grows
@@ -33,6 +31,7 @@
 7. Turning off `needs_calibration` cancels that position's job to calibrate, and nothing else. Any
    other check is canceled only once its part is removed.
 8. Turning that setting off and on again never lets an uncalibrated part pass as calibrated.
+9. Every check that a part has had can be found from that part.
 
 ## Other rules
 - A swap takes effect when it's recorded. It can't be backdated or undone, and a mistake is put right

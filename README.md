@@ -87,6 +87,9 @@ that isn't listed for its route is ignored.
 | `/schedules` | `retired`, `part_id`, `at_position_id`, `at_telescope_id` |
 | `/installations`, `/calibrations` | `position_id`, `part_id` |
 
+`/jobs?part_id=` lists a part's faults, and the checks and jobs to calibrate of all of its
+installations, past and present, in the order of their ids. It never lists a position's own faults.
+
 To retry a write safely within a day, send it with an `idempotency-key` header. The retry gets the
 first reply, or 409 `already_done` if that was over 1 MiB. `GET /healthz` needs no token, and doesn't
 ask the database.
@@ -132,7 +135,8 @@ of step, and touches no other job; roles and limits; and that, despite races, cr
 swap is saved whole and once, and a change to a position is saved together with its job.
 - src/main.tests runs generated swaps, faults, services, retirements, calibrations, changes to
   positions and waits, on the server and on a plain model of the spec with three positions and three
-  parts. It compares readiness after each step, each swap's report, and the lists at the end.
+  parts. It compares readiness after each step, each swap's report, and at the end the lists, which
+  include every job that each part has had.
 - src/access.tests tries the routes as each role, and sends generated requests in search of a 500.
 - The simulations try a sample of the possible crashes and orders, and not all of them.
 - src/inputs.tests tries many ways of typing one name, and the times at each end of the calendar.

@@ -64,10 +64,19 @@ data Filter is http.Query {
 fn list_jobs(_: Crew, filter: Filter, paging: Paging) -> Page<Job> {
   var found = rows()
   if filter.state is some(state) { found = found.where("state = {state}") }
-  if filter.part_id is some(id) { found = found.where("part_id = {id}") }
+  if filter.part_id is some(id) { found = found.where(is_of_part(id)) }
   if filter.at_position_id is some(id) { found = found.where("at_position_id = {id}") }
   if filter.at_telescope_id is some(id) { found = found.where("at_telescope_id = {id}") }
   db.page<Job>(found, "id", paging.page())
+}
+
+// A part's jobs are its faults, and the checks of all of its installations. With `in (select …)` in
+// place of the array, Postgres would read every job.
+fn is_of_part(id: PartId) -> sql.Where<Job> {
+  """
+    part_id = {id} or installation_id = any(array(
+      select installation.id from {access.installations()} where installation.part_id = {id}))
+    """
 }
 
 fn show_job(_: Crew, edit tx: Tx, id: JobId) -> Job { find(edit tx, id) }
