@@ -2,7 +2,7 @@
 """Runs two copies of the built server on one database, with the largest requests that it allows."""
 from concurrent.futures import ThreadPoolExecutor
 
-from servers import PORTS, call, create, expect, with_servers
+from servers import PORTS, call, create, every_item, expect, with_servers
 
 MAX_CHANGES, MAX_MODELS, MAX_CHECKS = 100, 50, 50
 
@@ -49,6 +49,15 @@ def largest_swap():
     for path in ["/positions", "/parts", "/jobs", "/schedules", "/calibrations", "/installations"]:
         assert len(expect(200, path)["items"]) == 100
 
+    # The largest change to a position cancels one job, and the next opens another.
+    for is_needed in [False, True]:
+        change = {**setup, "name": names[0], "needs_calibration": is_needed}
+        assert call(f"/positions/{positions[0]}", change, method="PATCH")[0] == 200
+
+    # Its part has had a fault, the jobs of two stays, and that new one.
+    ids = [job["id"] for job in every_item(f"/jobs?part_id={parts[-1]}")]
+    assert ids == sorted(set(ids)) and len(ids) == 1 + 2 * (MAX_CHECKS + 1) + 1
+
 
 def huge_telescope():
     """It has 1,000 positions and 50,000 open checks, and the operator gets them all."""
@@ -86,4 +95,22 @@ def race_for_one_spare():
         create("/swaps", {"changes": [{"position_id": at, "remove": part}]})
 
 
-with_servers(largest_swap, huge_telescope, race_for_one_spare)
+def race_to_change_the_setting():
+    telescope = create("/telescopes", {"name": "Melipal"})
+    setup = {"name": "cooler", "accepts": ["pump"], "needs_calibration": True}
+    at = create(f"/telescopes/{telescope}/positions", setup)
+    part = create("/parts", {"model": "pump", "serial": "uncalibrated"})
+    create("/swaps", {"changes": [{"position_id": at, "install": part}]})
+
+    for is_needed in [False, True] * 5:
+        def change(n):
+            return call(f"/positions/{at}", {"needs_calibration": is_needed}, PORTS[n % 2], "PATCH")
+
+        with ThreadPoolExecutor(8) as pool:
+            replies = list(pool.map(change, range(8)))
+        assert all(status == 200 for status, _ in replies), replies
+        assert len(every_item(f"/jobs?part_id={part}&state=open")) == int(is_needed)
+    assert len(every_item(f"/jobs?part_id={part}&state=canceled")) == 5
+
+
+with_servers(largest_swap, huge_telescope, race_for_one_spare, race_to_change_the_setting)

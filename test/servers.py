@@ -10,11 +10,12 @@ TOKEN = "the-admin-token-for-this-script"
 PORTS = [int(os.environ["PORT"]), int(os.environ["PORT"]) + 1]
 
 
-def call(path, body=None, port=PORTS[0]):
+def call(path, body=None, port=PORTS[0], method=None):
     request = urllib.request.Request(
         f"http://127.0.0.1:{port}{path}",
         None if body is None else json.dumps(body, ensure_ascii=False).encode(),
         {"authorization": f"Bearer {TOKEN}", "content-type": "application/json"},
+        method=method,
     )
     try:
         with urllib.request.urlopen(request, timeout=60) as reply:
