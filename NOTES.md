@@ -1,23 +1,7 @@
 # Notes
 
 ## Open questions about the spec
-- **Does every fault stop a telescope?** The spec doesn't say. A fault or a schedule blocks unless
-  whoever enters it says `"blocks": false`.
-- **Which checks does a swap need?** Each position lists its own, and says whether it needs a
-  calibration. Taking a part out creates no check, and a swap creates none at other positions.
-- **May a faulty or overdue part be installed?** It may, since a swap records what the crew did. The
-  telescope that receives it is then not ready.
-- **Who may do what?** Operators read and report faults. Technicians also do the maintenance. Admins
-  also manage the accounts, telescopes and positions.
-- **Should correcting an installed part's model or serial void its calibration?** It doesn't, and the
-  old values aren't kept. So an admin who retypes a serial in place of recording a swap leaves the
-  telescope ready, on the old part's calibration.
-- **Should a reseat name the installation that it ends?** It names only the part. So one that's sent
-  twice with no `idempotency-key` is recorded twice, and voids a calibration made in between.
-- **How large can a telescope be?** Readiness lists every blocker in one reply, and its time grows
-  with positions × records. With a dozen records at each, 1,000 positions take 0.2 s, 7,000 take
-  6 s and 11,000 take 15 s. About 6,000 open faults with the longest notes get 507 and no answer.
-  Beyond that, it needs an index of the records, and pages or shorter blockers.
+None.
 
 ## Rules that must always hold
 1. A part is in at most one position, and a position holds at most one part, of a model it accepts.
@@ -34,9 +18,17 @@
 9. Every check that a part has had can be found from that part.
 
 ## Other rules
+- There are three roles. Operators read and report faults. Technicians also do the maintenance.
+  Admins also manage the accounts, telescopes and positions.
+- A fault or a schedule blocks unless whoever enters it says `"blocks": false`.
+- Each position lists its own checks, and says whether it needs a calibration. Taking a part out
+  creates no check, and a swap creates none at other positions.
+- A faulty or overdue part may be installed, since a swap records what the crew did. The telescope
+  that receives it is then not ready.
 - A swap takes effect when it's recorded. It can't be backdated or undone, and a mistake is put right
   by another swap, which needs its own checks and calibration.
-- A part that's taken out and put straight back loses its calibration, like any other.
+- A part that's taken out and put straight back loses its calibration, like any other. A reseat
+  names only its part, so one that's sent twice with no `idempotency-key` counts twice.
 - A swap's report lists the open faults and unretired schedules of every part that it removes or
   installs, and of every position that it names. It lists only the latest calibration as voided.
 - A fault that was filed against the wrong part or position is closed and reported again.
@@ -59,6 +51,8 @@
   calibration, a new blocking job is opened. A canceled job stays canceled. An upgrade changes no
   job, so one that an earlier release left out of step waits for the next change to its position.
 - A change to `accepts`, or to a part's model, is refused if an installed part would no longer fit.
+- Correcting a part's model or serial keeps its calibration and all of its records. The old values
+  aren't kept.
 - A position accepts a model by its exact spelling, and `/parts?model=` finds it by that too.
 - A second telescope of one name, a second position of one name on a telescope, or a second part of
   one model and serial is refused if it reads the same. That ignores case, invisible characters, the
@@ -68,6 +62,7 @@
   `may_be_empty`.
 - ADMIN_TOKEN signs in as account 1, and is revoked only by changing that setting. That account has
   no other token, and a request to replace or revoke its token gets 409.
+- Readiness is meant for a telescope of up to 1,000 positions, but a larger one isn't refused.
 - Names and titles have 1 to 100 characters, with no space at either end, and notes have up to 4,000.
   A swap has up to 100 changes, a position up to 50 models and 50 checks, a schedule's interval up to
   36,500 days, and a request's body up to 64 KiB. A time has to fall in the years 0 to 9999 in UTC.

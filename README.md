@@ -66,13 +66,20 @@ Requests carry a bearer token, and bodies are JSON. A field marked `?` may be le
 **Readiness** has `ready` and `blockers`. Each blocker has a `reason`, a `message`, its `position_id`,
 and the `job`, `schedule` or `calibration` at fault, if there is one. The reasons are `open_fault`,
 `open_check`, `overdue_schedule`, `not_calibrated`, `calibration_expired`, `empty_position` and
-`no_positions`.
+`no_positions`. It's meant for a telescope of up to 1,000 positions. Nothing limits their number, but
+it slows down beyond that.
 
 **A swap** makes all of its removals first, so one request can move or exchange parts. A part that's
 removed and not installed goes to the store. The reply lists the installations `removed` and
 `installed`, the jobs and schedules that `traveled` and `stayed`, and the `voided_calibrations`,
 `canceled_checks` and `new_checks`. An impossible swap gets 409, with the `code` `not_there`,
 `occupied`, `in_use` or `incompatible`, or 400 if it lists a position or installs a part twice.
+A reseat names only its part, so one that's sent twice without an `idempotency-key` counts twice, and
+voids any calibration that was made in between.
+
+**Correcting a part's** model or serial is only for a typing mistake. The part keeps its calibration
+and all of its records, and the service can't tell a mistake from a swap that nobody recorded. If
+another part was put in, add that part and record the swap.
 
 **Lists** are for any role. Each returns up to 100 `items`, and a `next` to pass as `?after=`.
 Positions, parts, jobs and schedules can also be read one at a time, as in `GET /jobs/7`. A filter
@@ -140,5 +147,5 @@ swap is saved whole and once, and a change to a position is saved together with 
 - src/access.tests tries the routes as each role, and sends generated requests in search of a 500.
 - The simulations try a sample of the possible crashes and orders, and not all of them.
 - src/inputs.tests tries many ways of typing one name, and the times at each end of the calendar.
-- test/largest.py runs the largest requests on two copies of the built server, and
+- test/largest.py runs the largest requests and some races on two copies of the built server, and
   test/overlapping_swaps.py checks that swaps which overlap are dated in their order.
