@@ -63,6 +63,7 @@ None.
 - ADMIN_TOKEN signs in as account 1, and is revoked only by changing that setting. That account has
   no other token, and a request to replace or revoke its token gets 409.
 - Readiness is meant for a telescope of up to 1,000 positions, but a larger one isn't refused.
+  It lists every blocker in one reply, so about 6,000 open faults with the longest notes get 507.
 - Names and titles have 1 to 100 characters, with no space at either end, and notes have up to 4,000.
   A swap has up to 100 changes, a position up to 50 models and 50 checks, a schedule's interval up to
   36,500 days, and a request's body up to 64 KiB. A time has to fall in the years 0 to 9999 in UTC.
