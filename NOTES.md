@@ -9,17 +9,22 @@ None.
    closes or loses one.
 3. A calibration stops counting once its part is removed, even if the part comes back.
 4. Every part that's put in gets the checks that its position needs.
-5. A telescope is never called ready while something blocks it, and the operator is told every
-   blocking record, once, with its reason.
+5. A telescope is never called ready while something blocks it, unless that record has an active
+   waiver. The operator is told of everything that would block, with its reason, exactly once: either
+   as a blocker or as waived.
 6. A swap is recorded whole or not at all, and only if it matches where the parts really were.
 7. Turning off `needs_calibration` cancels that position's job to calibrate, and nothing else. Any
    other check is canceled only once its part is removed.
 8. Turning that setting off and on again never lets an uncalibrated part pass as calibrated.
 9. Every check that a part has had can be found from that part.
+10. A waiver excuses only its own record at its own position, and once it has ended it never counts
+    again. Nothing excuses an empty position, an uncalibrated part or a job to calibrate.
+11. A waiver never closes or changes a fault, a check, a schedule or a calibration.
+12. A swap voids every active waiver at its positions, and no other, and that's saved with the swap.
 
 ## Other rules
-- There are three roles. Operators read and report faults. Technicians also do the maintenance.
-  Admins also manage the accounts, telescopes and positions.
+- There are three roles. Operators read, report faults and withdraw waivers. Technicians also do the
+  maintenance and grant waivers. Admins also manage the accounts, telescopes and positions.
 - A fault or a schedule blocks unless whoever enters it says `"blocks": false`.
 - Each position lists its own checks, and says whether it needs a calibration. Taking a part out
   creates no check, and a swap creates none at other positions.
@@ -42,6 +47,16 @@ None.
   was created if it was given no `due_at`. A part's schedule keeps running in the store.
 - A service moves only its own schedule's due time, and nothing else moves it. A retired schedule
   never blocks, and takes no more services.
+- A waiver lasts for up to 168 hours, and nothing limits how often it's renewed. It's only granted
+  for a record that counts at its position now, and would block there before `until`. So a schedule
+  that's due, or a calibration that expires, at exactly `until` can't be waived.
+- A request for a waiver is checked for 400 first, then 404, then 409. One that's refused replaces
+  nothing. A `reason` of only tabs, line breaks or other kinds of space counts as empty.
+- A waiver's status is set by the first thing that ends it. One that had expired stays `expired`
+  whatever happens to its record, and isn't among a later swap's `voided_waivers`.
+- Any service resolves its schedule's waiver, even if the schedule falls due again before `until`.
+- A calibration's waiver stays active while its position needs no calibration, and counts again if
+  the setting is turned back on in time.
 - An empty position blocks unless it `may_be_empty`. Its own faults and schedules block either way.
 - A change to a position's `checks` applies to later installations. One to `needs_calibration` or
   `may_be_empty` affects readiness at once.
