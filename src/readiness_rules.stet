@@ -1,10 +1,12 @@
 // Decides whether a telescope is ready, and if it isn't, which records block it.
 import ./access { PositionId }
 import ./calibrations { Calibration }
+import ./inputs { Deadline }
 import ./jobs { Job }
 import ./positions { Position }
 import ./schedules { Schedule }
 import ./subjects { Subject }
+import ./waivers { Target }
 
 // These have to include all that may block the telescope. Any others are ignored.
 pub data Records { jobs: List<Job>, schedules: List<Schedule>, calibrations: List<Calibration> }
@@ -15,6 +17,16 @@ pub type Cause =
   | calibration_expired(Calibration)
   | open_job(Job)
   | overdue(Schedule)
+
+// Returns the record that a waiver would have to be about, or none if nothing can excuse this.
+fn Cause.target(self) -> Target? {
+  match self {
+    :empty_position | :not_calibrated => none
+    :calibration_expired(calibration) => Target { calibration_id: calibration.id }
+    :open_job(job) => if job.kind == :calibration { none } else { Target { job_id: job.id } }
+    :overdue(schedule) => Target { schedule_id: schedule.id }
+  }
+}
 
 pub data Blocker { position_id: PositionId, cause: Cause }
 
@@ -49,6 +61,11 @@ pub fn assess(positions: [Position], records: Records, now: Moment) -> Verdict {
   proof positions_share_no_blocker(positions, position => blockers_at(position, records, now))
 
   if blockers.is_empty() { :ready } else { :blocked(blockers) }
+}
+
+// The records that can be waived are those that would block at the waiver's last instant.
+pub fn is_waivable(target: Target, position: Position, records: Records, until: Deadline) -> Bool {
+  causes_at(position, records, until - 1us).any(cause => cause.target() == target)
 }
 
 fn blockers_at(position: Position, records: Records, now: Moment) -> List<Blocker> {

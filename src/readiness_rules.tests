@@ -1,4 +1,4 @@
-import ./access { CalibrationId, InstallationId, PartId, ScheduleId, TelescopeId }
+import ./access { CalibrationId, InstallationId, JobId, PartId, ScheduleId, TelescopeId }
 
 const midnight = Moment.epoch()
 const nothing = Records { jobs: [], schedules: [], calibrations: [] }
@@ -14,6 +14,19 @@ const drive = Position {
   may_be_empty: false,
   installation_id: InstallationId(2),
   part_id: PartId(5),
+}
+
+const oil = Schedule {
+  id: ScheduleId(1),
+  title: "Oil",
+  about: Subject { part_id: PartId(5) },
+  every_days: 30,
+  due_at: midnight,
+  blocks: true,
+  at_position_id: drive.id,
+  at_telescope_id: drive.telescope_id,
+  retired_by: none,
+  retired_at: none,
 }
 
 fn calibration_of(installation: Int, valid_until: Moment?) -> Calibration {
@@ -48,20 +61,15 @@ test "a calibration blocks from the instant that it expires" {
 }
 
 test "a schedule blocks from the instant that it's due" {
-  schedule = Schedule {
-    id: ScheduleId(1),
-    title: "Oil",
-    about: Subject { part_id: PartId(5) },
-    every_days: 30,
-    due_at: midnight,
-    blocks: true,
-    at_position_id: drive.id,
-    at_telescope_id: drive.telescope_id,
-    retired_by: none,
-    retired_at: none,
-  }
-
-  records = Records { jobs: [], schedules: [schedule], calibrations: [calibration_of(2, none)] }
+  records = Records { ..nothing, schedules: [oil], calibrations: [calibration_of(2, none)] }
   expect assess([drive], records, midnight - 1us) == :ready
-  expect assess([drive], records, midnight) == blocked_by(:overdue(schedule))
+  expect assess([drive], records, midnight) == blocked_by(:overdue(oil))
+}
+
+test "a schedule or a calibration can be waived only past the instant that it starts to block" {
+  records = Records { ..nothing, schedules: [oil], calibrations: [calibration_of(2, midnight)] }
+  target = each(Target { schedule_id: oil.id }, Target { calibration_id: CalibrationId(1) })
+  expect not is_waivable(target, drive, records, midnight)
+  expect is_waivable(target, drive, records, midnight + 1us)
+  expect not is_waivable(Target { job_id: JobId(1) }, drive, records, midnight + 1us)
 }
