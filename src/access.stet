@@ -210,3 +210,19 @@ pub Services is row_ids.Table {
 
 pub fn services() -> sql.Rows<Services> { Services.rows().read_only() }
 pub fn services_for(_: Technician) -> sql.Writable<Services, sql.Everyone> { Services.rows() }
+
+pub type Waivers {}
+pub type WaiverId = Id<Waivers>
+
+Waivers is tables.Shared {
+  name = "waiver"
+  fixed = ["job_id", "schedule_id", "calibration_id", "position_id", "until"]
+}
+
+pub Waivers is row_ids.Table {
+  Key = Int
+  fn column() -> row_ids.Column { Waivers.whole().ids_in("id") }
+}
+
+pub fn waivers() -> sql.Rows<Waivers> { Waivers.rows().read_only() }
+pub fn waivers_for(_: Technician) -> sql.Writable<Waivers, sql.Everyone> { Waivers.rows() }

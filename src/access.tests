@@ -28,6 +28,8 @@ fn set_up_crew(name: Str) -> Customer {
   removal = json.object().put("changes", [take_out(drive, motor)]).put("note", name)
   _ = created(technician.post("/swaps", removal.finish()))
 
+  _ = created(crew.waive("job_id", new_fault("position_id", drive), drive, client: technician))
+
   Customer {
     people: [admin(), technician, operator],
     refused: [

@@ -61,6 +61,10 @@ fn rows() -> sql.Rows<Calibration> {
     """
 }
 
+pub fn find(edit tx: Tx, id: CalibrationId) -> Calibration {
+  tx.find<Calibration>(rows(), id) else fail error.not_found("There's no calibration {id}.")
+}
+
 // Returns the latest calibration of each of these installations that has one.
 pub fn latest_of(edit tx: Tx, ids: [InstallationId]) -> List<Calibration> {
   tx.all<Calibration>("""
@@ -105,7 +109,7 @@ fn record_calibration(technician: Technician, edit tx: Tx, new: NewCalibration) 
     returning id
     """))
   checks.finish_calibration(technician, edit tx, new.installation_id)
-  Created(row.required(tx.find<Calibration>(rows(), id)).view(now))
+  Created(find(edit tx, id).view(now))
 }
 
 fn check_in_place(edit tx: Tx, id: InstallationId) {

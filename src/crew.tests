@@ -143,3 +143,42 @@ pub fn new_schedule(
 
 pub fn service(schedule: Int) -> Reply { admin().post("/schedules/{schedule}/services", `{}`) }
 pub fn retire(schedule: Int) -> Reply { admin().post("/schedules/{schedule}/retire", "") }
+
+// `record` is "job_id", "schedule_id" or "calibration_id".
+pub fn waive(
+  record: Str,
+  id: Int,
+  position: Int,
+  lasts: Duration = 12h,
+  client: TestClient = admin(),
+) -> Reply {
+  waiver = json
+    .object()
+    .object("about", json.object().put(record, id))
+    .put("position_id", position)
+    .put("until", Clock.now() + lasts)
+    .put("reason", "Good for one more night")
+  client.post("/waivers", waiver.finish())
+}
+
+pub fn waiver_statuses() -> List<Text> { texts(admin().get("/waivers"), "items", "status") }
+
+// Leaves both telescopes ready, and returns a technician, whose account is number 2.
+pub fn set_up_two_coolers() -> TestClient {
+  for (name, serial) in [("Antu", "A"), ("Kueyen", "B")] {
+    cooler = new_position(new_telescope(name), "Cooler", "P-200", ["Leak test"], true)
+    commission(swap_parts([put_in(cooler, new_part("P-200", serial))]))
+  }
+
+  hire("tomas", "technician")
+}
+
+// Closes the checks that a swap created, and calibrates the parts that it installed.
+pub fn commission(report: Reply) {
+  for installation in ids(report, "installed") { _ = created(calibrate(installation)) }
+  for at, kind in texts(report, "new_checks", "kind") {
+    if kind == "check" {
+      expect finish(report.int_at("new_checks.{at}.id")).status() == 200
+    }
+  }
+}

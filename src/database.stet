@@ -335,5 +335,47 @@ pub Migrations is db.Schema {
         """,
     ),
     db_rules.drop("check_is_canceled_by_removal"),
+    db.step(
+      "create_waiver",
+      """
+        create table waiver (
+          id bigserial primary key,
+          job_id bigint references job,
+          schedule_id bigint references schedule,
+          calibration_id bigint references calibration,
+          position_id bigint not null references position,
+          until timestamptz not null,
+          reason text not null,
+          granted_by bigint not null references account,
+          granted_at timestamptz not null default clock_timestamp(),
+          ending text,
+          ended_at timestamptz,
+          withdrawn_by bigint references account,
+          constraint waiver_has_one_record
+            check (num_nonnulls(job_id, schedule_id, calibration_id) = 1),
+          constraint waiver_is_short check (until <= granted_at + interval '168 hours'),
+          constraint waiver_ending_is_whole check (
+            ending <> 'active' and (ending is null) = (ended_at is null)
+              and (ending is not distinct from 'withdrawn') = (withdrawn_by is not null)));
+        create unique index one_waiver_per_job on waiver (job_id) where ending is null;
+        create unique index one_waiver_per_schedule on waiver (schedule_id) where ending is null;
+        create unique index one_waiver_per_calibration on waiver (calibration_id)
+          where ending is null;
+        create index waiver_by_position on waiver (position_id, id);
+        create index unended_waiver_by_position on waiver (position_id, until) where ending is null
+        """,
+    ),
+    db_rules.on_delete("waiver_is_kept", "waiver", "false"),
+    db_rules.on_update(
+      "waiver_only_ends",
+      "waiver",
+      """
+        old.ending is null
+          and (new.job_id, new.schedule_id, new.calibration_id, new.position_id, new.until,
+            new.reason, new.granted_by, new.granted_at)
+          is not distinct from (old.job_id, old.schedule_id, old.calibration_id, old.position_id,
+            old.until, old.reason, old.granted_by, old.granted_at)
+        """,
+    ),
   ]
 }

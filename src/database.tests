@@ -259,3 +259,25 @@ test "jobs that an earlier release left out of step stay so until their position
     expect test_db.rows(listed) == [["1", "calibration", "canceled"], ["2", "calibration", "open"]]
   })
 }
+
+test "the database keeps each waiver as it was granted, and never reopens one" {
+  with_server(() => {
+    (cooler, a, _) = crew.set_up_cooler()
+    fault = crew.new_fault("part_id", a)
+    for _ in 0..2 { _ = created(crew.waive("job_id", fault, cooler)) }
+    other = new_position(1, "Chiller", "P-200")
+
+    expect breaks("waiver_is_kept", "delete from waiver")
+    rule = "waiver_only_ends"
+    expect breaks(rule, "update waiver set until = until + interval '1 hour' where id = 2")
+    expect breaks(rule, "update waiver set job_id = 1 where id = 2")
+    expect breaks(rule, "update waiver set position_id = {other} where id = 2")
+    expect breaks(rule, "update waiver set ending = 'voided' where id = 1")
+
+    reopen: Sql = "update waiver set ending = null, ended_at = null where id = 1"
+    expect breaks("one_waiver_per_job", reopen)
+    expect breaks("waiver_has_one_record", "update waiver set job_id = null")
+    expect breaks("waiver_is_short", "update waiver set until = until + interval '157 hours'")
+    expect breaks("waiver_ending_is_whole", "update waiver set ending = 'active' where id = 1")
+  })
+}

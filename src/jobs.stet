@@ -81,7 +81,7 @@ fn is_of_part(id: PartId) -> sql.Where<Job> {
 
 fn show_job(_: Crew, edit tx: Tx, id: JobId) -> Job { find(edit tx, id) }
 
-fn find(edit tx: Tx, id: JobId) -> Job {
+pub fn find(edit tx: Tx, id: JobId) -> Job {
   tx.find<Job>(rows(), id) else fail error.not_found("There's no job {id}.")
 }
 

@@ -20,6 +20,7 @@ import ./readiness
 import ./schedules
 import ./swaps
 import ./telescopes
+import ./waivers
 
 fn add_routes(edit router: http.Router<Text>) {
   accounts.add_routes(edit router)
@@ -31,6 +32,7 @@ fn add_routes(edit router: http.Router<Text>) {
   jobs.add_routes(edit router)
   calibrations.add_routes(edit router)
   schedules.add_routes(edit router)
+  waivers.add_routes(edit router)
   readiness.add_routes(edit router)
   router.health("/healthz", () => true)
 }

@@ -63,7 +63,7 @@ fn list_schedules(_: Crew, filter: Filter, paging: Paging) -> Page<Schedule> {
 
 fn show_schedule(_: Crew, edit tx: Tx, id: ScheduleId) -> Schedule { find(edit tx, id) }
 
-fn find(edit tx: Tx, id: ScheduleId) -> Schedule {
+pub fn find(edit tx: Tx, id: ScheduleId) -> Schedule {
   tx.find<Schedule>(rows(), id) else fail error.not_found("There's no schedule {id}.")
 }
 

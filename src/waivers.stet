@@ -1,11 +1,161 @@
 // A waiver excuses one blocking record at one position for a short time, and never changes it.
+// Waivers go by the database's clock, so all copies of the server agree on when one has expired.
+import error
 import json { Json }
 import sql { Row }
-import ./access { CalibrationId, JobId, ScheduleId }
+import unicode
+import server/db { Page, Tx }
+import server/http { Created }
+import server/row
+import server/verbs { Verbs }
+import ./access {
+  CalibrationId, Crew, JobId, PositionId, ScheduleId, Technician, TelescopeId, WaiverId, Waivers,
+}
+import ./calibrations
+import ./inputs { Deadline, Note, Paging }
+import ./jobs
+import ./positions
+import ./readiness_rules { Records }
+import ./schedules
+
+pub fn add_routes(edit router: http.Router<Text>) {
+  router.read("GET /waivers", list_waivers)
+  router.query("GET /waivers/:id", show_waiver)
+  router.change("POST /waivers", grant)
+}
 
 // The record that a waiver is about. Exactly one of these is set.
 pub data Target is Json, Row {
   job_id: JobId? = none,
   schedule_id: ScheduleId? = none,
   calibration_id: CalibrationId? = none,
+}
+
+pub type Status = active | expired | withdrawn | replaced | resolved | voided
+pub Status is Json
+pub Status is Row
+
+pub data Waiver is Json, Row {
+  id: WaiverId,
+  about: Target,
+  position_id: PositionId,
+  until: Moment,
+  reason: Text,
+  status: Status,
+  granted_by: Int,
+  granted_at: Moment,
+  ended_at: Moment?,
+  withdrawn_by: Int?,
+}
+
+// Nothing is written at the instant that a waiver expires, so one with no ending may have expired.
+fn rows() -> sql.Rows<Waiver> {
+  """
+    select id, job_id, schedule_id, calibration_id, position_id, until, reason,
+      granted_by, granted_at, withdrawn_by,
+      coalesce(ending, case when until <= statement_timestamp() then 'expired' else 'active' end)
+        as status,
+      coalesce(ended_at, case when until <= statement_timestamp() then until end) as ended_at
+    from {access.waivers()}
+    """
+}
+
+// ## Reading
+
+data Filter is http.Query {
+  status: Status? = none,
+  position_id: PositionId? = none,
+  telescope_id: TelescopeId? = none,
+}
+
+fn list_waivers(_: Crew, filter: Filter, paging: Paging) -> Page<Waiver> {
+  var found = rows()
+  if filter.status is some(status) { found = found.where("status = {status}") }
+  if filter.position_id is some(id) { found = found.where("position_id = {id}") }
+  if filter.telescope_id is some(id) {
+    found = found.where("""
+      position_id in (select position.id from {access.positions()} where position.telescope_id = {id})
+      """)
+  }
+
+  db.page<Waiver>(found, "id", paging.page())
+}
+
+fn show_waiver(_: Crew, edit tx: Tx, id: WaiverId) -> Waiver { find(edit tx, id) }
+
+fn find(edit tx: Tx, id: WaiverId) -> Waiver {
+  tx.find<Waiver>(rows(), id) else fail error.not_found("There's no waiver {id}.")
+}
+
+// ## Granting
+
+type OneTarget = Target
+  where [it.job_id is not none, it.schedule_id is not none, it.calibration_id is not none].count(
+    is_set => is_set
+  ) == 1, "must have exactly one of job_id, schedule_id and calibration_id"
+
+type Reason = Note where not unicode.trim(it).is_empty(), "can't be empty or only spaces"
+
+data NewWaiver is Json {
+  about: OneTarget,
+  position_id: PositionId,
+  until: Deadline,
+  reason: Reason,
+}
+
+fn grant(technician: Technician, edit tx: Tx, new: NewWaiver) -> Created<Waiver> {
+  now = row.required(tx.one<Moment>("select clock_timestamp()"))
+  if not is_in_range(new.until, now) {
+    fail error.bad_request("until has to be in the future, by at most 168 hours.")
+  }
+
+  records = look_up(edit tx, new.about)
+  position = positions.find(edit tx, new.position_id)
+  if not readiness_rules.is_waivable(new.about, position, records, new.until) {
+    fail error.conflict("That record can't be waived at that position.", code: "not_waivable")
+  }
+
+  Created(find(edit tx, save(technician, edit tx, new)))
+}
+
+fn is_in_range(until: Moment, now: Moment) -> Bool { now < until <= now + 168h }
+
+// Returns just that record, or fails with 404.
+fn look_up(edit tx: Tx, target: Target) -> Records {
+  var found = Records { jobs: [], schedules: [], calibrations: [] }
+  if target.job_id is some(id) { found.jobs.push(jobs.find(edit tx, id)) }
+  if target.schedule_id is some(id) { found.schedules.push(schedules.find(edit tx, id)) }
+  if target.calibration_id is some(id) { found.calibrations.push(calibrations.find(edit tx, id)) }
+  found
+}
+
+fn save(technician: Technician, edit tx: Tx, new: NewWaiver) -> WaiverId {
+  _ = end(edit tx, access.waivers_for(technician).where(is_about(new.about)), :replaced)
+  row.required(tx.execute_one<WaiverId>("""
+    insert into {access.waivers_for(technician)}
+      (job_id, schedule_id, calibration_id, position_id, until, reason, granted_by)
+    values ({new.about.job_id}, {new.about.schedule_id}, {new.about.calibration_id},
+      {new.position_id}, {new.until}, {new.reason}, {access.account_id(technician.caller)})
+    returning id
+    """))
+}
+
+fn is_about(target: Target) -> sql.Where<Waivers> {
+  """
+    job_id = {target.job_id} or schedule_id = {target.schedule_id}
+      or calibration_id = {target.calibration_id}
+    """
+}
+
+// ## Ending
+
+// Ends those of `chosen` that have no ending yet, and returns them. One whose time has run out is
+// saved as expired, so that it can't come back even if the clock is set back.
+fn end(edit tx: Tx, chosen: sql.Writable<Waivers, sql.Everyone>, why: Status) -> List<WaiverId> {
+  tx.execute_all<WaiverId>("""
+    update {chosen}
+    set ending = case when until <= statement_timestamp() then 'expired' else {why} end,
+      ended_at = least(until, statement_timestamp())
+    where ending is null returning id
+    """)
 }

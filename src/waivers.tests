@@ -1,0 +1,139 @@
+import json
+import keys
+import server/scenarios { Reply, wait }
+import ./crew {
+  admin, calibrate, created, exchange, finish, hire, is_conflict, new_fault, new_part, new_schedule,
+  set_up_two_coolers, swap_parts, waive, waiver_statuses, with_server,
+}
+
+with scenarios, Keys, keys.KeyChecks = crew.test_keys()
+
+// Each telescope's cooler, first installation and first calibration have the telescope's own id.
+const antu = 1
+const kueyen = 2
+const pump_a = 1
+const pump_b = 2
+
+fn from_now(time: Duration) -> Text { "{Clock.now() + time}" }
+fn listed(query: Str) -> List<Int> { crew.ids(admin().get("/waivers?{query}"), "items") }
+
+// ## Granting
+
+fn send(about: Str, until: Str = "2027-03-01T21:00:00Z", reason: Str = "Tonight only") -> Reply {
+  waiver = json.object()
+    .put("about", json.decode<json.Tree>(about))
+    .put("position_id", antu)
+    .put("until", until)
+    .put("reason", reason)
+  admin().post("/waivers", waiver.finish())
+}
+
+test "a waiver shows what was sent, and leaves its record as it was" {
+  with_server(() => {
+    _ = set_up_two_coolers()
+    fault = new_fault("part_id", pump_a)
+    before = admin().get("/jobs/{fault}").body
+
+    reply = send(`{"job_id":5}`, "2027-03-01T18:00:00-03:00", " Bearing ")
+    expect created(reply) == 1 and reply.is_time_near("granted_at", 0s)
+    expect reply.body.replace(reply.text_at("granted_at"), "now")
+      == `{"id":1,"about":{"job_id":5},"position_id":1,"until":"2027-03-01T21:00:00.000Z",`
+        + `"reason":" Bearing ","status":"active","granted_by":1,"granted_at":"now"}`
+    expect hire("olga", "operator").get("/waivers/1").body == reply.body
+    expect admin().get("/waivers/2").status() == 404
+    expect admin().get("/jobs/{fault}").body == before
+  })
+}
+
+test "a request that's malformed, or for a record that can't be waived, saves nothing" {
+  with_server(() => {
+    tomas = set_up_two_coolers()
+    fault = new_fault("part_id", pump_a)
+    for lasts in [-1s, 169h] {
+      expect waive("job_id", fault, antu, lasts, tomas).status() == 400
+    }
+
+    for reason in ["", "   ", "\t\n\u{a0}\u{3000}", "x".repeat(4001)] {
+      expect send(`{"job_id":5}`, reason: reason).status() == 400
+    }
+
+    for about in [`{"job_id":5,"calibration_id":1}`, `{}`, `{"part_id":1}`] {
+      expect send(about).status() == 400
+    }
+
+    for record in ["job_id", "schedule_id", "calibration_id"] {
+      expect waive(record, 999, antu).status() == 404
+    }
+
+    expect waive("job_id", fault, 999).status() == 404
+
+    (closed, retired) =
+      (new_fault("part_id", pump_a), new_schedule("part_id", pump_a, from_now(1h)))
+    expect finish(closed).status() == 200 and crew.retire(retired).status() == 200
+    for (record, id) in [
+      ("job_id", closed),
+      ("job_id", new_fault("part_id", pump_a, blocks: false)),
+      ("job_id", new_fault("part_id", new_part("P-200", "C"))),
+      ("job_id", new_fault("position_id", kueyen)),
+      ("schedule_id", new_schedule("part_id", pump_a, from_now(13h))),
+      ("schedule_id", new_schedule("part_id", pump_a, from_now(1h), blocks: false)),
+      ("schedule_id", new_schedule("part_id", pump_b, from_now(1h))),
+      ("schedule_id", retired),
+      ("calibration_id", antu),
+    ] {
+      expect is_conflict(waive(record, id, antu, client: tomas), "not_waivable")
+    }
+
+    expect listed("").is_empty()
+  })
+}
+
+test "a waiver lasts from an instant to 168 hours" {
+  now = Moment.epoch()
+  expect [0s, 1us, 168h, 168h + 1us].map(lasts => is_in_range(now + lasts, now))
+    == [false, true, true, false]
+}
+
+test "only the latest calibration can be waived, and only where one is needed" {
+  with_server(() => {
+    _ = set_up_two_coolers()
+    earlier = created(calibrate(antu, until: from_now(1h)))
+    latest = created(calibrate(antu, until: from_now(2h)))
+    expect is_conflict(waive("calibration_id", earlier, antu), "not_waivable")
+    expect is_conflict(waive("calibration_id", latest, kueyen), "not_waivable")
+    expect is_conflict(waive("calibration_id", latest, antu, lasts: 1h), "not_waivable")
+    _ = created(waive("calibration_id", latest, antu, lasts: 168h))
+
+    expect admin().patch("/positions/{antu}", `{"needs_calibration":false}`).status() == 200
+    expect is_conflict(waive("calibration_id", latest, antu), "not_waivable")
+    expect admin().patch("/positions/{antu}", `{"needs_calibration":true}`).status() == 200
+    expect waiver_statuses() == ["active"]
+
+    _ = created(swap_parts([exchange(antu, pump_a, pump_a)]))
+    expect is_conflict(waive("calibration_id", latest, antu), "not_waivable")
+  })
+}
+
+// ## Ending
+
+test "a new waiver replaces its own record's, unless that has expired" {
+  with_server(() => {
+    _ = set_up_two_coolers()
+    (fault, other) = (new_fault("part_id", pump_a), new_fault("position_id", kueyen))
+    _ = created(waive("job_id", other, kueyen))
+    for lasts in [12h, 1m] { _ = created(waive("job_id", fault, antu, lasts)) }
+    expect waiver_statuses() == ["active", "replaced", "active"]
+    expect admin().get("/waivers/2").is_time_near("ended_at", 0s)
+
+    wait(1m)
+    expired = admin().get("/waivers/3")
+    expect expired.text_at("status") == "expired"
+    expect expired.text_at("ended_at") == expired.text_at("until")
+    expect listed("status=expired") == [3] and listed("status=active") == [1]
+
+    _ = created(waive("job_id", fault, antu))
+    expect admin().get("/waivers/3").body == expired.body
+    expect listed("position_id={antu}") == [2, 3, 4] and listed("telescope_id={kueyen}") == [1]
+    expect listed("telescope_id={antu}&status=active") == [4] and listed("limit=2") == [1, 2]
+  })
+}
