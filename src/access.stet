@@ -226,3 +226,6 @@ pub Waivers is row_ids.Table {
 
 pub fn waivers() -> sql.Rows<Waivers> { Waivers.rows().read_only() }
 pub fn waivers_for(_: Technician) -> sql.Writable<Waivers, sql.Everyone> { Waivers.rows() }
+
+// Anyone on the crew may withdraw a waiver.
+pub fn waivers_to_withdraw(_: Crew) -> sql.Writable<Waivers, sql.Everyone> { Waivers.rows() }

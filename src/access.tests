@@ -28,12 +28,20 @@ fn set_up_crew(name: Str) -> Customer {
   removal = json.object().put("changes", [take_out(drive, motor)]).put("note", name)
   _ = created(technician.post("/swaps", removal.finish()))
 
-  _ = created(crew.waive("job_id", new_fault("position_id", drive), drive, client: technician))
+  guider = new_position(new_telescope("{name} III"), name, "camera", needs_calibration: true)
+  installation = swap_parts([put_in(guider, new_part("camera", name))]).int_at("installed.0.id")
+  for (record, id) in [
+    ("job_id", new_fault("position_id", guider)),
+    ("schedule_id", new_schedule("position_id", guider, "2027-01-01T00:00:00Z")),
+    ("calibration_id", created(calibrate(installation, until: "2027-03-01T20:00:00Z"))),
+  ] {
+    _ = created(crew.waive(record, id, guider, client: technician))
+  }
 
   Customer {
     people: [admin(), technician, operator],
     refused: [
-      (operator, "POST PUT PATCH DELETE /* except /faults"),
+      (operator, "POST PUT PATCH DELETE /* except /faults /waivers/:id/withdraw"),
       (operator, "/accounts/*"),
       (technician, "POST PUT PATCH DELETE /telescopes/* /positions/*"),
       (technician, "PATCH /parts/*"),

@@ -161,6 +161,10 @@ pub fn waive(
   client.post("/waivers", waiver.finish())
 }
 
+pub fn withdraw(waiver: Int, client: TestClient = admin()) -> Reply {
+  client.post("/waivers/{waiver}/withdraw", "")
+}
+
 pub fn waiver_statuses() -> List<Text> { texts(admin().get("/waivers"), "items", "status") }
 
 // Leaves both telescopes ready, and returns a technician, whose account is number 2.

@@ -22,6 +22,7 @@ pub fn add_routes(edit router: http.Router<Text>) {
   router.read("GET /waivers", list_waivers)
   router.query("GET /waivers/:id", show_waiver)
   router.change("POST /waivers", grant)
+  router.change("POST /waivers/:id/withdraw", withdraw)
 }
 
 // The record that a waiver is about. Exactly one of these is set.
@@ -148,6 +149,21 @@ fn is_about(target: Target) -> sql.Where<Waivers> {
 }
 
 // ## Ending
+
+fn withdraw(caller: Crew, edit tx: Tx, id: WaiverId) -> Waiver {
+  withdrawn = tx.execute_one<WaiverId>("""
+    update {access.waivers_to_withdraw(caller)}
+    set ending = 'withdrawn', withdrawn_by = {access.account_id(caller)},
+      ended_at = statement_timestamp()
+    where id = {id} and ending is null and until > statement_timestamp() returning id
+    """)
+  waiver = find(edit tx, id)
+  if withdrawn is none {
+    fail error.conflict("That waiver has ended.", code: "not_active")
+  }
+
+  waiver
+}
 
 // Ends those of `chosen` that have no ending yet, and returns them. One whose time has run out is
 // saved as expired, so that it can't come back even if the clock is set back.

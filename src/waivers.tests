@@ -137,3 +137,27 @@ test "a new waiver replaces its own record's, unless that has expired" {
     expect listed("telescope_id={antu}&status=active") == [4] and listed("limit=2") == [1, 2]
   })
 }
+
+test "an operator can't grant a waiver, but can withdraw one while it's active" {
+  with_server(() => {
+    (tomas, olga) = (set_up_two_coolers(), hire("olga", "operator"))
+    fault = new_fault("part_id", pump_a)
+    expect waive("job_id", fault, antu, client: olga).status() == 403
+    waiver = created(waive("job_id", fault, antu, client: tomas))
+
+    wait(1h)
+    reply = crew.withdraw(waiver, olga)
+    expect reply.status() == 200 and reply.text_at("status") == "withdrawn"
+    expect reply.int_at("granted_by") == 2 and reply.int_at("withdrawn_by") == 3
+    expect reply.is_time_near("ended_at", 0s)
+    expect is_conflict(crew.withdraw(waiver, olga), "not_active")
+    expect listed("telescope_id={antu}") == [waiver] and listed("telescope_id={kueyen}").is_empty()
+    expect listed("status=active").is_empty()
+
+    brief = created(waive("job_id", fault, antu, lasts: 1m))
+    wait(12h)
+    expect is_conflict(crew.withdraw(brief), "not_active") and crew.withdraw(999).status() == 404
+    expect olga.get("/waivers/{waiver}").body == reply.body
+    expect waiver_statuses() == ["withdrawn", "expired"]
+  })
+}
