@@ -11,6 +11,7 @@ import server/verbs { Verbs }
 import ./access { CalibrationId, Crew, InstallationId, PartId, PositionId, SwapId, Technician }
 import ./checks
 import ./inputs { Deadline, Note, Paging }
+import ./waivers { Target }
 
 pub fn add_routes(edit router: http.Router<Text>) {
   router.read("GET /calibrations", list_calibrations)
@@ -101,6 +102,10 @@ fn record_calibration(technician: Technician, edit tx: Tx, new: NewCalibration) 
   }
 
   check_in_place(edit tx, new.installation_id)
+  for superseded in latest_of(edit tx, [new.installation_id]) {
+    waivers.resolve(technician, edit tx, Target { calibration_id: superseded.id })
+  }
+
   id = row.required(tx.execute_one<CalibrationId>("""
     insert into {access.calibrations_for(technician)}
       (installation_id, note, valid_until, recorded_by)

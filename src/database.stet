@@ -377,5 +377,16 @@ pub Migrations is db.Schema {
             old.until, old.reason, old.granted_by, old.granted_at)
         """,
     ),
+    // Otherwise the waiver would excuse the next service too. A job that's done and a calibration
+    // that's superseded never block again, so they need no such rule.
+    db_rules.on_insert(
+      "service_ends_its_waiver",
+      "service",
+      """
+        not exists (
+          select 1 from waiver
+          where schedule_id = new.schedule_id and ending is null and until > clock_timestamp())
+        """,
+    ),
   ]
 }

@@ -281,3 +281,15 @@ test "the database keeps each waiver as it was granted, and never reopens one" {
     expect breaks("waiver_ending_is_whole", "update waiver set ending = 'active' where id = 1")
   })
 }
+
+test "the database refuses a service that leaves its schedule's waiver active" {
+  with_server(() => {
+    (cooler, a, _) = crew.set_up_cooler()
+    oil = crew.new_schedule("part_id", a, "2027-01-01T00:00:00Z")
+    _ = created(crew.waive("schedule_id", oil, cooler))
+    log: Sql = "insert into service (schedule_id, note, recorded_by) values ({oil}, '', 1)"
+    expect breaks("service_ends_its_waiver", log)
+    wait(12h)
+    expect not breaks("", log)
+  })
+}

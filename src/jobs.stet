@@ -10,6 +10,7 @@ import ./access { Crew, InstallationId, JobId, PartId, PositionId, Technician, T
 import ./inputs { Name, Note, Paging }
 import ./installations
 import ./subjects { PartOrPosition, Subject }
+import ./waivers { Target }
 
 pub fn add_routes(edit router: http.Router<Text>) {
   router.read("GET /jobs", list_jobs)
@@ -136,5 +137,6 @@ fn close_job(technician: Technician, edit tx: Tx, id: JobId, closing: Closing) -
       closed_by = {access.account_id(technician.caller)}, closed_at = clock_timestamp()
     where id = {id}
     """)
+  waivers.resolve(technician, edit tx, Target { job_id: id })
   find(edit tx, id)
 }

@@ -10,6 +10,7 @@ import ./access { Crew, PartId, PositionId, ScheduleId, ServiceId, Technician, T
 import ./inputs { Deadline, Name, Note, Paging }
 import ./installations
 import ./subjects { PartOrPosition, Subject }
+import ./waivers { Target }
 
 pub fn add_routes(edit router: http.Router<Text>) {
   router.read("GET /schedules", list_schedules)
@@ -112,6 +113,7 @@ fn retire(technician: Technician, edit tx: Tx, id: ScheduleId) -> Schedule {
     set retired_by = {access.account_id(technician.caller)}, retired_at = clock_timestamp()
     where id = {id}
     """)
+  waivers.resolve(technician, edit tx, Target { schedule_id: id })
   find(edit tx, id)
 }
 
@@ -133,6 +135,7 @@ fn record_service(
 ) -> Created<Service> {
   due_at = days_from_now(find_active(edit tx, id).every_days)
   tx.must_change("update {access.schedules_for(technician)} set due_at = {due_at} where id = {id}")
+  waivers.resolve(technician, edit tx, Target { schedule_id: id })
   Created(row.required(tx.execute_one<Service>("""
     insert into {access.services_for(technician)} (schedule_id, note, recorded_by)
     values ({id}, {new.note}, {access.account_id(technician.caller)}) returning *

@@ -165,6 +165,11 @@ fn withdraw(caller: Crew, edit tx: Tx, id: WaiverId) -> Waiver {
   waiver
 }
 
+// Call this when a job is done, a schedule is serviced or retired, or a calibration is superseded.
+pub fn resolve(technician: Technician, edit tx: Tx, target: Target) {
+  _ = end(edit tx, access.waivers_for(technician).where(is_about(target)), :resolved)
+}
+
 // Ends those of `chosen` that have no ending yet, and returns them. One whose time has run out is
 // saved as expired, so that it can't come back even if the clock is set back.
 fn end(edit tx: Tx, chosen: sql.Writable<Waivers, sql.Everyone>, why: Status) -> List<WaiverId> {

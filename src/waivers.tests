@@ -161,3 +161,53 @@ test "an operator can't grant a waiver, but can withdraw one while it's active" 
     expect waiver_statuses() == ["withdrawn", "expired"]
   })
 }
+
+// Waives a fault, two schedules and a calibration, at Antu and then at Kueyen.
+fn waive_each_kind() {
+  for (cooler, pump) in [(antu, pump_a), (kueyen, pump_b)] {
+    for (record, id) in [
+      ("job_id", new_fault("part_id", pump)),
+      ("schedule_id", new_schedule("part_id", pump, from_now(1h))),
+      ("schedule_id", new_schedule("position_id", cooler, from_now(1h))),
+      ("calibration_id", created(calibrate(cooler, until: from_now(1h)))),
+    ] {
+      _ = created(waive(record, id, cooler))
+    }
+  }
+}
+
+// Does the work that one of Antu's four waivers put off.
+fn do_work_of(waiver: Int) {
+  match waiver {
+    1 => expect finish(5).status() == 200
+    2 => _ = created(crew.service(1))
+    3 => expect crew.retire(2).status() == 200
+    else => _ = created(calibrate(antu))
+  }
+}
+
+test "doing the work resolves its own waiver and no other, unless that has expired" {
+  with_server(() => {
+    _ = set_up_two_coolers()
+    waive_each_kind()
+    (waiver, is_late) = (each(1..=4), each(false, true))
+    wait(if is_late { 12h } else { 2h })
+
+    var expected = List.filled(8, Text(if is_late { "expired" } else { "active" }))
+    if not is_late { expected[waiver - 1] = "resolved" }
+    do_work_of(waiver)
+    expect waiver_statuses() == expected
+    expect admin().get("/waivers/{waiver}").is_time_near("ended_at", 0s)
+  })
+}
+
+test "changing a position or correcting a part ends no waiver" {
+  with_server(() => {
+    _ = set_up_two_coolers()
+    waive_each_kind()
+    change = `{"name":"Chiller","accepts":["P-200","P-300"],"checks":[],"needs_calibration":false}`
+    expect admin().patch("/positions/{antu}", change).status() == 200
+    expect admin().patch("/parts/{pump_a}", `{"model":"P-300","serial":"Z"}`).status() == 200
+    expect listed("status=active").size == 8
+  })
+}
