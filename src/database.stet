@@ -388,5 +388,23 @@ pub Migrations is db.Schema {
           where schedule_id = new.schedule_id and ending is null and until > clock_timestamp())
         """,
     ),
+    db_rules.on_insert(
+      "installing_voids_waivers",
+      "installation",
+      """
+        not exists (
+          select 1 from waiver
+          where position_id = new.position_id and ending is null and until > clock_timestamp())
+        """,
+    ),
+    db_rules.on_update(
+      "removing_voids_waivers",
+      "installation",
+      """
+        not exists (
+          select 1 from waiver
+          where position_id = new.position_id and ending is null and until > clock_timestamp())
+        """,
+    ),
   ]
 }

@@ -293,3 +293,17 @@ test "the database refuses a service that leaves its schedule's waiver active" {
     expect not breaks("", log)
   })
 }
+
+test "the database refuses a swap that leaves a waiver active at its position" {
+  with_server(() => {
+    antu = new_telescope("Antu")
+    (full, empty) = (new_position(antu, "full", "pump"), new_position(antu, "empty", "pump"))
+    _ = created(swap_parts([put_in(full, new_part("pump", "A"))]))
+    for position in [full, empty] {
+      _ = created(crew.waive("job_id", crew.new_fault("position_id", position), position))
+    }
+
+    expect breaks("installing_voids_waivers", install(empty, new_part("pump", "B")))
+    expect breaks("removing_voids_waivers", "update installation set removed_in_swap = 1")
+  })
+}

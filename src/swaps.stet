@@ -15,6 +15,7 @@ import ./parts
 import ./positions
 import ./schedules { Schedule }
 import ./swap_rules { Change, Refusal }
+import ./waivers { Waiver }
 
 // The largest swap reports over ten thousand checks, so it gets more CPU time than a page does.
 pub fn add_routes(edit router: http.Router<Text>) {
@@ -36,6 +37,7 @@ data Report is Json {
   traveled: Records,  // what went with the parts, whether to a position or to the store
   stayed: Records,    // what remained with the positions
   voided_calibrations: List<calibrations.View>,
+  voided_waivers: List<Waiver>,
   canceled_checks: List<Job>,
   new_checks: List<Job>,
 }
@@ -74,14 +76,18 @@ fn record_swap(technician: Technician, edit tx: Tx, new: NewSwap) -> Created<Rep
   installed = install_parts(technician, edit tx, id, changes)
   begun = installed.map(installation => installation.id)
 
+  position_ids = changes.map(change => change.position.id)
+  voided_waivers = waivers.void_at(technician, edit tx, position_ids)
+
   moved_parts = (removed + installed).map(installation => installation.part_id)
   Created(Report {
     id,
     removed,
     installed,
     traveled: records_about(edit tx, moved_parts, []),
-    stayed: records_about(edit tx, [], changes.map(change => change.position.id)),
+    stayed: records_about(edit tx, [], position_ids),
     voided_calibrations: voided.map(calibration => calibration.view(Clock.now())),
+    voided_waivers,
     canceled_checks,
     new_checks: jobs.open_about(edit tx, installation_ids: begun),
   })

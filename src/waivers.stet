@@ -170,6 +170,16 @@ pub fn resolve(technician: Technician, edit tx: Tx, target: Target) {
   _ = end(edit tx, access.waivers_for(technician).where(is_about(target)), :resolved)
 }
 
+// Voids the active waivers at a swap's positions, and returns them.
+pub fn void_at(technician: Technician, edit tx: Tx, position_ids: [PositionId]) -> List<Waiver> {
+  there = access.waivers_for(technician).where("position_id = any({position_ids})")
+  ended = end(edit tx, there, :voided)
+  if ended.is_empty() { return [] }
+  tx.all<Waiver>(
+    "select * from {rows()} waiver where id = any({ended}) and status = 'voided' order by id"
+  )
+}
+
 // Ends those of `chosen` that have no ending yet, and returns them. One whose time has run out is
 // saved as expired, so that it can't come back even if the clock is set back.
 fn end(edit tx: Tx, chosen: sql.Writable<Waivers, sql.Everyone>, why: Status) -> List<WaiverId> {

@@ -211,3 +211,30 @@ test "changing a position or correcting a part ends no waiver" {
     expect listed("status=active").size == 8
   })
 }
+
+test "a removal or a reseat voids every active waiver at its position, and no other" {
+  with_server(() => {
+    _ = set_up_two_coolers()
+    waive_each_kind()
+    _ = created(waive("job_id", new_fault("part_id", pump_a), antu, lasts: 1m))
+    wait(1m)
+    expect is_conflict(swap_parts([crew.take_out(antu, pump_b)]), "not_there")
+    expect listed("status=active").size == 8
+
+    report = swap_parts([each(crew.take_out(antu, pump_a), exchange(antu, pump_a, pump_a))])
+    expect crew.ids(report, "voided_waivers") == [1, 2, 3, 4]
+    expect report.json_at("voided_waivers")
+      == admin().get("/waivers?status=voided").json_at("items")
+    expect report.is_time_near("voided_waivers.0.ended_at", 0s)
+    expect listed("status=active") == [5, 6, 7, 8] and listed("status=expired") == [9]
+  })
+}
+
+test "filling an empty position voids the waiver of its own fault" {
+  with_server(() => {
+    _ = set_up_two_coolers()
+    expect swap_parts([crew.take_out(antu, pump_a)]).json_at("voided_waivers") == "[]"
+    waiver = created(waive("job_id", new_fault("position_id", antu), antu))
+    expect crew.ids(swap_parts([crew.put_in(antu, pump_a)]), "voided_waivers") == [waiver]
+  })
+}
