@@ -186,3 +186,21 @@ pub fn commission(report: Reply) {
     }
   }
 }
+
+// Returns each entry of readiness's "blockers" or "waived", as its reason and its record's id, and
+// then "by" and the id of any waiver.
+pub fn findings(reply: Reply, list: Str) -> List<Text> {
+  expect reply.json_at("ready") == "{reply.int_at("blockers.size") == 0}"
+  List.filled_by(reply.int_at("{list}.size"), i => {
+    reason = reply.text_at("{list}.{i}.reason")
+    record = match reason {
+      "open_fault" | "open_check" => " {reply.int_at("{list}.{i}.job.id")}"
+      "overdue_schedule" => " {reply.int_at("{list}.{i}.schedule.id")}"
+      "calibration_expired" => " {reply.int_at("{list}.{i}.calibration.id")}"
+      else => ""
+    }
+
+    waiver = if list == "waived" { " by {reply.int_at("waived.{i}.waiver.id")}" } else { "" }
+    "{reason}{record}{waiver}"
+  })
+}

@@ -339,18 +339,9 @@ fn Model.act(edit self, action: Action) {
 
 // ## Comparing
 
-fn blockers_in(reply: Reply) -> List<Text> {
-  List.filled_by(reply.int_at("blockers.size"), i => {
-    reason = reply.text_at("blockers.{i}.reason")
-    record = match reason {
-      "open_fault" | "open_check" => " {reply.int_at("blockers.{i}.job.id")}"
-      "overdue_schedule" => " {reply.int_at("blockers.{i}.schedule.id")}"
-      "calibration_expired" => " {reply.int_at("blockers.{i}.calibration.id")}"
-      else => ""
-    }
-
-    "{reply.int_at("blockers.{i}.position_id")} {reason}{record}"
-  })
+fn findings_in(reply: Reply, list: Str) -> List<Text> {
+  found = crew.findings(reply, list)
+  List.filled_by(found.size, i => "{reply.int_at("{list}.{i}.position_id")} {found[i]}")
 }
 
 // Returns some fields of each record in one of a reply's lists, with 0 for one that's left out.
@@ -449,7 +440,7 @@ fn Model.compare_readiness(self) {
     reply = admin().get("/telescopes/{telescope}/readiness")
     places = Place.all.filter(place => place.telescope == telescope)
     expected = places.flat_map(place => @blockers(place))
-    expect blockers_in(reply).sorted() == expected.sorted()
+    expect findings_in(reply, "blockers").sorted() == expected.sorted()
     expect reply.json_at("ready") == "{expected.is_empty()}"
   }
 }

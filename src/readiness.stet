@@ -1,4 +1,5 @@
 // The night operator's question: is this telescope ready, and if not, why?
+import format { Flat }
 import json { Json }
 import server/db { Tx }
 import server/http
@@ -10,6 +11,7 @@ import ./positions { Position }
 import ./readiness_rules { Blocker, Records, Verdict }
 import ./schedules { Schedule }
 import ./telescopes
+import ./waivers { Waiver }
 
 // A query reads one snapshot, so it never sees half of a swap. The reply lists every blocker,
 // however many there are, so it gets more CPU time than a page does.
@@ -24,6 +26,7 @@ data Readiness is Json {
   as_of: Moment,
   ready: Bool,
   blockers: List<Explained>,
+  waived: List<Excused>,
 }
 
 type Reason =
@@ -44,6 +47,9 @@ data Explained {
   schedule: Schedule? = none,
   calibration: calibrations.View? = none,
 }
+
+// What would be a blocker but for its waiver.
+data Excused { blocker: Flat<Explained>, waiver: Waiver }
 
 fn show_readiness(_: Crew, edit tx: Tx, request: http.Request, id: TelescopeId) -> Readiness {
   // The reply is the verdict on what was loaded for this telescope, as of the time that it gives.
@@ -67,24 +73,35 @@ fn show_readiness(_: Crew, edit tx: Tx, request: http.Request, id: TelescopeId) 
 }
 
 fn present(id: TelescopeId, places: [Position], verdict: Verdict, now: Moment) -> Readiness {
-  claim result.ready == (verdict is :ready)
+  claim result.ready == verdict.is_ready()
+  claim result.ready == result.blockers.is_empty()
 
-  // The reply shows each of the verdict's blockers, and no others.
+  // The reply shows each of the verdict's blockers and each that it waived, and no others.
   claim match verdict {
-    :ready => result.blockers.is_empty()
-    :no_positions => result.blockers is [only] and only.reason == :no_positions
-    :blocked(found) => result.blockers.size == found.size
-      and every at, blocker in found { shows(result.blockers[at], blocker) }
+    :no_positions =>
+      result.blockers is [only] and only.reason == :no_positions and result.waived.is_empty()
+    :judged(found) => result.blockers.size == found.blockers.size
+      and result.waived.size == found.waived.size
+      and (every at, blocker in found.blockers { shows(result.blockers[at], blocker) })
+      and every at, entry in found.waived {
+        shows(result.waived[at].blocker.value, entry.blocker)
+          and result.waived[at].waiver == entry.waiver
+      }
+  }
+
+  :judged(found) = verdict else {
+    only = Explained { reason: :no_positions, message: "It has no positions yet." }
+    return Readiness { telescope_id: id, as_of: now, ready: false, blockers: [only], waived: [] }
   }
 
   names = Map.of(places, place => (place.id, copy place.name))
-  blockers: List<Explained> = match verdict {
-    :ready => []
-    :no_positions => [Explained { reason: :no_positions, message: "It has no positions yet." }]
-    :blocked(found) => found.map(blocker => explain(blocker, names[blocker.position_id], now))
-  }
+  blockers = found.blockers.map(blocker => explain(blocker, names[blocker.position_id], now))
+  waived = found.waived.map(entry => {
+    explained = explain(entry.blocker, names[entry.blocker.position_id], now)
+    Excused { blocker: Flat(explained), waiver: entry.waiver }
+  })
 
-  Readiness { telescope_id: id, as_of: now, ready: verdict is :ready, blockers }
+  Readiness { telescope_id: id, as_of: now, ready: verdict.is_ready(), blockers, waived }
 }
 
 fn records_at(edit tx: Tx, places: [Position]) -> Records {
@@ -95,6 +112,7 @@ fn records_at(edit tx: Tx, places: [Position]) -> Records {
     jobs: jobs.open_about(edit tx, part_ids, position_ids, installation_ids),
     schedules: schedules.active_about(edit tx, part_ids, position_ids),
     calibrations: calibrations.latest_of(edit tx, installation_ids),
+    waivers: waivers.active_at(edit tx, position_ids),
   }
 }
 

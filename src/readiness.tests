@@ -11,7 +11,7 @@ with scenarios, Keys, keys.KeyChecks = crew.test_keys()
 fn reasons(telescope: Int) -> List<Text> {
   reply = admin().get("/telescopes/{telescope}/readiness")
   found = crew.texts(reply, "blockers", "reason")
-  expect reply.json_at("ready") == "{found.is_empty()}"
+  expect reply.json_at("ready") == "{found.is_empty()}" and reply.json_at("waived") == "[]"
   found
 }
 

@@ -1,4 +1,4 @@
-// Decides whether a telescope is ready, and if it isn't, which records block it.
+// Decides whether a telescope is ready, which records block it, and which of those are waived.
 import ./access { PositionId }
 import ./calibrations { Calibration }
 import ./inputs { Deadline }
@@ -6,10 +6,15 @@ import ./jobs { Job }
 import ./positions { Position }
 import ./schedules { Schedule }
 import ./subjects { Subject }
-import ./waivers { Target }
+import ./waivers { Target, Waiver }
 
 // These have to include all that may block the telescope. Any others are ignored.
-pub data Records { jobs: List<Job>, schedules: List<Schedule>, calibrations: List<Calibration> }
+pub data Records {
+  jobs: List<Job>,
+  schedules: List<Schedule>,
+  calibrations: List<Calibration>,
+  waivers: List<Waiver>,
+}
 
 pub type Cause =
   | empty_position
@@ -29,39 +34,77 @@ fn Cause.target(self) -> Target? {
 }
 
 pub data Blocker { position_id: PositionId, cause: Cause }
+pub data Waived { blocker: Blocker, waiver: Waiver }
+
+// All that would block a telescope is in one of these lists.
+pub data Findings { blockers: List<Blocker>, waived: List<Waived> }
 
 // A telescope with no positions hasn't been described yet, so nothing vouches for it.
-pub type Verdict = ready | no_positions | blocked(List<Blocker>)
+pub type Verdict = no_positions | judged(Findings)
+
+pub fn Verdict.is_ready(self) -> Bool { self is :judged(found) and found.blockers.is_empty() }
 
 pub fn assess(positions: [Position], records: Records, now: Moment) -> Verdict {
   // A telescope is ready exactly when it has positions, and each is fit to observe with.
-  claim (result is :ready)
+  claim result.is_ready()
     == (positions.size > 0 and every position in positions { is_fit(position, records, now) })
 
-  // The operator is told all that blocks it, and nothing else.
+  // The blockers are all that would block it and has no waiver in force, and nothing else.
   claim (result is :no_positions) == positions.is_empty()
-  claim if result is :blocked(blockers) {
+  claim if result is :judged(found) {
     every blocker: Blocker {
-      blockers.has(blocker) == any position in positions {
-        position.id == blocker.position_id and blocks(blocker.cause, position, records, now)
+      found.blockers.has(blocker)
+        == (would_block(blocker, positions, records, now)
+          and not is_excused(blocker, records.waivers, now))
+    }
+  }
+
+  // The rest of what would block it is waived, each with a waiver that excuses it.
+  claim if result is :judged(found) {
+    every entry in found.waived {
+      would_block(entry.blocker, positions, records, now)
+        and records.waivers.has(entry.waiver)
+        and excuses(entry.waiver, entry.blocker, now)
+    }
+  }
+
+  // The operator is told of all that would block it, in one list and not in the other.
+  claim if result is :judged(found) {
+    every blocker: Blocker {
+      if would_block(blocker, positions, records, now) {
+        found.blockers.has(blocker) != any entry in found.waived { entry.blocker == blocker }
       }
     }
   }
 
-  // There's always a reason, and none is listed twice unless it was given twice.
-  claim if result is :blocked(blockers) { not blockers.is_empty() }
-  claim if result is :blocked(blockers)
+  // Nothing is listed twice unless it was given twice.
+  claim if result is :judged(found)
       and positions.all_distinct(position => position.id)
       and has_no_repeats(records) {
-    blockers.all_distinct(blocker => blocker)
+    found.blockers.all_distinct(blocker => blocker)
+      and found.waived.all_distinct(entry => entry.blocker)
   }
 
   if positions.is_empty() { return :no_positions }
   blockers = positions.flat_map(position => blockers_at(position, records, now))
   proof positions_share_no_blocker(positions, position => blockers_at(position, records, now))
 
-  if blockers.is_empty() { :ready } else { :blocked(blockers) }
+  :judged(apply_waivers(blockers, records.waivers, now))
 }
+
+fn apply_waivers(blockers: [Blocker], waivers: [Waiver], now: Moment) -> Findings {
+  active = waivers.filter(waiver => waiver.status == :active and now < waiver.until)
+  by_record = Map.of(active, waiver => ((waiver.position_id, some(waiver.about)), copy waiver))
+  Findings {
+    blockers: blockers.filter(blocker => not by_record.has(blocker.key())),
+    waived: blockers.filter_map(blocker => Waived {
+      blocker,
+      waiver: try by_record.get(blocker.key()),
+    }),
+  }
+}
+
+fn Blocker.key(self) -> (PositionId, Target?) { (@position_id, @cause.target()) }
 
 // The records that can be waived are those that would block at the waiver's last instant.
 pub fn is_waivable(target: Target, position: Position, records: Records, until: Deadline) -> Bool {
@@ -77,7 +120,6 @@ fn blockers_at(position: Position, records: Records, now: Moment) -> List<Blocke
 
 fn causes_at(position: Position, records: Records, now: Moment) -> List<Cause> {
   claim every cause: Cause { result.has(cause) == blocks(cause, position, records, now) }
-  claim result.is_empty() == is_fit(position, records, now)
   claim if has_no_repeats(records) { result.all_distinct(cause => cause) }
 
   open_jobs = records.jobs.filter(job => {
@@ -124,20 +166,69 @@ spec fn is_fit(position: Position, records: Records, now: Moment) -> Bool {
     is_in_force(calibration, position) and not has_expired(calibration, now)
   }
 
+  is_expiry_waived = (any calibration in records.calibrations {
+    is_in_force(calibration, position)
+  })
+    and every calibration in records.calibrations {
+      if is_in_force(calibration, position) {
+        is_waived(Target { calibration_id: calibration.id }, position, records, now)
+      }
+    }
+
   has_no_work = every job in records.jobs {
-    if job.blocks and concerns(job.about, position) { job.state != :open }
+    if job.blocks and concerns(job.about, position) {
+      job.state != :open
+        or (job.kind != :calibration
+          and is_waived(Target { job_id: job.id }, position, records, now))
+    }
   }
 
   is_serviced = every schedule in records.schedules {
     if schedule.blocks and schedule.retired_at is none and concerns(schedule.about, position) {
       now < schedule.due_at
+        or is_waived(Target { schedule_id: schedule.id }, position, records, now)
     }
   }
 
   (has_part or position.may_be_empty)
-    and (is_calibrated or not has_part or not position.needs_calibration)
+    and (is_calibrated or is_expiry_waived or not has_part or not position.needs_calibration)
     and has_no_work
     and is_serviced
+}
+
+spec fn is_waived(record: Target, position: Position, records: Records, now: Moment) -> Bool {
+  any waiver in records.waivers {
+    waiver.about == record and waiver.position_id == position.id and not has_ended(waiver, now)
+  }
+}
+
+spec fn is_excused(blocker: Blocker, waivers: [Waiver], now: Moment) -> Bool {
+  any waiver in waivers { excuses(waiver, blocker, now) }
+}
+
+// A waiver excuses only its own record at its own position, and only until it ends.
+spec fn excuses(waiver: Waiver, blocker: Blocker, now: Moment) -> Bool {
+  waiver.position_id == blocker.position_id and not has_ended(waiver, now) and match blocker.cause {
+    :empty_position | :not_calibrated => false
+    :calibration_expired(calibration) => waiver.about == Target { calibration_id: calibration.id }
+    :open_job(job) => job.kind != :calibration and waiver.about == Target { job_id: job.id }
+    :overdue(schedule) => waiver.about == Target { schedule_id: schedule.id }
+  }
+}
+
+spec fn has_ended(waiver: Waiver, now: Moment) -> Bool {
+  waiver.status != :active or now >= waiver.until
+}
+
+spec fn would_block(
+  blocker: Blocker,
+  positions: [Position],
+  records: Records,
+  now: Moment,
+) -> Bool {
+  any position in positions {
+    position.id == blocker.position_id and blocks(blocker.cause, position, records, now)
+  }
 }
 
 spec fn blocks(cause: Cause, position: Position, records: Records, now: Moment) -> Bool {

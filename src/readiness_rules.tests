@@ -1,7 +1,8 @@
-import ./access { CalibrationId, InstallationId, JobId, PartId, ScheduleId, TelescopeId }
+import ./access { CalibrationId, InstallationId, JobId, PartId, ScheduleId, TelescopeId, WaiverId }
 
 const midnight = Moment.epoch()
-const nothing = Records { jobs: [], schedules: [], calibrations: [] }
+const nothing = Records { jobs: [], schedules: [], calibrations: [], waivers: [] }
+const all_clear = Verdict.judged(Findings { blockers: [], waived: [] })
 
 // Part 5 is in position 1, as installation 2.
 const drive = Position {
@@ -44,7 +45,9 @@ fn calibration_of(installation: Int, valid_until: Moment?) -> Calibration {
   }
 }
 
-fn blocked_by(cause: Cause) -> Verdict { :blocked([Blocker { position_id: drive.id, cause }]) }
+fn blocked_by(cause: Cause) -> Verdict {
+  :judged(Findings { blockers: [Blocker { position_id: drive.id, cause }], waived: [] })
+}
 
 expect assess([], nothing, midnight) == :no_positions
 
@@ -56,13 +59,13 @@ test "a calibration of the same part's earlier stay doesn't count" {
 test "a calibration blocks from the instant that it expires" {
   calibration = calibration_of(2, midnight)
   records = Records { ..nothing, calibrations: [calibration] }
-  expect assess([drive], records, midnight - 1us) == :ready
+  expect assess([drive], records, midnight - 1us) == all_clear
   expect assess([drive], records, midnight) == blocked_by(:calibration_expired(calibration))
 }
 
 test "a schedule blocks from the instant that it's due" {
   records = Records { ..nothing, schedules: [oil], calibrations: [calibration_of(2, none)] }
-  expect assess([drive], records, midnight - 1us) == :ready
+  expect assess([drive], records, midnight - 1us) == all_clear
   expect assess([drive], records, midnight) == blocked_by(:overdue(oil))
 }
 
@@ -72,4 +75,40 @@ test "a schedule or a calibration can be waived only past the instant that it st
   expect not is_waivable(target, drive, records, midnight)
   expect is_waivable(target, drive, records, midnight + 1us)
   expect not is_waivable(Target { job_id: JobId(1) }, drive, records, midnight + 1us)
+}
+
+test "a waiver excuses its own record at its own position, up to the instant that it ends" {
+  waiver = Waiver {
+    id: WaiverId(1),
+    about: Target { schedule_id: oil.id },
+    position_id: drive.id,
+    until: midnight + 1h,
+    reason: "No oil until the morning",
+    status: :active,
+    granted_by: 1,
+    granted_at: midnight,
+    ended_at: none,
+    withdrawn_by: none,
+  }
+
+  records = Records {
+    ..nothing,
+    schedules: [oil],
+    calibrations: [calibration_of(2, none)],
+    waivers: [waiver],
+  }
+
+  waived = Waived { blocker: Blocker { position_id: drive.id, cause: :overdue(oil) }, waiver }
+  expect assess([drive], records, midnight - 1us) == all_clear
+  expect assess([drive], records, waiver.until - 1us)
+    == :judged(Findings { blockers: [], waived: [waived] })
+  expect assess([drive], records, waiver.until) == blocked_by(:overdue(oil))
+
+  other = each(
+    Waiver { ..waiver, position_id: PositionId(2) },
+    Waiver { ..waiver, about: Target { job_id: JobId(1) } },
+    Waiver { ..waiver, status: :voided },
+  )
+  expect assess([drive], Records { ..records, waivers: [other] }, midnight)
+    == blocked_by(:overdue(oil))
 }

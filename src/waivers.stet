@@ -88,6 +88,18 @@ fn find(edit tx: Tx, id: WaiverId) -> Waiver {
   tx.find<Waiver>(rows(), id) else fail error.not_found("There's no waiver {id}.")
 }
 
+// Returns the active waivers at these positions. Going by `status` would read all the past ones
+// too.
+pub fn active_at(edit tx: Tx, position_ids: [PositionId]) -> List<Waiver> {
+  tx.all<Waiver>("""
+    select * from {rows()} found
+    where id in (select waiver.id from {access.waivers()}
+      where waiver.position_id = any({position_ids}) and waiver.ending is null
+        and waiver.until > statement_timestamp())
+    order by id
+    """)
+}
+
 // ## Granting
 
 type OneTarget = Target
@@ -123,7 +135,7 @@ fn is_in_range(until: Moment, now: Moment) -> Bool { now < until <= now + 168h }
 
 // Returns just that record, or fails with 404.
 fn look_up(edit tx: Tx, target: Target) -> Records {
-  var found = Records { jobs: [], schedules: [], calibrations: [] }
+  var found = Records { jobs: [], schedules: [], calibrations: [], waivers: [] }
   if target.job_id is some(id) { found.jobs.push(jobs.find(edit tx, id)) }
   if target.schedule_id is some(id) { found.schedules.push(schedules.find(edit tx, id)) }
   if target.calibration_id is some(id) { found.calibrations.push(calibrations.find(edit tx, id)) }

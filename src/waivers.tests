@@ -17,6 +17,10 @@ const pump_b = 2
 fn from_now(time: Duration) -> Text { "{Clock.now() + time}" }
 fn listed(query: Str) -> List<Int> { crew.ids(admin().get("/waivers?{query}"), "items") }
 
+fn readiness(telescope: Int) -> Reply { admin().get("/telescopes/{telescope}/readiness") }
+fn blockers(telescope: Int) -> List<Text> { crew.findings(readiness(telescope), "blockers") }
+fn waived(telescope: Int) -> List<Text> { crew.findings(readiness(telescope), "waived") }
+
 // ## Granting
 
 fn send(about: Str, until: Str = "2027-03-01T21:00:00Z", reason: Str = "Tonight only") -> Reply {
@@ -149,7 +153,7 @@ test "an operator can't grant a waiver, but can withdraw one while it's active" 
     reply = crew.withdraw(waiver, olga)
     expect reply.status() == 200 and reply.text_at("status") == "withdrawn"
     expect reply.int_at("granted_by") == 2 and reply.int_at("withdrawn_by") == 3
-    expect reply.is_time_near("ended_at", 0s)
+    expect reply.is_time_near("ended_at", 0s) and blockers(antu) == ["open_fault {fault}"]
     expect is_conflict(crew.withdraw(waiver, olga), "not_active")
     expect listed("telescope_id={antu}") == [waiver] and listed("telescope_id={kueyen}").is_empty()
     expect listed("status=active").is_empty()
@@ -236,5 +240,132 @@ test "filling an empty position voids the waiver of its own fault" {
     expect swap_parts([crew.take_out(antu, pump_a)]).json_at("voided_waivers") == "[]"
     waiver = created(waive("job_id", new_fault("position_id", antu), antu))
     expect crew.ids(swap_parts([crew.put_in(antu, pump_a)]), "voided_waivers") == [waiver]
+  })
+}
+
+// ## Readiness
+
+test "a waived fault stays open, and is shown as it was with its waiver added" {
+  with_server(() => {
+    tomas = set_up_two_coolers()
+    f = new_fault("part_id", pump_a)
+    as_blocker = readiness(antu).json_at("blockers.0")
+    waiver = waive("job_id", f, antu, client: tomas)
+    expect waiver.text_at("status") == "active" and waiver.int_at("granted_by") == 2
+    expect admin().get("/jobs/{f}").text_at("state") == "open"
+    expect blockers(antu).is_empty() and waived(antu) == ["open_fault {f} by 1"]
+    expect readiness(antu).json_at("waived.0")
+      == as_blocker[..as_blocker.size - 1] + `,"waiver":` + waiver.body + "\}"
+
+    g = new_fault("part_id", pump_a)
+    expect blockers(antu) == ["open_fault {g}"] and waived(antu) == ["open_fault {f} by 1"]
+    expect waived(kueyen).is_empty()
+  })
+}
+
+test "a reseat brings back the faults of the part and of the position, at that telescope alone" {
+  with_server(() => {
+    tomas = set_up_two_coolers()
+    (f, g) = (new_fault("part_id", pump_a), new_fault("position_id", antu))
+    h = new_fault("part_id", pump_b)
+    for (fault, cooler) in [(f, antu), (g, antu), (h, kueyen)] {
+      _ = created(waive("job_id", fault, cooler, client: tomas))
+    }
+
+    report = swap_parts([exchange(antu, pump_a, pump_a)])
+    expect crew.numbers(report, "voided_waivers", "about.job_id") == [f, g]
+    expect crew.texts(report, "voided_waivers", "status") == ["voided", "voided"]
+    expect crew.ids(report, "traveled.jobs") == [f] and crew.ids(report, "stayed.jobs") == [g]
+    expect waived(antu).is_empty()
+    expect blockers(antu)
+      == ["not_calibrated", "open_fault {f}", "open_fault {g}", "open_check 8", "open_check 9"]
+    expect blockers(kueyen).is_empty() and waived(kueyen) == ["open_fault {h} by 3"]
+  })
+}
+
+test "a waiver doesn't travel with its part, or come back with it" {
+  with_server(() => {
+    tomas = set_up_two_coolers()
+    f = new_fault("part_id", pump_a)
+    _ = created(waive("job_id", f, antu, client: tomas))
+    crew.commission(swap_parts([exchange(antu, pump_a, pump_b), exchange(kueyen, pump_b, pump_a)]))
+    expect blockers(antu).is_empty() and blockers(kueyen) == ["open_fault {f}"]
+
+    crew.commission(swap_parts([exchange(antu, pump_b, pump_a), exchange(kueyen, pump_a, pump_b)]))
+    expect blockers(antu) == ["open_fault {f}"] and waiver_statuses() == ["voided"]
+    expect is_conflict(waive("job_id", f, kueyen, client: tomas), "not_waivable")
+    _ = created(waive("job_id", f, antu, client: tomas))
+    expect blockers(antu).is_empty()
+  })
+}
+
+test "a check can be waived, but nothing excuses an uncalibrated part" {
+  with_server(() => {
+    tomas = set_up_two_coolers()
+    report = swap_parts([exchange(antu, pump_a, pump_a)])
+    (leak_test, to_calibrate) = (report.int_at("new_checks.0.id"), report.int_at("new_checks.1.id"))
+    _ = created(waive("job_id", leak_test, antu, client: tomas))
+    expect is_conflict(waive("job_id", to_calibrate, antu, client: tomas), "not_waivable")
+    expect is_conflict(waive("calibration_id", antu, antu, client: tomas), "not_waivable")
+    expect blockers(antu) == ["not_calibrated", "open_check {to_calibrate}"]
+
+    _ = created(calibrate(report.int_at("installed.0.id")))
+    expect blockers(antu).is_empty() and waived(antu) == ["open_check {leak_test} by 1"]
+    expect finish(leak_test).status() == 200
+    expect waiver_statuses() == ["resolved"] and waived(antu).is_empty()
+  })
+}
+
+test "work can be waived before it falls due, and the waiver doesn't cover the next time" {
+  with_server(() => {
+    tomas = set_up_two_coolers()
+    oil = new_schedule("part_id", pump_a, from_now(1m), every_days: 1)
+    calibration = created(calibrate(antu, until: from_now(1m)))
+    before = ["/schedules", "/calibrations"].map(path => admin().get(path).body)
+    _ = created(waive("schedule_id", oil, antu, 72h, tomas))
+    _ = created(waive("calibration_id", calibration, antu, 72h, tomas))
+    expect ["/schedules", "/calibrations"].map(path => admin().get(path).body) == before
+    expect blockers(antu).is_empty() and waived(antu).is_empty()
+
+    wait(2m)
+    expect blockers(antu).is_empty()
+    expect waived(antu) == ["calibration_expired {calibration} by 2", "overdue_schedule {oil} by 1"]
+
+    _ = created(crew.service(oil))
+    next = created(calibrate(antu, until: from_now(24h)))
+    expect waiver_statuses() == ["resolved", "resolved"]
+    wait(25h)
+    expect blockers(antu) == ["calibration_expired {next}", "overdue_schedule {oil}"]
+    expect waived(antu).is_empty()
+  })
+}
+
+test "a fault blocks again when its latest waiver expires, though an earlier one was longer" {
+  with_server(() => {
+    tomas = set_up_two_coolers()
+    f = new_fault("part_id", pump_a)
+    for lasts in [12h, 1m] { _ = created(waive("job_id", f, antu, lasts, tomas)) }
+    expect waiver_statuses() == ["replaced", "active"] and waived(antu) == ["open_fault {f} by 2"]
+
+    wait(1m)
+    expect blockers(antu) == ["open_fault {f}"] and waived(antu).is_empty()
+    ended = admin().get("/waivers")
+    expect ended.text_at("items.1.ended_at") == ended.text_at("items.1.until")
+    expect finish(f).status() == 200
+    expect swap_parts([exchange(antu, pump_a, pump_a)]).json_at("voided_waivers") == "[]"
+    expect waiver_statuses() == ["replaced", "expired"]
+      and admin().get("/waivers").body == ended.body
+  })
+}
+
+test "a waiver that had expired before a swap stays ended if the clock is set back" {
+  with_server(() => {
+    _ = set_up_two_coolers()
+    f = new_fault("part_id", pump_a)
+    _ = created(waive("job_id", f, antu, lasts: 1m))
+    wait(2m)
+    crew.commission(swap_parts([exchange(antu, pump_a, pump_a)]))
+    scenarios.move_clock(-2m)
+    expect waiver_statuses() == ["expired"] and blockers(antu) == ["open_fault {f}"]
   })
 }
