@@ -39,7 +39,7 @@ type Owner = piece(Piece) | place(Place)
 type Setting = has_check | needs_calibration | may_be_empty | takes_any_model
 data Edit { place: Place, remove: Piece?, install: Piece? }
 
-// This picks one of the open jobs, or one of the schedules, counting round.
+// This picks one of the open jobs, the schedules, the records or the waivers, counting round.
 type Pick = Int where 0 <= it < 8
 
 type Action =
@@ -54,6 +54,9 @@ type Action =
   | calibrate(Place, lasts: Span?)
   | finish_work(Place)
   | change(Place, Setting, Bool)
+  | waive(Pick, Place, Span)  // which is often the wrong position
+  | waive_all(Place, Span)
+  | withdraw(Pick)
   | wait(Span)
 
 type Actions = List<Action> where it.size <= 24
@@ -77,6 +80,11 @@ data Schedule {
 data Calibration { id: Int, end_day: Int? }
 data Slot { piece: Piece? = none, installation: Int = 0, calibration: Calibration? = none }
 
+type Record = job(Int) | schedule(Int) | calibration(Int)
+
+// A waiver ends an hour short of its last day, so it never ties with a due time or an expiry.
+data Waiver { id: Int, record: Record, place: Place, end_day: Int, status: Text = "active" }
+
 data Model {
   today: Int = 0,
   slots: List<Slot>,
@@ -84,6 +92,7 @@ data Model {
   open_jobs: List<Job> = [],
   logbooks: Map<Piece, List<Int>> = Map(),  // every job that each part has had, oldest first
   schedules: List<Schedule> = [],
+  waivers: List<Waiver> = [],
 }
 
 fn Model.is_set(self, place: Place, setting: Setting) -> Bool {
@@ -116,6 +125,16 @@ fn Model.open(edit self, job: Job) {
   if piece is some(logged) { @logbooks.get_or_insert(logged, []).push(job.id) }
 }
 
+fn Model.end_waivers(edit self, status: Str, is_affected: fn(Waiver) -> Bool) {
+  for edit waiver in @waivers {
+    if waiver.status == "active" and is_affected(waiver) { waiver.status = status }
+  }
+}
+
+fn Model.resolve(edit self, record: Record) {
+  @end_waivers("resolved", waiver => waiver.record == record)
+}
+
 // Returns the model after the swap, but for its new checks, or none if the swap is impossible.
 fn Model.after(self, edits: [Edit]) -> Model? {
   var next = copy self
@@ -135,6 +154,7 @@ fn Model.after(self, edits: [Edit]) -> Model? {
     next.slots[Int(change.place)] = Slot { piece }
   }
 
+  next.end_waivers("voided", waiver => edits.any(change => change.place == waiver.place))
   next
 }
 
@@ -150,7 +170,46 @@ fn Model.has_expired(self, calibration: Calibration) -> Bool {
   calibration.end_day is some(end) and end <= @today
 }
 
-fn Model.blockers(self, place: Place) -> List<Text> {
+// The records that someone might try to waive.
+fn Model.records(self) -> List<Record> {
+  @open_jobs.map(job => Record.job(job.id))
+    + @slots.filter_map(slot => Record.calibration(try slot.calibration?.id))
+    + @schedules.map(schedule => Record.schedule(schedule.id))
+}
+
+fn Model.may_waive(self, record: Record, place: Place, end_day: Int) -> Bool {
+  match record {
+    :job(id) => @open_jobs.any(job => {
+      job.id == id and job.blocks and job.kind != "calibration" and @whereabouts(job.owner) == place
+    })
+    :schedule(id) => @schedules.any(one => {
+      one.id == id
+        and one.blocks
+        and not one.is_retired
+        and one.due_day < end_day
+        and @whereabouts(one.owner) == place
+    })
+    :calibration(id) => @is_set(place, :needs_calibration)
+      and @slots[Int(place)].calibration is some(latest)
+      and latest.id == id
+      and latest.end_day is some(expiry)
+      and expiry < end_day
+  }
+}
+
+// Returns a record's id, and then "by" and the id of its active waiver, if it has one.
+fn Model.label(self, record: Record) -> Text {
+  id = match record {
+    :job(id) | :schedule(id) | :calibration(id) => id
+  }
+
+  waiver =
+    @waivers.first_where(one => one.record == record and one.status == "active") else return "{id}"
+  "{id} by {waiver.id}"
+}
+
+// Returns all that would block at this position, whether or not it's waived.
+fn Model.findings(self, place: Place) -> List<Text> {
   slot = @slots[Int(place)]
   var found = List<Text>()
   if slot.piece is none {
@@ -158,18 +217,21 @@ fn Model.blockers(self, place: Place) -> List<Text> {
   } else if @is_set(place, :needs_calibration) {
     if slot.calibration is none { found.push("not_calibrated") }
     if slot.calibration is some(latest) and @has_expired(latest) {
-      found.push("calibration_expired {latest.id}")
+      found.push("calibration_expired {@label(:calibration(latest.id))}")
     }
   }
 
   for job in @open_jobs {
     if not job.blocks or @whereabouts(job.owner) != place { continue }
-    found.push(if job.kind == "fault" { "open_fault {job.id}" } else { "open_check {job.id}" })
+    reason = if job.kind == "fault" { "open_fault" } else { "open_check" }
+    found.push("{reason} {@label(:job(job.id))}")
   }
 
   for schedule in @schedules {
     if not schedule.blocks or schedule.is_retired or @today < schedule.due_day { continue }
-    if @whereabouts(schedule.owner) == place { found.push("overdue_schedule {schedule.id}") }
+    if @whereabouts(schedule.owner) == place {
+      found.push("overdue_schedule {@label(:schedule(schedule.id))}")
+    }
   }
 
   found.map(blocker => "{place.id} {blocker}")
@@ -222,19 +284,23 @@ fn Model.move(edit self, piece: Piece, to: Place?) {
 fn Model.close(edit self, job: Job) {
   is_allowed = job.kind != "calibration"
   expect finish(job.id).status() == if is_allowed { 200 } else { 409 }
-  if is_allowed { @open_jobs.retain(other => other.id != job.id) }
+  if not is_allowed { return }
+  @open_jobs.retain(other => other.id != job.id)
+  @resolve(:job(job.id))
 }
 
 fn Model.service(edit self, at: Int) {
   edit schedule = @schedules[at]
   expect crew.service(schedule.id).status() == if schedule.is_retired { 409 } else { 201 }
   if not schedule.is_retired { schedule.due_day = @today + schedule.every.days }
+  @resolve(:schedule(@schedules[at].id))
 }
 
 fn Model.retire(edit self, at: Int) {
   edit schedule = @schedules[at]
   expect crew.retire(schedule.id).status() == if schedule.is_retired { 409 } else { 200 }
   schedule.is_retired = true
+  @resolve(:schedule(@schedules[at].id))
 }
 
 fn Model.calibrate(edit self, place: Place, lasts: Span?) {
@@ -242,7 +308,8 @@ fn Model.calibrate(edit self, place: Place, lasts: Span?) {
   if slot.piece is none { return }
   until = lasts.map(span => "{Clock.now() + 24h * span.days}")
   id = created(calibrate(slot.installation, until))
-  slot.calibration = Calibration { id, end_day: lasts.map(span => @today + span.days) }
+  latest = Calibration { id, end_day: lasts.map(span => @today + span.days) }
+  if replace(edit slot.calibration, latest) is some(earlier) { @resolve(:calibration(earlier.id)) }
   @open_jobs.retain(job => not job.calibrates(place))
 }
 
@@ -295,6 +362,30 @@ fn Model.follow_setting(edit self, place: Place) {
   }
 }
 
+fn Model.waive(edit self, record: Record, place: Place, lasts: Span) {
+  (field, id) = match record {
+    :job(job) => ("job_id", job)
+    :schedule(schedule) => ("schedule_id", schedule)
+    :calibration(calibration) => ("calibration_id", calibration)
+  }
+
+  reply = crew.waive(field, id, place.id, 24h * lasts.days - 1h)
+  end_day = @today + lasts.days
+  if not @may_waive(record, place, end_day) {
+    expect crew.is_conflict(reply, "not_waivable")
+    return
+  }
+
+  @end_waivers("replaced", waiver => waiver.record == record)
+  @waivers.push(Waiver { id: created(reply), record, place, end_day })
+}
+
+fn Model.withdraw(edit self, id: Int) {
+  is_active = @waivers.any(waiver => waiver.id == id and waiver.status == "active")
+  expect crew.withdraw(id).status() == if is_active { 200 } else { 409 }
+  @end_waivers("withdrawn", waiver => waiver.id == id)
+}
+
 fn Owner.subject(self) -> (Text, Int) {
   match self {
     :piece(piece) => ("part_id", piece.id)
@@ -330,9 +421,17 @@ fn Model.act(edit self, action: Action) {
     :calibrate(place, lasts) => @calibrate(place, lasts)
     :finish_work(place) => @finish_work(place)
     :change(place, setting, is_on) => @change(place, setting, is_on)
+    :waive(pick, place, lasts) => {
+      records = @records()
+      @waive(records[pick % records.size], place, lasts)
+    }
+    :waive_all(place, lasts) => for record in @records() { @waive(record, place, lasts) }
+    :withdraw(pick) => if not @waivers.is_empty() { @withdraw(@waivers[pick % @waivers.size].id) }
     :wait(span) => {
       wait(24h * span.days)
       @today += span.days
+      today = @today
+      @end_waivers("expired", waiver => waiver.end_day <= today)
     }
   }
 }
@@ -395,6 +494,9 @@ fn Model.compare_report(self, before: Model, edits: [Edit], report: Reply) {
   expect rows_in(report, "voided_calibrations", ["id", "status"])
     == voided.sorted().map(id => "{id} voided")
 
+  ended = @waivers.filter(waiver => not before.waivers.has(waiver))
+  expect rows_in(report, "voided_waivers", ["id", "status"]) == ended.map(one => "{one.id} voided")
+
   canceled = before.open_jobs.filter(job => not @open_jobs.has(job))
   expect rows_in(report, "canceled_checks", ["id", "state"])
     == canceled.map(job => "{job.id} canceled")
@@ -421,26 +523,41 @@ fn Model.compare_lists(self) {
     == valid.map(one => "{one.id} valid").sorted()
 }
 
-// Reads a part's jobs in short pages, so that most parts need several.
-fn jobs_of(piece: Piece) -> List<Int> {
+// Reads a list in short pages, so that most need several.
+fn every_id(path: Str) -> List<Int> {
   var found = List<Int>(), after = ""
   loop {
-    page = admin().get("/jobs?part_id={piece.id}&limit=3&after={after.percent_encode()}")
+    page = admin().get("{path}&limit=3&after={after.percent_encode()}")
     found.append(crew.ids(page, "items"))
     after = json.parse(page.body).at("next").opt_text() else return found
   }
 }
 
 fn Model.compare_logbooks(self) {
-  for piece in Piece.all { expect jobs_of(piece) == (@logbooks.get(piece) else []) }
+  for piece in Piece.all {
+    expect every_id("/jobs?part_id={piece.id}") == (@logbooks.get(piece) else [])
+  }
+}
+
+fn Model.compare_waivers(self) {
+  for status in ["active", "expired", "withdrawn", "replaced", "resolved", "voided"] {
+    expect every_id("/waivers?status={status}")
+      == @waivers.filter(waiver => waiver.status == status).map(waiver => waiver.id)
+  }
+
+  expect every_id("/waivers?telescope_id=1")
+    == @waivers.filter(waiver => waiver.place.telescope == 1).map(waiver => waiver.id)
 }
 
 fn Model.compare_readiness(self) {
   for telescope in 1..=2 {
     reply = admin().get("/telescopes/{telescope}/readiness")
     places = Place.all.filter(place => place.telescope == telescope)
-    expected = places.flat_map(place => @blockers(place))
+    all = places.flat_map(place => @findings(place))
+    (waived, expected) =
+      (all.filter(one => one.contains(" by ")), all.filter(one => not one.contains(" by ")))
     expect findings_in(reply, "blockers").sorted() == expected.sorted()
+    expect findings_in(reply, "waived").sorted() == waived.sorted()
     expect reply.json_at("ready") == "{expected.is_empty()}"
   }
 }
@@ -468,7 +585,7 @@ fn set_up() -> Model {
   ]
 
   for action in actions { model.act(action) }
-  expect Place.all.all(place => model.blockers(place).is_empty())
+  expect Place.all.all(place => model.findings(place).is_empty())
   model
 }
 
@@ -482,6 +599,7 @@ fn compare_after_each(actions: [Action]) {
 
     model.compare_lists()
     model.compare_logbooks()
+    model.compare_waivers()
   })
 }
 
@@ -506,4 +624,28 @@ type Turns = List<Turn> where it.size <= 12
 test "it agrees however a position's need of a calibration changes" (turns: Turns) {
   set_time_limit(5m)
   compare_after_each([Action.reseat_all] + turns.map(turn => turn.action))
+}
+
+// Likewise, these are what can happen around waivers at the cooler.
+table Night      | action: Action {
+  waive_briefly  | :waive_all(:cooler, :day)
+  waive_for_long | :waive_all(:cooler, :week)
+  withdraw       | :withdraw(1)
+  fault          | :fault(:piece(:pump_a), true)
+  finish_work    | :finish_work(:cooler)
+  retire         | :retire(0)
+  calibrate      | :calibrate(:cooler, :day)
+  turn_off       | :change(:cooler, :needs_calibration, false)
+  turn_on        | :change(:cooler, :needs_calibration, true)
+  move_away      | :move(:pump_a, :chiller)
+  put_in         | :move(:pump_a, :cooler)
+  wait           | :wait(:two_days)
+}
+
+type Nights = List<Night> where it.size <= 10
+
+test "it agrees however a position's waivers end" (nights: Nights) {
+  set_time_limit(5m)
+  first: List<Night> = [:fault, :calibrate, :waive_for_long]
+  compare_after_each((first + nights).map(night => night.action))
 }
