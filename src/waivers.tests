@@ -1,5 +1,6 @@
 import json
 import keys
+import tasks
 import server/scenarios { Reply, wait }
 import ./crew {
   admin, calibrate, created, exchange, finish, hire, is_conflict, new_fault, new_part, new_schedule,
@@ -181,12 +182,12 @@ fn waive_each_kind() {
 }
 
 // Does the work that one of Antu's four waivers put off.
-fn do_work_of(waiver: Int) {
+fn do_work_of(waiver: Int) -> Reply {
   match waiver {
-    1 => expect finish(5).status() == 200
-    2 => _ = created(crew.service(1))
-    3 => expect crew.retire(2).status() == 200
-    else => _ = created(calibrate(antu))
+    1 => finish(5)
+    2 => crew.service(1)
+    3 => crew.retire(2)
+    else => calibrate(antu)
   }
 }
 
@@ -199,7 +200,7 @@ test "doing the work resolves its own waiver and no other, unless that has expir
 
     var expected = List.filled(8, Text(if is_late { "expired" } else { "active" }))
     if not is_late { expected[waiver - 1] = "resolved" }
-    do_work_of(waiver)
+    expect do_work_of(waiver).status() is 200 | 201
     expect waiver_statuses() == expected
     expect admin().get("/waivers/{waiver}").is_time_near("ended_at", 0s)
   })
@@ -367,5 +368,106 @@ test "a waiver that had expired before a swap stays ended if the clock is set ba
     crew.commission(swap_parts([exchange(antu, pump_a, pump_a)]))
     scenarios.move_clock(-2m)
     expect waiver_statuses() == ["expired"] and blockers(antu) == ["open_fault {f}"]
+  })
+}
+
+// ## Races and crashes
+
+fn at_once(first: concurrent fn() -> Reply, second: concurrent fn() -> Reply) -> List<Reply> {
+  simulate(only: [], () => tasks.map_index(2, i => if i == 0 { first() } else { second() }))
+}
+
+test "a waiver that's granted as its part is moved is either voided or refused" {
+  with_server(() => {
+    _ = set_up_two_coolers()
+    f = new_fault("part_id", pump_a)
+    replies =
+      at_once(() => waive("job_id", f, antu), () => swap_parts([crew.take_out(antu, pump_a)]))
+    voided = crew.ids(replies[1], "voided_waivers")
+    if replies[0].status() == 201 {
+      expect voided == [created(replies[0])] and waiver_statuses() == ["voided"]
+    } else {
+      expect is_conflict(replies[0], "not_waivable") and voided.is_empty() and listed("").is_empty()
+    }
+  })
+}
+
+test "a waiver that's granted as its work is done is either resolved or refused" {
+  with_server(() => {
+    _ = set_up_two_coolers()
+    waive_each_kind()
+    (waiver, record, id) =
+      each((1, "job_id", 5), (2, "schedule_id", 1), (3, "schedule_id", 2), (4, "calibration_id", 3))
+    replies = at_once(() => waive(record, id, antu), () => do_work_of(waiver))
+    expect replies[1].status() is 200 | 201
+    expect listed("status=active") == [1, 2, 3, 4, 5, 6, 7, 8].filter(other => other != waiver)
+    if replies[0].status() == 201 {
+      expect listed("status=replaced") == [waiver]
+      expect listed("status=resolved") == [created(replies[0])]
+    } else {
+      expect is_conflict(replies[0], "not_waivable") and listed("status=resolved") == [waiver]
+    }
+  })
+}
+
+test "of two waivers that are granted at once for one record, one replaces the other" {
+  with_server(() => {
+    _ = set_up_two_coolers()
+    f = new_fault("part_id", pump_a)
+    replies = at_once(() => waive("job_id", f, antu), () => waive("job_id", f, antu))
+    expect waiver_statuses() == ["replaced", "active"]
+    expect waived(antu) == ["open_fault {f} by {max(created(replies[0]), created(replies[1]))}"]
+  })
+}
+
+test "a waiver that's withdrawn during a swap ends in just one way" {
+  with_server(() => {
+    _ = set_up_two_coolers()
+    waiver = created(waive("job_id", new_fault("position_id", antu), antu))
+    replies = at_once(() => crew.withdraw(waiver), () => swap_parts([crew.take_out(antu, pump_a)]))
+    voided = crew.ids(replies[1], "voided_waivers")
+    if replies[0].status() == 200 {
+      expect waiver_statuses() == ["withdrawn"] and voided.is_empty()
+    } else {
+      expect is_conflict(replies[0], "not_active")
+      expect waiver_statuses() == ["voided"] and voided == [waiver]
+    }
+  })
+}
+
+test "the operator never sees a swap without its voiding, or the voiding without the swap" {
+  with_server(() => {
+    _ = set_up_two_coolers()
+    f = new_fault("position_id", antu)
+    _ = created(waive("job_id", f, antu))
+    replies = at_once(() => readiness(antu), () => swap_parts([crew.take_out(antu, pump_a)]))
+    seen = ["blockers", "waived"].map(list => crew.findings(replies[0], list).join(", "))
+    expect seen == ["", "open_fault {f} by 1"] or seen == ["empty_position, open_fault {f}", ""]
+  })
+}
+
+test "whatever fails, a swap is saved together with its voiding, or not at all" {
+  set_time_limit(5m)
+  with_server(() => {
+    _ = set_up_two_coolers()
+    _ = created(waive("job_id", new_fault("position_id", antu), antu))
+    reply = simulate(() => swap_parts([crew.take_out(antu, pump_a)]))
+    if crew.occupant(antu) is none {
+      expect waiver_statuses() == ["voided"]
+    } else {
+      expect waiver_statuses() == ["active"] and reply.end is not :status(201)
+    }
+  })
+}
+
+test "a grant that's retried after its waiver was withdrawn doesn't bring it back" {
+  with_server(() => {
+    tomas = set_up_two_coolers().with_header("idempotency-key", "k")
+    f = new_fault("part_id", pump_a)
+    body =
+      `{"about":{"job_id":5},"position_id":1,"until":"2027-03-01T21:00:00Z","reason":"Tonight"}`
+    expect crew.withdraw(created(tomas.post("/waivers", body))).status() == 200
+    expect created(tomas.post("/waivers", body)) == 1
+    expect waiver_statuses() == ["withdrawn"] and blockers(antu) == ["open_fault {f}"]
   })
 }
