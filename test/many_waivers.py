@@ -1,0 +1,75 @@
+#!/usr/bin/env python3
+"""Waives all that the largest swap creates, and races waivers with swaps on two servers."""
+from concurrent.futures import ThreadPoolExecutor
+from datetime import datetime, timedelta, timezone
+
+from servers import PORTS, call, create, every_item, expect, with_servers
+
+MAX_CHANGES, MAX_CHECKS = 100, 50
+LONGEST_NOTE = "🔭" * 4000
+
+
+def waiver_for(job, position, reason):
+    until = (datetime.now(timezone.utc) + timedelta(hours=168)).isoformat()
+    return {"about": {"job_id": job}, "position_id": position, "until": until, "reason": reason}
+
+
+def largest_voiding():
+    telescope = create("/telescopes", {"name": "Antu"})
+    checks = [str(n).ljust(100, "🔭") for n in range(MAX_CHECKS)]
+    setup = {"accepts": ["pump"], "checks": checks, "needs_calibration": False}
+    fill = [
+        {
+            "position_id": create(f"/telescopes/{telescope}/positions", {**setup, "name": name}),
+            "install": create("/parts", {"model": "pump", "serial": name}),
+        }
+        for name in map(str, range(MAX_CHANGES))
+    ]
+    jobs = expect(201, "/swaps", {"changes": fill})["new_checks"]
+
+    def waive(job):
+        return create("/waivers", waiver_for(job["id"], job["at_position_id"], LONGEST_NOTE))
+
+    with ThreadPoolExecutor(2) as pool:
+        waivers = sorted(pool.map(waive, jobs))
+    assert len(waivers) == MAX_CHANGES * MAX_CHECKS
+
+    readiness = expect(200, f"/telescopes/{telescope}/readiness")
+    assert readiness["ready"]
+    assert sorted(entry["waiver"]["id"] for entry in readiness["waived"]) == waivers
+    assert len(expect(200, f"/waivers?status=active&telescope_id={telescope}")["items"]) == 100
+
+    reseat = [{**change, "remove": change["install"]} for change in fill]
+    report = expect(201, "/swaps", {"changes": reseat})
+    assert [waiver["id"] for waiver in report["voided_waivers"]] == waivers
+    readiness = expect(200, f"/telescopes/{telescope}/readiness")
+    assert len(readiness["blockers"]) == len(waivers) and readiness["waived"] == []
+
+
+def race_to_waive_and_remove():
+    telescope = create("/telescopes", {"name": "Kueyen"})
+    setup = {"name": "cooler", "accepts": ["pump"], "needs_calibration": False}
+    at = create(f"/telescopes/{telescope}/positions", setup)
+    part = create("/parts", {"model": "pump", "serial": "noisy"})
+    fault = create("/faults", {"about": {"part_id": part}, "title": "Bearing"})
+
+    def act(n):
+        if n == 3:
+            return call("/swaps", {"changes": [{"position_id": at, "remove": part}]}, PORTS[n % 2])
+        return call("/waivers", waiver_for(fault, at, "Tonight only"), PORTS[n % 2])
+
+    for _ in range(20):
+        create("/swaps", {"changes": [{"position_id": at, "install": part}]})
+        with ThreadPoolExecutor(8) as pool:
+            replies = list(pool.map(act, range(8)))
+        status, report = replies.pop(3)
+        assert status == 201, report
+        assert all(status == 201 or reply["code"] == "not_waivable" for status, reply in replies)
+
+        # Each waiver replaced the one before it, and the swap voided the last.
+        granted = sorted(reply["id"] for status, reply in replies if status == 201)
+        assert [waiver["id"] for waiver in report["voided_waivers"]] == granted[-1:]
+        assert every_item(f"/waivers?position_id={at}&status=active") == []
+
+
+with_servers(largest_voiding, race_to_waive_and_remove)
