@@ -86,29 +86,114 @@ pub fn assess(positions: [Position], records: Records, now: Moment) -> Verdict {
   }
 
   if positions.is_empty() { return :no_positions }
-  blockers = positions.flat_map(position => blockers_at(position, records, now))
-  proof positions_share_no_blocker(positions, position => blockers_at(position, records, now))
+  found = apply_waivers(blockers_of(positions, records, now), records.waivers, now)
+  prove if found.blockers.is_empty() {
+    every position in positions { is_fit(position, records, now) }
+  } by {
+    prove every position in positions { is_fit(position, records, now) } by {
+      prove every cause: Cause {
+        if blocks(cause, position, records, now) {
+          would_block(Blocker { position_id: position.id, cause }, positions, records, now)
+        }
+      }
 
-  :judged(apply_waivers(blockers, records.waivers, now))
+      fit_if_all_excused(position, records, now)
+    }
+  }
+
+  prove every blocker in found.blockers {
+    every position in positions {
+      if position.id == blocker.position_id and blocks(blocker.cause, position, records, now) {
+        not is_fit(position, records, now)
+      }
+    }
+  } by {
+    unfit_unless_excused(blocker, position, records, now)
+  }
+
+  prove if not found.blockers.is_empty() { found.blockers.has(found.blockers[0]) }
+
+  :judged(found)
 }
 
-fn apply_waivers(blockers: [Blocker], waivers: [Waiver], now: Moment) -> Findings {
+// Returns all that would block if there were no waivers.
+fn blockers_of(positions: [Position], records: Records, now: Moment) -> List<Blocker> {
+  claim every blocker: Blocker {
+    result.has(blocker) == would_block(blocker, positions, records, now)
+  }
+
+  claim if positions.all_distinct(position => position.id) and has_no_repeats(records) {
+    result.all_distinct(blocker => blocker)
+  }
+
+  blockers = positions.flat_map(position => blockers_at(position, records, now))
+  proof positions_share_no_blocker(positions, position => blockers_at(position, records, now))
+  blockers
+}
+
+fn apply_waivers(take blockers: List<Blocker>, waivers: [Waiver], now: Moment) -> Findings {
+  claim every blocker: Blocker {
+    result.blockers.has(blocker)
+      == ((old blockers).has(blocker) and not is_excused(blocker, waivers, now))
+  }
+
+  claim every entry in result.waived {
+    (old blockers).has(entry.blocker)
+      and waivers.has(entry.waiver)
+      and excuses(entry.waiver, entry.blocker, now)
+  }
+
+  claim every blocker in old blockers {
+    if is_excused(blocker, waivers, now) {
+      any entry in result.waived { entry.blocker == blocker }
+    }
+  }
+
+  claim if (old blockers).all_distinct(blocker => blocker) {
+    result.blockers.all_distinct(blocker => blocker)
+      and result.waived.all_distinct(entry => entry.blocker)
+  }
+
   active = waivers.filter(waiver => waiver.status == :active and now < waiver.until)
   by_record = Map.of(active, waiver => ((waiver.position_id, some(waiver.about)), copy waiver))
-  Findings {
-    blockers: blockers.filter(blocker => not by_record.has(blocker.key())),
-    waived: blockers.filter_map(blocker => Waived {
-      blocker,
-      waiver: try by_record.get(blocker.key()),
-    }),
+  prove every blocker: Blocker {
+    by_record.has(blocker.key()) == is_excused(blocker, waivers, now)
   }
+
+  prove every blocker: Blocker {
+    if by_record.get(blocker.key()) is some(waiver) {
+      waivers.has(waiver) and excuses(waiver, blocker, now)
+    }
+  }
+
+  waived =
+    blockers.filter_map(blocker => { Waived { blocker, waiver: try by_record.get(blocker.key()) } })
+
+  blockers.retain(blocker => not by_record.has(blocker.key()))
+  Findings { blockers, waived }
 }
 
 fn Blocker.key(self) -> (PositionId, Target?) { (@position_id, @cause.target()) }
 
 // The records that can be waived are those that would block at the waiver's last instant.
 pub fn is_waivable(target: Target, position: Position, records: Records, until: Deadline) -> Bool {
-  causes_at(position, records, until - 1us).any(cause => cause.target() == target)
+  claim result == may_waive(target, position, records, until)
+
+  causes = causes_at(position, records, until - 1us)
+  prove every job in records.jobs {
+    causes.has(:open_job(job)) == blocks(:open_job(job), position, records, until - 1us)
+  }
+
+  prove every schedule in records.schedules {
+    causes.has(:overdue(schedule)) == blocks(:overdue(schedule), position, records, until - 1us)
+  }
+
+  prove every calibration in records.calibrations {
+    causes.has(:calibration_expired(calibration))
+      == blocks(:calibration_expired(calibration), position, records, until - 1us)
+  }
+
+  causes.any(cause => cause.target() == target)
 }
 
 fn blockers_at(position: Position, records: Records, now: Moment) -> List<Blocker> {
@@ -194,6 +279,35 @@ spec fn is_fit(position: Position, records: Records, now: Moment) -> Bool {
     and (is_calibrated or is_expiry_waived or not has_part or not position.needs_calibration)
     and has_no_work
     and is_serviced
+}
+
+// The record counts at the position, and is one of the three kinds that the owner lets be waived.
+spec fn may_waive(target: Target, position: Position, records: Records, until: Moment) -> Bool {
+  is_job = any job in records.jobs {
+    target == Target { job_id: job.id }
+      and concerns(job.about, position)
+      and job.kind != :calibration
+      and job.blocks
+      and job.state == :open
+  }
+
+  is_schedule = any schedule in records.schedules {
+    target == Target { schedule_id: schedule.id }
+      and concerns(schedule.about, position)
+      and schedule.blocks
+      and schedule.retired_at is none
+      and schedule.due_at < until
+  }
+
+  is_calibration = any calibration in records.calibrations {
+    target == Target { calibration_id: calibration.id } and is_in_force(calibration, position)
+  }
+
+  has_no_cover = every calibration in records.calibrations {
+    if is_in_force(calibration, position) { calibration.valid_until is some(end) and end < until }
+  }
+
+  is_job or is_schedule or (is_calibration and position.needs_calibration and has_no_cover)
 }
 
 spec fn is_waived(record: Target, position: Position, records: Records, now: Moment) -> Bool {
@@ -292,5 +406,43 @@ proof fn positions_share_no_blocker(
 
   if positions.size > 0 {
     positions_share_no_blocker(positions[..positions.size - 1], found_at)
+  }
+}
+
+proof fn fit_if_all_excused(position: Position, records: Records, now: Moment) {
+  require every cause: Cause {
+    if blocks(cause, position, records, now) {
+      is_excused(Blocker { position_id: position.id, cause }, records.waivers, now)
+    }
+  }
+
+  claim is_fit(position, records, now)
+
+  prove not blocks(:empty_position, position, records, now)
+  prove not blocks(:not_calibrated, position, records, now)
+  prove every job in records.jobs {
+    if blocks(:open_job(job), position, records, now) {
+      job.kind != :calibration and is_waived(Target { job_id: job.id }, position, records, now)
+    }
+  }
+
+  prove every schedule in records.schedules {
+    if blocks(:overdue(schedule), position, records, now) {
+      is_waived(Target { schedule_id: schedule.id }, position, records, now)
+    }
+  }
+
+  prove every calibration in records.calibrations {
+    if blocks(:calibration_expired(calibration), position, records, now) {
+      is_waived(Target { calibration_id: calibration.id }, position, records, now)
+    }
+  }
+}
+
+proof fn unfit_unless_excused(blocker: Blocker, position: Position, records: Records, now: Moment) {
+  claim if position.id == blocker.position_id
+      and blocks(blocker.cause, position, records, now)
+      and is_fit(position, records, now) {
+    is_excused(blocker, records.waivers, now)
   }
 }

@@ -53,6 +53,9 @@ fn record_swap(technician: Technician, edit tx: Tx, new: NewSwap) -> Created<Rep
   // The changes are judged against the installations that were loaded for them.
   claim before swap_rules.refusal(current, asked) { involved(_, asked) returned current }
 
+  // A swap that succeeds has voided waivers, and reports just those.
+  claim if succeeds { waivers.void_at returned result.value.voided_waivers }
+
   // A swap changes no schedule, and records no calibration.
   claim access.schedules_for never called
   claim access.calibrations_for never called

@@ -117,6 +117,22 @@ data NewWaiver is Json {
 }
 
 fn grant(technician: Technician, edit tx: Tx, new: NewWaiver) -> Created<Waiver> {
+  // A waiver is saved only if its record, as it was loaded, can be waived at its position.
+  claim before save(_, _, saved) {
+    saved == new and last readiness_rules.is_waivable returned true
+  }
+
+  claim before readiness_rules.is_waivable(target, place, loaded, until) {
+    target == new.about
+      and until == new.until
+      and look_up(_, new.about) returned loaded
+      and positions.find(_, new.position_id) returned place
+  }
+
+  // It changes no job, schedule or calibration.
+  claim access.jobs_for never called and access.jobs_for_report never called
+  claim access.schedules_for never called and access.calibrations_for never called
+
   now = row.required(tx.one<Moment>("select clock_timestamp()"))
   if not is_in_range(new.until, now) {
     fail error.bad_request("until has to be in the future, by at most 168 hours.")
@@ -163,6 +179,9 @@ fn is_about(target: Target) -> sql.Where<Waivers> {
 // ## Ending
 
 fn withdraw(caller: Crew, edit tx: Tx, id: WaiverId) -> Waiver {
+  // This is the only way that a caller with no role could change a waiver's record.
+  claim access.jobs_for_report never called
+
   withdrawn = tx.execute_one<WaiverId>("""
     update {access.waivers_to_withdraw(caller)}
     set ending = 'withdrawn', withdrawn_by = {access.account_id(caller)},
