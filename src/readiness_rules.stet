@@ -49,7 +49,7 @@ pub fn assess(positions: [Position], records: Records, now: Moment) -> Verdict {
   claim result.is_ready()
     == (positions.size > 0 and every position in positions { is_fit(position, records, now) })
 
-  // The blockers are all that would block it and has no waiver in force, and nothing else.
+  // The blockers are just what would block it and has no waiver in force.
   claim (result is :no_positions) == positions.is_empty()
   claim if result is :judged(found) {
     every blocker: Blocker {
@@ -91,12 +91,6 @@ pub fn assess(positions: [Position], records: Records, now: Moment) -> Verdict {
     every position in positions { is_fit(position, records, now) }
   } by {
     prove every position in positions { is_fit(position, records, now) } by {
-      prove every cause: Cause {
-        if blocks(cause, position, records, now) {
-          would_block(Blocker { position_id: position.id, cause }, positions, records, now)
-        }
-      }
-
       fit_if_all_excused(position, records, now)
     }
   }
@@ -107,11 +101,7 @@ pub fn assess(positions: [Position], records: Records, now: Moment) -> Verdict {
         not is_fit(position, records, now)
       }
     }
-  } by {
-    unfit_unless_excused(blocker, position, records, now)
   }
-
-  prove if not found.blockers.is_empty() { found.blockers.has(found.blockers[0]) }
 
   :judged(found)
 }
@@ -167,12 +157,13 @@ fn apply_waivers(take blockers: List<Blocker>, waivers: [Waiver], now: Moment) -
   }
 
   waived =
-    blockers.filter_map(blocker => { Waived { blocker, waiver: try by_record.get(blocker.key()) } })
+    blockers.filter_map(blocker => Waived { blocker, waiver: try by_record.get(blocker.key()) })
 
   blockers.retain(blocker => not by_record.has(blocker.key()))
   Findings { blockers, waived }
 }
 
+// A blocker that nothing can excuse has no target, so its key matches no waiver's.
 fn Blocker.key(self) -> (PositionId, Target?) { (@position_id, @cause.target()) }
 
 // The records that can be waived are those that would block at the waiver's last instant.
@@ -180,6 +171,8 @@ pub fn is_waivable(target: Target, position: Position, records: Records, until: 
   claim result == may_waive(target, position, records, until)
 
   causes = causes_at(position, records, until - 1us)
+
+  // These give the prover the cause that each kind of record would be.
   prove every job in records.jobs {
     causes.has(:open_job(job)) == blocks(:open_job(job), position, records, until - 1us)
   }
@@ -409,6 +402,7 @@ proof fn positions_share_no_blocker(
   }
 }
 
+// Each way of being unfit is one of the causes, so a position whose causes are all excused is fit.
 proof fn fit_if_all_excused(position: Position, records: Records, now: Moment) {
   require every cause: Cause {
     if blocks(cause, position, records, now) {
@@ -436,13 +430,5 @@ proof fn fit_if_all_excused(position: Position, records: Records, now: Moment) {
     if blocks(:calibration_expired(calibration), position, records, now) {
       is_waived(Target { calibration_id: calibration.id }, position, records, now)
     }
-  }
-}
-
-proof fn unfit_unless_excused(blocker: Blocker, position: Position, records: Records, now: Moment) {
-  claim if position.id == blocker.position_id
-      and blocks(blocker.cause, position, records, now)
-      and is_fit(position, records, now) {
-    is_excused(blocker, records.waivers, now)
   }
 }
