@@ -88,8 +88,7 @@ fn find(edit tx: Tx, id: WaiverId) -> Waiver {
   tx.find<Waiver>(rows(), id) else fail error.not_found("There's no waiver {id}.")
 }
 
-// Returns the active waivers at these positions. Going by `status` would read all the past ones
-// too.
+// Returns the active waivers at these positions. Going by `status` would read the past ones too.
 pub fn active_at(edit tx: Tx, position_ids: [PositionId]) -> List<Waiver> {
   tx.all<Waiver>("""
     select * from {rows()} found
@@ -102,10 +101,13 @@ pub fn active_at(edit tx: Tx, position_ids: [PositionId]) -> List<Waiver> {
 
 // ## Granting
 
+fn Target.id_count(self) -> Int {
+  are_set = [@job_id is not none, @schedule_id is not none, @calibration_id is not none]
+  are_set.count(is_set => is_set)
+}
+
 type OneTarget = Target
-  where [it.job_id is not none, it.schedule_id is not none, it.calibration_id is not none].count(
-    is_set => is_set
-  ) == 1, "must have exactly one of job_id, schedule_id and calibration_id"
+  where it.id_count() == 1, "must have exactly one of job_id, schedule_id and calibration_id"
 
 type Reason = Note where not unicode.trim(it).is_empty(), "can't be empty or only spaces"
 
@@ -179,7 +181,7 @@ fn is_about(target: Target) -> sql.Where<Waivers> {
 // ## Ending
 
 fn withdraw(caller: Crew, edit tx: Tx, id: WaiverId) -> Waiver {
-  // This is the only way that a caller with no role could change a waiver's record.
+  // It changes no job. Any other way to write a waiver's record needs a technician or an admin.
   claim access.jobs_for_report never called
 
   withdrawn = tx.execute_one<WaiverId>("""
