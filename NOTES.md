@@ -54,6 +54,10 @@ None.
   nothing. A `reason` of only tabs, line breaks or other kinds of space counts as empty.
 - A waiver's status is set by the first thing that ends it. One that had expired stays `expired`
   whatever happens to its record, and isn't among a later swap's `voided_waivers`.
+- Waivers go by the database's clock. A request that ends one just before its `until` counts, even if
+  it's saved just after, so for that moment a reader can see `expired` and then the other ending.
+  Setting that clock back revives a waiver that has only expired, but not once there's been a swap at
+  its position, or its work has been done, or its record has had a new waiver.
 - Any service resolves its schedule's waiver, even if the schedule falls due again before `until`.
 - A calibration's waiver stays active while its position needs no calibration, and counts again if
   the setting is turned back on in time.
@@ -79,6 +83,8 @@ None.
   no other token, and a request to replace or revoke its token gets 409.
 - Readiness is meant for a telescope of up to 1,000 positions, but a larger one isn't refused.
   It lists every blocker in one reply, so about 6,000 open faults with the longest notes get 507.
+  A waiver's reason counts toward that as a note does. A swap lists every waiver that it voids, so one
+  with about 10,000 that have the longest reasons gets 500, and has to be recorded in parts.
 - Names and titles have 1 to 100 characters, with no space at either end, and notes have up to 4,000.
   A swap has up to 100 changes, a position up to 50 models and 50 checks, a schedule's interval up to
   36,500 days, and a request's body up to 64 KiB. A time has to fall in the years 0 to 9999 in UTC.

@@ -14,6 +14,9 @@ Each new installation gets its position's checks, and a job to calibrate it if t
 That job follows the position's `needs_calibration`. Turning the setting off cancels it, and turning
 it on opens a new one, unless the installation has had a calibration.
 
+A technician can waive one blocking record at one position for up to a week. The record stays as it
+is, the operator is still told of it, and any swap at that position voids the waiver.
+
 ## Running it
 Postgres 14 or later has to be installed.
 
@@ -47,6 +50,8 @@ Requests carry a bearer token, and bodies are JSON. A field marked `?` may be le
 |-|-|-|
 | `GET /telescopes/:id/readiness` | operator | |
 | `POST /faults` | operator | `about`, `title`, `note?`, `blocks?` |
+| `POST /waivers/:id/withdraw` | operator | |
+| `POST /waivers` | technician | `about`, `position_id`, `until`, `reason` |
 | `POST /swaps` | technician | `changes`, `note?`. Each change has a `position_id`, and a part's id in `remove`, `install` or both |
 | `POST /jobs/:id/close` | technician | `resolution` |
 | `POST /calibrations` | technician | `installation_id`, `valid_until?`, `note?` |
@@ -61,19 +66,40 @@ Requests carry a bearer token, and bodies are JSON. A field marked `?` may be le
 | `GET /accounts`, `POST /accounts` | admin | `name`, `role` |
 | `POST` or `DELETE /accounts/:id/token` | admin | This replaces or revokes the account's token. Account 1's is ADMIN_TOKEN, so it gets 409 |
 
-`about` is `{"part_id": N}` or `{"position_id": N}`, and times are in RFC 3339.
+A fault's or a schedule's `about` is `{"part_id": N}` or `{"position_id": N}`. Times are in RFC 3339.
 
-**Readiness** has `ready` and `blockers`. Each blocker has a `reason`, a `message`, its `position_id`,
-and the `job`, `schedule` or `calibration` at fault, if there is one. The reasons are `open_fault`,
-`open_check`, `overdue_schedule`, `not_calibrated`, `calibration_expired`, `empty_position` and
-`no_positions`. It's meant for a telescope of up to 1,000 positions. Nothing limits their number, but
-it slows down beyond that.
+**Readiness** has `ready`, `blockers` and `waived`. Each blocker has a `reason`, a `message`, its
+`position_id`, and the `job`, `schedule` or `calibration` at fault, if there is one. The reasons are
+`open_fault`, `open_check`, `overdue_schedule`, `not_calibrated`, `calibration_expired`,
+`empty_position` and `no_positions`. What would block now but has an active waiver is in `waived`
+instead, in the same form and with its `waiver` added. `ready` is true exactly when `blockers` is
+empty. It's meant for a telescope of up to 1,000 positions. Nothing limits their number, but it slows
+down beyond that.
+
+**A waiver's** `about` has exactly one of `job_id`, `schedule_id` and `calibration_id`. `until` is in
+the future by at most 168 hours, and `reason` is a note that isn't blank. The record has to count at
+that position now, and be one of these, or the request gets 409 `not_waivable`:
+- An open fault or check that blocks, but not a job to calibrate.
+- An unretired schedule that blocks, and is due before `until`.
+- The present installation's latest calibration, if one is needed and it expires before `until`.
+
+A waiver shows what was sent, with `id`, `status`, `granted_by` and `granted_at`. It's `active` until
+the first of these happens, and then has `ended_at`.
+
+| Status | When |
+|-|-|
+| `expired` | `until` comes |
+| `withdrawn` | Anyone withdraws it, and is shown in `withdrawn_by`. One that isn't active gets 409 `not_active` |
+| `replaced` | The same record gets a new waiver, even a shorter one |
+| `resolved` | Its job is done, its schedule is serviced or retired, or its calibration is superseded |
+| `voided` | A swap removes, installs or reseats a part at its position |
 
 **A swap** makes all of its removals first, so one request can move or exchange parts. A part that's
 removed and not installed goes to the store. The reply lists the installations `removed` and
 `installed`, the jobs and schedules that `traveled` and `stayed`, and the `voided_calibrations`,
-`canceled_checks` and `new_checks`. An impossible swap gets 409, with the `code` `not_there`,
-`occupied`, `in_use` or `incompatible`, or 400 if it lists a position or installs a part twice.
+`voided_waivers`, `canceled_checks` and `new_checks`. An impossible swap gets 409, with the `code`
+`not_there`, `occupied`, `in_use` or `incompatible`, or 400 if it lists a position or installs a part
+twice.
 A reseat names only its part, so one that's sent twice without an `idempotency-key` counts twice, and
 voids any calibration that was made in between.
 
@@ -82,8 +108,8 @@ and all of its records, and the service can't tell a mistake from a swap that no
 another part was put in, add that part and record the swap.
 
 **Lists** are for any role. Each returns up to 100 `items`, and a `next` to pass as `?after=`.
-Positions, parts, jobs and schedules can also be read one at a time, as in `GET /jobs/7`. A filter
-that isn't listed for its route is ignored.
+Positions, parts, jobs, schedules and waivers can also be read one at a time, as in `GET /jobs/7`. A
+filter that isn't listed for its route is ignored.
 
 | `GET` | Filters |
 |-|-|
@@ -93,6 +119,7 @@ that isn't listed for its route is ignored.
 | `/jobs` (faults and checks) | `state` (`open`, `done` or `canceled`), `part_id`, `at_position_id`, `at_telescope_id` |
 | `/schedules` | `retired`, `part_id`, `at_position_id`, `at_telescope_id` |
 | `/installations`, `/calibrations` | `position_id`, `part_id` |
+| `/waivers` | `status`, `position_id`, `telescope_id` |
 
 `/jobs?part_id=` lists a part's faults, and the checks and jobs to calibrate of all of its
 installations, past and present, in the order of their ids. It never lists a position's own faults.
@@ -109,12 +136,18 @@ ask the database.
   and the position that it names, though any true reason may be the one that's chosen.
 - A swap is judged against all that was loaded for it, and only accepted changes reach the code that
   saves it. A swap never writes a schedule or a calibration.
-- A telescope is ready exactly when it has positions and nothing blocks them. Otherwise the blockers
-  are all those that apply, and no others, and none is repeated unless a record was loaded twice. A
-  part's faults and schedules count at the position that holds it now, and a position's count there
-  whatever it holds.
+- A telescope is ready exactly when it has positions, and all that would block them is waived. Each
+  thing that would block is either a blocker or waived, nothing else is listed, and none is repeated
+  unless a record was loaded twice. A part's faults and schedules count at the position that holds it
+  now, and a position's count there whatever it holds.
+- A record is listed as waived exactly when it would block, and a waiver of that record at that
+  position is marked active and hasn't reached its `until`. An empty position, an uncalibrated part
+  and a job to calibrate never are. Marking a waiver as ended is only tested.
+- A record is judged waivable exactly when it's one of the three kinds above, and a waiver is saved
+  only after that verdict on the record and the position that were loaded for it. Granting or
+  withdrawing one never writes a job, a schedule or a calibration.
 - The operator's reply comes from that verdict, on all that was loaded for the telescope. It has the
-  same `ready`, and each blocker's position, reason and record.
+  same `ready`, the position, reason and record of each entry, and the waiver of each that's waived.
 - A calibration counts only for the installation that it was made in, and never once it's marked void.
 - The checks chosen for a new installation are its position's, with a calibration if that's needed.
 
@@ -123,7 +156,7 @@ saves what was decided. Nor do they cover a message's wording, a refusal's statu
 
 **Checked by the database** on every insert, update and delete, whoever sends it:
 - Parts and positions are one to one and compatible, and an installation that has ended never resumes.
-- No job, schedule, calibration, installation or position is deleted.
+- No job, schedule, calibration, waiver, installation or position is deleted.
 - A fault or a schedule never moves to another part or position, nor a position to another telescope.
   A fault is never canceled, and a calibration is never edited.
 - A new installation has an open, blocking job for each of its position's checks, and for its
@@ -133,19 +166,25 @@ saves what was decided. Nor do they cover a message's wording, a refusal's statu
 - When a position's `needs_calibration` changes, its part is left with an open job to calibrate just
   if it now needs a calibration and has had none in this installation.
 - A schedule's due time moves only when a service of that schedule is saved with it.
+- A waiver is about one record, and lasts at most 168 hours. What was granted is never edited, nor is
+  an ending once it's saved. A record has at most one active waiver. None stays active through a
+  removal or an installation at its position, or through a service of its schedule.
 - No two parts have a model and a serial that read the same, and account 1 has no stored token.
 
 **Only tested:** the SQL that loads those records and saves the decisions, including which
 calibrations are void or superseded, and that a swap closes no fault; a swap's report and the lists;
 how far a service moves a due time; that a change to a position mends a job to calibrate that was out
-of step, and touches no other job; roles and limits; and that, despite races, crashes and retries, a
-swap is saved whole and once, and a change to a position is saved together with its job.
-- src/main.tests runs generated swaps, faults, services, retirements, calibrations, changes to
-  positions and waits, on the server and on a plain model of the spec with three positions and three
-  parts. It compares readiness after each step, each swap's report, and at the end the lists, which
-  include every job that each part has had.
+of step, and touches no other job; which waivers each action ends, and with what status; roles and
+limits; and that, despite races, crashes and retries, a swap is saved whole and once, and a change to
+a position is saved together with its job.
+- src/main.tests runs generated swaps, faults, services, retirements, calibrations, waivers, changes
+  to positions and waits, on the server and on a plain model of the spec with three positions and
+  three parts. It compares readiness after each step, each swap's report, and at the end the lists,
+  which include every job that each part has had, and each waiver's status.
+- src/waivers.tests races grants and withdrawals with swaps, with the work and with each other.
 - src/access.tests tries the routes as each role, and sends generated requests in search of a 500.
 - The simulations try a sample of the possible crashes and orders, and not all of them.
 - src/inputs.tests tries many ways of typing one name, and the times at each end of the calendar.
 - test/largest.py runs the largest requests and some races on two copies of the built server, and
   test/overlapping_swaps.py checks that swaps which overlap are dated in their order.
+  test/many_waivers.py voids 5,000 waivers in one swap, and races grants with a swap on both copies.
