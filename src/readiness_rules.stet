@@ -198,6 +198,7 @@ fn blockers_at(position: Position, records: Records, now: Moment) -> List<Blocke
 
 fn causes_at(position: Position, records: Records, now: Moment) -> List<Cause> {
   claim every cause: Cause { result.has(cause) == blocks(cause, position, records, now) }
+  claim if records.waivers.is_empty() { result.is_empty() == is_fit(position, records, now) }
   claim if has_no_repeats(records) { result.all_distinct(cause => cause) }
 
   open_jobs = records.jobs.filter(job => {
