@@ -1,7 +1,12 @@
 # Notes
 
 ## Open questions about the spec
-None.
+The ticket that gave readiness an `until` doesn't mention waivers. Are these two choices right?
+- A waiver that ends before that `until` doesn't make the telescope ready, by rules 10 and 13. Its
+  record is listed once, as a blocker, even if it's waived at the time of asking. `blocks_from` is
+  when the waiver ends, and the message says so. The entry has no `waiver`, like any other blocker.
+- A record whose waiver lasts up to that `until`, or to exactly then, is in `waived`, even if it only
+  falls due or expires later in the night. It has no `blocks_from`, since it won't stop the telescope.
 
 ## Rules that must always hold
 1. A part is in at most one position, and a position holds at most one part, of a model it accepts.
@@ -21,6 +26,9 @@ None.
     again. Nothing excuses an empty position, an uncalibrated part or a job to calibrate.
 11. A waiver never closes or changes a fault, a check, a schedule or a calibration.
 12. A swap voids every active waiver at its positions, and no other, and that's saved with the swap.
+13. A telescope is ready until a time only if, with nothing more recorded, it would be ready at every
+    instant from now up to that time. Whatever blocks it now is also a blocker then, and is listed once.
+14. Asking about readiness changes no record.
 
 ## Other rules
 - There are three roles. Operators read, report faults and withdraw waivers. Technicians also do the
@@ -61,6 +69,11 @@ None.
 - Any service resolves its schedule's waiver, even if the schedule falls due again before `until`.
 - A calibration's waiver stays active while its position needs no calibration, and counts again if
   the setting is turned back on in time.
+- Readiness's `until` is in the future by at most 168 hours, on the server's clock, and is checked for
+  400 before 404. It's read to the microsecond, and repeated in UTC. What falls due, expires or loses
+  its waiver at exactly `until` doesn't block.
+- A blocker has `blocks_from` just if it isn't stopping the telescope yet. Records are shown as they
+  are at `as_of`, and no message says that something has happened before it has.
 - An empty position blocks unless it `may_be_empty`. Its own faults and schedules block either way.
 - A change to a position's `checks` applies to later installations. One to `needs_calibration` or
   `may_be_empty` affects readiness at once.
