@@ -1,4 +1,5 @@
-// Decides whether a telescope is ready, which records block it, and which of those are waived.
+// Decides whether a telescope is ready, which records block it and from when, and which of those
+// are waived.
 import ./access { PositionId }
 import ./calibrations { Calibration }
 import ./inputs { Deadline }
@@ -33,6 +34,15 @@ fn Cause.target(self) -> Target? {
   }
 }
 
+// Returns when it falls due or expires, or none if it doesn't come with time.
+fn Cause.deadline(self) -> Moment? {
+  match self {
+    :empty_position | :not_calibrated | :open_job(_) => none
+    :calibration_expired(calibration) => calibration.valid_until
+    :overdue(schedule) => schedule.due_at
+  }
+}
+
 pub data Blocker { position_id: PositionId, cause: Cause }
 pub data Waived { blocker: Blocker, waiver: Waiver }
 
@@ -43,6 +53,23 @@ pub data Findings { blockers: List<Blocker>, waived: List<Waived> }
 pub type Verdict = no_positions | judged(Findings)
 
 pub fn Verdict.is_ready(self) -> Bool { self is :judged(found) and found.blockers.is_empty() }
+
+// Judges the time from `now` up to `until`, or just `now` if there's none. While nothing is
+// recorded, no cause goes away and no waiver begins, so the last instant has every blocker of the
+// others.
+pub fn assess_until(
+  positions: [Position],
+  records: Records,
+  now: Moment,
+  until: Moment?,
+) -> Verdict {
+  assess(positions, records, last_instant(now, until))
+}
+
+// `until` can pass while the records are being loaded, and what blocks now still has to count.
+fn last_instant(now: Moment, until: Moment?) -> Moment {
+  if until is some(end) and now < end { end - 1us } else { now }
+}
 
 pub fn assess(positions: [Position], records: Records, now: Moment) -> Verdict {
   // A telescope is ready exactly when it has positions, and each is fit to observe with.
@@ -165,6 +192,24 @@ fn apply_waivers(take blockers: List<Blocker>, waivers: [Waiver], now: Moment) -
 
 // A blocker that nothing can excuse has no target, so its key matches no waiver's.
 fn Blocker.key(self) -> (PositionId, Target?) { (@position_id, @cause.target()) }
+
+// When the waiver of each record at each position ends, for those that are active.
+pub type WaiverEnds { by_record: Map<(PositionId, Target?), Moment> }
+
+pub fn WaiverEnds.new(waivers: [Waiver], now: Moment) -> WaiverEnds {
+  active = waivers.filter(waiver => waiver.status == :active and now < waiver.until)
+  WaiverEnds {
+    by_record: Map.of(active, waiver => ((waiver.position_id, some(waiver.about)), waiver.until)),
+  }
+}
+
+pub fn WaiverEnds.of(self, blocker: Blocker) -> Moment? { @by_record.get(blocker.key()) }
+
+// Returns the instant at which it will stop the telescope, or none if it does already.
+pub fn Blocker.blocks_from(self, waiver_ends: WaiverEnds, now: Moment) -> Moment? {
+  start = max(@cause.deadline() else now, waiver_ends.of(self) else now)
+  if now < start { start } else { none }
+}
 
 // The records that can be waived are those that would block at the waiver's last instant.
 pub fn is_waivable(target: Target, position: Position, records: Records, until: Deadline) -> Bool {

@@ -30,6 +30,19 @@ const oil = Schedule {
   retired_at: none,
 }
 
+const oil_waiver = Waiver {
+  id: WaiverId(1),
+  about: Target { schedule_id: oil.id },
+  position_id: drive.id,
+  until: midnight + 1h,
+  reason: "No oil until the morning",
+  status: :active,
+  granted_by: 1,
+  granted_at: midnight,
+  ended_at: none,
+  withdrawn_by: none,
+}
+
 fn calibration_of(installation: Int, valid_until: Moment?) -> Calibration {
   Calibration {
     id: CalibrationId(1),
@@ -78,19 +91,7 @@ test "a schedule or a calibration can be waived only past the instant that it st
 }
 
 test "a waiver excuses its own record at its own position, up to the instant that it ends" {
-  waiver = Waiver {
-    id: WaiverId(1),
-    about: Target { schedule_id: oil.id },
-    position_id: drive.id,
-    until: midnight + 1h,
-    reason: "No oil until the morning",
-    status: :active,
-    granted_by: 1,
-    granted_at: midnight,
-    ended_at: none,
-    withdrawn_by: none,
-  }
-
+  waiver = oil_waiver
   records = Records {
     ..nothing,
     schedules: [oil],
@@ -111,4 +112,64 @@ test "a waiver excuses its own record at its own position, up to the instant tha
   )
   expect assess([drive], Records { ..records, waivers: [other] }, midnight)
     == blocked_by(:overdue(oil))
+}
+
+// ## Until a time
+
+const dusk = midnight - 5h
+const late_oil = Blocker { position_id: drive.id, cause: :overdue(oil) }
+
+test "what falls due or expires at exactly `until` doesn't count" {
+  calibration = calibration_of(2, midnight)
+  (records, cause) = each(
+    (Records { ..nothing, calibrations: [calibration] }, Cause.calibration_expired(calibration)),
+    (
+      Records { ..nothing, schedules: [oil], calibrations: [calibration_of(2, none)] },
+      Cause.overdue(oil),
+    ),
+  )
+  expect assess_until([drive], records, dusk, none) == all_clear
+  expect assess_until([drive], records, dusk, midnight) == all_clear
+  expect assess_until([drive], records, dusk, midnight + 1us) == blocked_by(cause)
+
+  // What blocks now counts, even if `until` has just passed.
+  until: Moment? = each(none, some(midnight - 1us), some(midnight), some(midnight + 1us))
+  expect assess_until([drive], records, midnight, until) == blocked_by(cause)
+}
+
+test "a waiver has to last up to `until`" {
+  records = Records {
+    ..nothing,
+    schedules: [oil],
+    calibrations: [calibration_of(2, none)],
+    waivers: [oil_waiver],
+  }
+
+  now = each(dusk, midnight)
+  expect assess_until([drive], records, now, oil_waiver.until) == :judged(Findings {
+    blockers: [],
+    waived: [Waived { blocker: late_oil, waiver: oil_waiver }],
+  })
+
+  expect assess_until([drive], records, now, oil_waiver.until + 1us) == blocked_by(:overdue(oil))
+}
+
+fn start_of(blocker: Blocker, waivers: [Waiver], now: Moment) -> Moment? {
+  blocker.blocks_from(WaiverEnds(waivers, now), now)
+}
+
+test "a blocker starts once it's due and its waiver has ended" {
+  expect start_of(late_oil, [], midnight - 1us) == midnight
+  expect start_of(late_oil, [], midnight) is none
+  expect start_of(late_oil, [oil_waiver], each(dusk, oil_waiver.until - 1us)) == oil_waiver.until
+  expect start_of(late_oil, [oil_waiver], oil_waiver.until) is none
+  expect start_of(Blocker { ..late_oil, cause: :not_calibrated }, [oil_waiver], dusk) is none
+
+  other = each(
+    Waiver { ..oil_waiver, until: midnight - 1h },
+    Waiver { ..oil_waiver, position_id: PositionId(2) },
+    Waiver { ..oil_waiver, about: Target { job_id: JobId(1) } },
+    Waiver { ..oil_waiver, status: :withdrawn },
+  )
+  expect start_of(late_oil, [other], dusk) == midnight
 }
