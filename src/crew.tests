@@ -168,9 +168,9 @@ pub fn withdraw(waiver: Int, client: TestClient = admin()) -> Reply {
 pub fn waiver_statuses() -> List<Text> { texts(admin().get("/waivers"), "items", "status") }
 
 // Leaves both telescopes ready, and returns a technician, whose account is number 2.
-pub fn set_up_two_coolers() -> TestClient {
+pub fn set_up_two_coolers(checks: [Str] = ["Leak test"]) -> TestClient {
   for (name, serial) in [("Antu", "A"), ("Kueyen", "B")] {
-    cooler = new_position(new_telescope(name), "Cooler", "P-200", ["Leak test"], true)
+    cooler = new_position(new_telescope(name), "Cooler", "P-200", checks, true)
     commission(swap_parts([put_in(cooler, new_part("P-200", serial))]))
   }
 
@@ -188,9 +188,10 @@ pub fn commission(report: Reply) {
 }
 
 // Returns each entry of readiness's "blockers" or "waived", as its reason and its record's id, and
-// then "by" and the id of any waiver.
+// then "by" and the id of any waiver, or "from" and any `blocks_from`.
 pub fn findings(reply: Reply, list: Str) -> List<Text> {
   expect reply.json_at("ready") == "{reply.int_at("blockers.size") == 0}"
+  entries = json.parse(reply.json_at(list))
   List.filled_by(reply.int_at("{list}.size"), i => {
     reason = reply.text_at("{list}.{i}.reason")
     record = match reason {
@@ -201,6 +202,7 @@ pub fn findings(reply: Reply, list: Str) -> List<Text> {
     }
 
     waiver = if list == "waived" { " by {reply.int_at("waived.{i}.waiver.id")}" } else { "" }
-    "{reason}{record}{waiver}"
+    from = entries.root().item(i).at("blocks_from").opt_text().map(time => " from {time}") else ""
+    "{reason}{record}{waiver}{from}"
   })
 }

@@ -1,4 +1,5 @@
-// The night operator's question: is this telescope ready, and if not, why?
+// The night operator's question: is this telescope ready, will it stay so, and if not, why?
+import error
 import format { Flat }
 import json { Json }
 import server/db { Tx }
@@ -8,7 +9,7 @@ import ./access { Crew, PositionId, TelescopeId }
 import ./calibrations
 import ./jobs { Job }
 import ./positions { Position }
-import ./readiness_rules { Blocker, Records, Verdict }
+import ./readiness_rules { Blocker, Records, Verdict, WaiverEnds }
 import ./schedules { Schedule }
 import ./telescopes
 import ./waivers { Waiver }
@@ -21,9 +22,14 @@ pub fn add_routes(edit router: http.Router<Text>) {
   })
 }
 
+// An empty `until` is refused, since an answer about now could pass for one about the night.
+data Question { until: Moment? = none }
+Question is http.Query { null_is_none = false }
+
 data Readiness is Json {
   telescope_id: TelescopeId,
   as_of: Moment,
+  until: Moment?,
   ready: Bool,
   blockers: List<Explained>,
   waived: List<Excused>,
@@ -43,6 +49,7 @@ data Explained {
   reason: Reason,
   message: Text,
   position_id: PositionId? = none,
+  blocks_from: Moment? = none,
   job: Job? = none,
   schedule: Schedule? = none,
   calibration: calibrations.View? = none,
@@ -51,15 +58,28 @@ data Explained {
 // What would be a blocker but for its waiver.
 data Excused { blocker: Flat<Explained>, waiver: Waiver }
 
-fn show_readiness(_: Crew, edit tx: Tx, request: http.Request, id: TelescopeId) -> Readiness {
+fn show_readiness(
+  _: Crew,
+  edit tx: Tx,
+  request: http.Request,
+  id: TelescopeId,
+  question: Question,
+) -> Readiness {
   // The reply is the verdict on what was loaded for this telescope, as of the time that it gives.
   claim before records_at(_, asked) { positions.of_telescope(_, id) returned asked }
-  claim before readiness_rules.assess(asked, loaded, _) { records_at(_, asked) returned loaded }
-  claim before present(_, _, decided, as_of) {
-    readiness_rules.assess(_, _, as_of) returned decided
+  claim before readiness_rules.assess_until(asked, loaded, _, _) {
+    records_at(_, asked) returned loaded
+  }
+
+  claim before present(_, _, decided, _, as_of, until) {
+    until == question.until and readiness_rules.assess_until(_, _, as_of, until) returned decided
   }
 
   claim if succeeds { present returned result }
+
+  if question.until is some(until) and not is_in_range(until, Clock.now()) {
+    fail error.bad_request("until has to be in the future, by at most 168 hours.")
+  }
 
   _ = telescopes.find(edit tx, id)
   places = positions.of_telescope(edit tx, id)
@@ -68,11 +88,21 @@ fn show_readiness(_: Crew, edit tx: Tx, request: http.Request, id: TelescopeId) 
 
   // This tries each record at each position, which is too slow to hold a core for on a telescope
   // with thousands of both.
-  verdict = request.compute(() => readiness_rules.assess(places, records, now))
-  present(id, places, verdict, now)
+  verdict =
+    request.compute(() => readiness_rules.assess_until(places, records, now, question.until))
+  present(id, places, verdict, WaiverEnds(records.waivers, now), now, question.until)
 }
 
-fn present(id: TelescopeId, places: [Position], verdict: Verdict, now: Moment) -> Readiness {
+fn is_in_range(until: Moment, now: Moment) -> Bool { now < until <= now + 168h }
+
+fn present(
+  id: TelescopeId,
+  places: [Position],
+  verdict: Verdict,
+  waiver_ends: WaiverEnds,
+  now: Moment,
+  until: Moment?,
+) -> Readiness {
   claim result.ready == verdict.is_ready()
   claim result.ready == result.blockers.is_empty()
 
@@ -91,17 +121,30 @@ fn present(id: TelescopeId, places: [Position], verdict: Verdict, now: Moment) -
 
   :judged(found) = verdict else {
     only = Explained { reason: :no_positions, message: "It has no positions yet." }
-    return Readiness { telescope_id: id, as_of: now, ready: false, blockers: [only], waived: [] }
+    return Readiness {
+      telescope_id: id,
+      as_of: now,
+      until,
+      ready: false,
+      blockers: [only],
+      waived: [],
+    }
   }
 
   names = Map.of(places, place => (place.id, copy place.name))
-  blockers = found.blockers.map(blocker => explain(blocker, names[blocker.position_id], now))
+  blockers = found.blockers.map(blocker => {
+    var explained = explain(blocker, names[blocker.position_id], now)
+    explained.blocks_from = blocker.blocks_from(waiver_ends, now)
+    if waiver_ends.of(blocker) is some(end) { explained.message += " (its waiver ends at {end})" }
+    explained
+  })
+
   waived = found.waived.map(entry => {
     explained = explain(entry.blocker, names[entry.blocker.position_id], now)
     Excused { blocker: Flat(explained), waiver: entry.waiver }
   })
 
-  Readiness { telescope_id: id, as_of: now, ready: verdict.is_ready(), blockers, waived }
+  Readiness { telescope_id: id, as_of: now, until, ready: verdict.is_ready(), blockers, waived }
 }
 
 fn records_at(edit tx: Tx, places: [Position]) -> Records {
@@ -116,6 +159,7 @@ fn records_at(edit tx: Tx, places: [Position]) -> Records {
   }
 }
 
+// Shows the record as it is at `now`, which may be before it falls due or expires.
 fn explain(blocker: Blocker, place: Str, now: Moment) -> Explained {
   position_id = blocker.position_id
   match blocker.cause {
@@ -131,7 +175,11 @@ fn explain(blocker: Blocker, place: Str, now: Moment) -> Explained {
     }
     :calibration_expired(calibration) => Explained {
       reason: :calibration_expired,
-      message: "{place}: the calibration has expired",
+      message: if calibration.valid_until is some(end) and now < end {
+        "{place}: the calibration expires at {end}"
+      } else {
+        "{place}: the calibration has expired"
+      },
       position_id,
       calibration: calibration.view(now),
     }
@@ -141,7 +189,11 @@ fn explain(blocker: Blocker, place: Str, now: Moment) -> Explained {
     }
     :overdue(schedule) => Explained {
       reason: :overdue_schedule,
-      message: "{place}: overdue since {schedule.due_at}: {schedule.title}",
+      message: if now < schedule.due_at {
+        "{place}: falls due at {schedule.due_at}: {schedule.title}"
+      } else {
+        "{place}: overdue since {schedule.due_at}: {schedule.title}"
+      },
       position_id,
       schedule,
     }

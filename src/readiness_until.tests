@@ -1,0 +1,174 @@
+// Asks whether a telescope will stay ready until a time.
+import json
+import keys
+import server/scenarios { Reply, TestClient, wait }
+import ./crew {
+  admin, calibrate, created, exchange, new_fault, new_part, new_schedule, new_telescope, swap_parts,
+  with_server,
+}
+
+with scenarios, Keys, keys.KeyChecks = crew.test_keys()
+
+// Each telescope's cooler and pump have the telescope's own id, as does that first installation.
+const antu = 1
+const kueyen = 2
+const pump_a = 1
+const pump_b = 2
+
+// Starts with both telescopes ready, and gives the scene the time at which it starts, and dawn.
+fn at_dusk(scene: fn(Moment, Moment)) {
+  with_server(() => {
+    _ = crew.set_up_two_coolers(checks: [])
+    dusk = Clock.now()
+    scene(dusk, dusk + 10h)
+  })
+}
+
+fn ask(until: Moment?, telescope: Int = antu, client: TestClient = admin()) -> Reply {
+  query = until.map(time => "?until={time}") else ""
+  client.get("/telescopes/{telescope}/readiness{query}")
+}
+
+fn blockers(until: Moment?, telescope: Int = antu) -> List<Text> {
+  crew.findings(ask(until, telescope), "blockers")
+}
+
+fn daily(subject: Str, id: Int, due_at: Moment, blocks: Bool = true) -> Int {
+  new_schedule(subject, id, "{due_at}", blocks, every_days: 1)
+}
+
+test "the reply repeats `until`, and is as of the time of asking" {
+  at_dusk((_, dawn) => {
+    operator = crew.hire("olga", "operator")
+    asked_at = Clock.now()
+    reply = ask(dawn, client: operator)
+    expect reply.json_at("ready") == "true" and reply.json_at("blockers") == "[]"
+    expect reply.text_at("until") == "{dawn}"
+    expect asked_at <= json.decode<Moment>(reply.json_at("as_of")) <= Clock.now()
+    expect not ask(none).contains("until")
+
+    undescribed = ask(dawn, new_telescope("Yepun"))
+    expect crew.findings(undescribed, "blockers") == ["no_positions"]
+    expect undescribed.text_at("until") == "{dawn}"
+  })
+}
+
+test "a schedule that falls due in the night blocks from then" {
+  at_dusk((dusk, dawn) => {
+    due = dusk + 4h
+    oil = daily("part_id", pump_a, due)
+    for until in [none, some(dusk + 3h), some(due)] { expect blockers(until).is_empty() }
+    for until in [due + 1us, due + 1s, dawn] {
+      expect blockers(until) == ["overdue_schedule {oil} from {due}"]
+    }
+
+    expect ask(dawn).text_at("blockers.0.message") == "Cooler: falls due at {due}: Service"
+    expect ask(dawn).json_at("blockers.0.schedule") == admin().get("/schedules/{oil}").body
+    expect blockers(dawn, kueyen).is_empty()
+
+    _ = created(crew.service(oil))
+    next_due = admin().get("/schedules/{oil}").text_at("due_at")
+    expect blockers(dawn).is_empty()
+    expect blockers(dusk + 25h) == ["overdue_schedule {oil} from {next_due}"]
+  })
+}
+
+test "a calibration that expires in the night blocks from then, and is still shown as valid" {
+  at_dusk((dusk, dawn) => {
+    end = dusk + 6h
+    calibration = created(calibrate(antu, "{end}"))
+    reply = ask(dawn)
+    expect crew.findings(reply, "blockers") == ["calibration_expired {calibration} from {end}"]
+    expect reply.text_at("blockers.0.calibration.status") == "valid"
+    expect reply.text_at("blockers.0.message") == "Cooler: the calibration expires at {end}"
+    expect blockers(end).is_empty()
+
+    _ = created(calibrate(antu, "{dusk + 12h}"))
+    expect blockers(dawn).is_empty()
+  })
+}
+
+test "what blocks already is listed once, and just as it is with no `until`" {
+  at_dusk((dusk, dawn) => {
+    fault = new_fault("part_id", pump_a)
+    (late, next) = (daily("position_id", antu, dusk - 1h), daily("position_id", antu, dusk + 2h))
+    already = ["open_fault {fault}", "overdue_schedule {late}"]
+    expect blockers(dawn) == already[..] + ["overdue_schedule {next} from {dusk + 2h}"]
+    expect blockers(none) == already
+    for at in 0..2 {
+      expect ask(dawn).json_at("blockers.{at}") == ask(none).json_at("blockers.{at}")
+    }
+
+    _ = created(calibrate(antu, "{dusk + 1h}"))
+    wait(3h)
+    expect blockers(none).size == 4
+      and ask(dawn).json_at("blockers") == ask(none).json_at("blockers")
+  })
+}
+
+test "what never blocks doesn't block the night" {
+  at_dusk((dusk, dawn) => {
+    _ = daily("part_id", pump_a, dusk + 1h, blocks: false)
+    expect crew.retire(daily("part_id", pump_a, dusk + 1h)).status() == 200
+    _ = daily("part_id", new_part("P-200", "C"), dusk + 1h)
+    _ = created(calibrate(antu, "{dusk + 1h}"))
+    expect admin().patch("/positions/{antu}", `{"needs_calibration":false}`).status() == 200
+    expect blockers(dawn).is_empty()
+  })
+}
+
+test "what will block follows its part or stays at its position" {
+  at_dusk((dusk, dawn) => {
+    (oil, bolts) = (daily("part_id", pump_a, dusk + 4h), daily("position_id", antu, dusk + 5h))
+    _ = created(calibrate(antu, "{dusk + 6h}"))
+    crew.commission(swap_parts([exchange(antu, pump_a, pump_b), exchange(kueyen, pump_b, pump_a)]))
+    expect blockers(dawn) == ["overdue_schedule {bolts} from {dusk + 5h}"]
+    expect blockers(dawn, kueyen) == ["overdue_schedule {oil} from {dusk + 4h}"]
+  })
+}
+
+test "`until` has to be a time in the next 168 hours" {
+  at_dusk((dusk, dawn) => {
+    for value in [
+      "{dusk - 1m}",
+      "{dusk}",
+      "{dusk + 168h + 1m}",
+      "{dusk + 169h}",
+      "dawn",
+      "2027-03-02",
+      "",
+      "2027-03-02T06:00:00",
+      "2027-03-02T06:00Z",
+      "{dawn.seconds()}",
+      "null",
+      "%20",
+      "%ff",
+      "{dawn}%20",
+      "{dawn}&until=",
+      "{dawn}&until={dusk + 1h}",
+      "9999-12-31T23:59:59-03:00",
+    ] {
+      for telescope in [antu, 999] {
+        expect admin().get("/telescopes/{telescope}/readiness?until={value}").status() == 400
+      }
+    }
+
+    expect admin().get("/telescopes/{antu}/readiness?until").status() == 400
+    expect ask(dusk + 167h).status() == 200 and ask(Clock.now() + 168h).status() == 200
+    expect ask(dawn, 999).status() == 404
+    expect admin().get("/telescopes/{antu}/readiness?night=&%ff=%zz").status() == 200
+  })
+}
+
+test "`until` may be written with any offset" {
+  at_dusk((_, _) => {
+    _ = new_schedule("part_id", pump_a, "2027-03-01T18:59:59Z")
+    _ = new_schedule("part_id", pump_a, "2027-03-01T19:00:00Z")
+    for dawn in ["2027-03-01T19:00:00Z", "2027-03-01T16:00:00-03:00", "2027-03-02T00:30:00+05:30"] {
+      reply = admin().get("/telescopes/{antu}/readiness?until={dawn.percent_encode()}")
+      expect crew.findings(reply, "blockers")
+        == ["overdue_schedule 1 from 2027-03-01T18:59:59.000Z"]
+      expect reply.text_at("until") == "2027-03-01T19:00:00.000Z"
+    }
+  })
+}
