@@ -172,3 +172,87 @@ test "`until` may be written with any offset" {
     }
   })
 }
+
+// ## With waivers
+
+// Returns the id of a new waiver at Antu's cooler, and the time at which it ends.
+fn waive(record: Str, id: Int, lasts: Duration) -> (Int, Moment) {
+  reply = crew.waive(record, id, antu, lasts)
+  (created(reply), json.decode<Moment>(reply.json_at("until")))
+}
+
+fn waived(until: Moment?) -> List<Text> { crew.findings(ask(until), "waived") }
+
+test "a record whose waiver ends in the night blocks from then, and is listed once" {
+  at_dusk((_, dawn) => {
+    fault = new_fault("part_id", pump_a)
+    (waiver, end) = waive("job_id", fault, 5h)
+    for until in [none, some(end - 1h), some(end)] {
+      expect blockers(until).is_empty() and waived(until) == ["open_fault {fault} by {waiver}"]
+    }
+
+    for until in [end + 1us, dawn] {
+      expect blockers(until) == ["open_fault {fault} from {end}"] and waived(until).is_empty()
+    }
+
+    expect ask(dawn).text_at("blockers.0.message")
+      == "Cooler: fault in the part: Rattles (its waiver ends at {end})"
+
+    (renewal, _) = waive("job_id", fault, 12h)
+    expect blockers(dawn).is_empty() and ask(dawn).json_at("waived") == ask(none).json_at("waived")
+    expect crew.withdraw(renewal).status() == 200
+    expect blockers(dawn) == ["open_fault {fault}"] and waived(dawn).is_empty()
+  })
+}
+
+test "what falls due or expires under a waiver is listed, and blocks only once that ends" {
+  at_dusk((dusk, dawn) => {
+    (expiry, due) = (dusk + 2h, dusk + 4h)
+    (calibration, oil) = (created(calibrate(antu, "{expiry}")), daily("part_id", pump_a, due))
+    (first, first_end) = waive("calibration_id", calibration, 6h)
+    (second, second_end) = waive("schedule_id", oil, 8h)
+    expect blockers(expiry).is_empty() and waived(expiry).is_empty()
+
+    expect blockers(first_end).is_empty()
+    expect waived(first_end)
+      == ["calibration_expired {calibration} by {first}", "overdue_schedule {oil} by {second}"]
+    expect crew.texts(ask(first_end), "waived", "message")
+      == ["Cooler: the calibration expires at {expiry}", "Cooler: falls due at {due}: Service"]
+
+    both = [
+      "calibration_expired {calibration} from {first_end}",
+      "overdue_schedule {oil} from {second_end}",
+    ]
+    expect blockers(dawn) == both and waived(dawn).is_empty()
+    expect crew.texts(ask(dawn), "blockers", "message") == [
+      "Cooler: the calibration expires at {expiry} (its waiver ends at {first_end})",
+      "Cooler: falls due at {due}: Service (its waiver ends at {second_end})",
+    ]
+
+    wait(5h)
+    expect blockers(none).is_empty() and blockers(dawn) == both
+    expect crew.texts(ask(dawn), "blockers", "message") == [
+      "Cooler: the calibration has expired (its waiver ends at {first_end})",
+      "Cooler: overdue since {due}: Service (its waiver ends at {second_end})",
+    ]
+
+    wait(4h)
+    expect blockers(none).size == 2
+      and ask(dawn).json_at("blockers") == ask(none).json_at("blockers")
+  })
+}
+
+fn every_record() -> List<Text> {
+  ["/jobs", "/schedules", "/calibrations", "/waivers"].map(path => copy admin().get(path).body)
+}
+
+test "asking past every due time, expiry and waiver changes no record" {
+  at_dusk((dusk, dawn) => {
+    _ = daily("part_id", pump_a, dusk + 1h)
+    _ = created(calibrate(antu, "{dusk + 1h}"))
+    _ = waive("job_id", new_fault("part_id", pump_a), 1h)
+    before = every_record()
+    expect blockers(dawn).size == 3
+    expect every_record() == before and blockers(none).is_empty()
+  })
+}
