@@ -135,6 +135,12 @@ fn Model.resolve(edit self, record: Record) {
   @end_waivers("resolved", waiver => waiver.record == record)
 }
 
+fn Model.pass(edit self, days: Int) {
+  today = @today + days
+  @today = today
+  @end_waivers("expired", waiver => waiver.end_day <= today)
+}
+
 // Returns the model after the swap, but for its new checks, or none if the swap is impossible.
 fn Model.after(self, edits: [Edit]) -> Model? {
   var next = copy self
@@ -235,6 +241,31 @@ fn Model.findings(self, place: Place) -> List<Text> {
   }
 
   found.map(blocker => "{place.id} {blocker}")
+}
+
+// Lives through this many days with nothing recorded. Returns all that stops the telescope on any
+// of them, with the first such day unless that's today, and all else that would have but for a
+// waiver.
+fn Model.outlook(self, telescope: Int, days: Int) -> (List<Text>, List<Text>) {
+  places = Place.all.filter(place => place.telescope == telescope)
+  var later = copy self, first_days = Map<Text, Int>(), waived = Set<Text>()
+  for _ in 0..days {
+    for finding in places.flat_map(place => later.findings(place)) {
+      if finding.contains(" by ") {
+        waived.add(finding)
+      } else if not first_days.has(finding) {
+        first_days[finding] = later.today
+      }
+    }
+
+    later.pass(1)
+  }
+
+  blockers = first_days.map((blocker, day) => {
+    if day == @today { copy blocker } else { "{blocker} from day {day}" }
+  })
+
+  (blockers, waived.keys().filter(one => not first_days.has(one.cut_text(" by ").0)))
 }
 
 // ## Acting on both
@@ -429,17 +460,23 @@ fn Model.act(edit self, action: Action) {
     :withdraw(pick) => if not @waivers.is_empty() { @withdraw(@waivers[pick % @waivers.size].id) }
     :wait(span) => {
       wait(24h * span.days)
-      @today += span.days
-      today = @today
-      @end_waivers("expired", waiver => waiver.end_day <= today)
+      @pass(span.days)
     }
   }
 }
 
 // ## Comparing
 
+// Replaces any `blocks_from` with its day. A waiver ends an hour short of the day that it counts
+// as.
+fn in_days(finding: Str) -> Text {
+  (blocker, from) = finding.cut_text(" from ")
+  start = time.parse(from else return copy finding) else panic("it's a valid time")
+  "{blocker} from day {(start + 1h - day_0).seconds() / 86_400}"
+}
+
 fn findings_in(reply: Reply, list: Str) -> List<Text> {
-  found = crew.findings(reply, list)
+  found = crew.findings(reply, list).map(finding => in_days(finding))
   List.filled_by(found.size, i => "{reply.int_at("{list}.{i}.position_id")} {found[i]}")
 }
 
@@ -562,6 +599,17 @@ fn Model.compare_readiness(self) {
   }
 }
 
+// Asks until two hours short of the span, which is before anything of its last day has happened.
+fn Model.compare_outlook(self, span: Span) {
+  for telescope in 1..=2 {
+    until = Clock.now() + 24h * span.days - 2h
+    reply = admin().get("/telescopes/{telescope}/readiness?until={until}")
+    (blockers, waived) = @outlook(telescope, span.days)
+    expect findings_in(reply, "blockers").sorted() == blockers.sorted()
+    expect findings_in(reply, "waived").sorted() == waived.sorted()
+  }
+}
+
 // Starts with both telescopes ready, so that every action has something to spoil.
 fn set_up() -> Model {
   for name in ["Antu", "Yepun"] { _ = new_telescope(name) }
@@ -595,6 +643,8 @@ fn compare_after_each(actions: [Action]) {
     for action in actions {
       model.act(action)
       model.compare_readiness()
+      model.compare_outlook(:two_days)
+      model.compare_outlook(:week)
     }
 
     model.compare_lists()
