@@ -2,7 +2,7 @@
 """Runs two copies of the built server on one database, with the largest requests that it allows."""
 from concurrent.futures import ThreadPoolExecutor
 
-from servers import PORTS, call, create, every_item, expect, with_servers
+from servers import PORTS, call, create, every_item, expect, hours_from_now, with_servers
 
 MAX_CHANGES, MAX_MODELS, MAX_CHECKS = 100, 50, 50
 
@@ -64,6 +64,7 @@ def huge_telescope():
     telescope = create("/telescopes", {"name": "ELT"})
     checks = [f"check {n}" for n in range(MAX_CHECKS)]
     setup = {"accepts": ["actuator"], "checks": checks, "needs_calibration": False}
+    due_at = hours_from_now(4)
     for first in range(0, 1000, MAX_CHANGES):
         changes = [
             {
@@ -72,8 +73,18 @@ def huge_telescope():
             }
             for name in map(str, range(first, first + MAX_CHANGES))
         ]
-        create("/swaps", {"changes": changes})
-    assert len(expect(200, f"/telescopes/{telescope}/readiness")["blockers"]) == 1000 * MAX_CHECKS
+        for installation in expect(201, "/swaps", {"changes": changes})["installed"]:
+            about = {"part_id": installation["part_id"]}
+            create("/schedules", {"about": about, "title": "Oil", "every_days": 1, "due_at": due_at})
+    blockers = expect(200, f"/telescopes/{telescope}/readiness")["blockers"]
+    assert len(blockers) == 1000 * MAX_CHECKS
+
+    # The longest question adds the schedule that falls due at each position.
+    week = expect(200, f"/telescopes/{telescope}/readiness?until={hours_from_now(168)}")["blockers"]
+    assert [blocker for blocker in week if "blocks_from" not in blocker] == blockers
+    later = [blocker for blocker in week if "blocks_from" in blocker]
+    assert len(later) == 1000
+    assert all(blocker["blocks_from"] == blocker["schedule"]["due_at"] for blocker in later)
 
 
 def race_for_one_spare():

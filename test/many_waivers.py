@@ -1,16 +1,15 @@
 #!/usr/bin/env python3
 """Waives all that the largest swap creates, and races waivers with swaps on two servers."""
 from concurrent.futures import ThreadPoolExecutor
-from datetime import datetime, timedelta, timezone
 
-from servers import PORTS, call, create, every_item, expect, with_servers
+from servers import PORTS, call, create, every_item, expect, hours_from_now, with_servers
 
 MAX_CHANGES, MAX_CHECKS = 100, 50
 LONGEST_NOTE = "🔭" * 4000
 
 
 def waiver_for(job, position, reason):
-    until = (datetime.now(timezone.utc) + timedelta(hours=168)).isoformat()
+    until = hours_from_now(168)
     return {"about": {"job_id": job}, "position_id": position, "until": until, "reason": reason}
 
 
@@ -38,6 +37,15 @@ def largest_voiding():
     assert readiness["ready"]
     assert sorted(entry["waiver"]["id"] for entry in readiness["waived"]) == waivers
     assert len(expect(200, f"/waivers?status=active&telescope_id={telescope}")["items"]) == 100
+
+    # The waivers last the night, but not the week from now.
+    night = expect(200, f"/telescopes/{telescope}/readiness?until={hours_from_now(10)}")
+    assert night["ready"] and night["waived"] == readiness["waived"]
+    week = expect(200, f"/telescopes/{telescope}/readiness?until={hours_from_now(168)}")
+    assert week["waived"] == []
+    assert [(entry["job"], entry["blocks_from"]) for entry in week["blockers"]] == [
+        (entry["job"], entry["waiver"]["until"]) for entry in readiness["waived"]
+    ]
 
     reseat = [{**change, "remove": change["install"]} for change in fill]
     report = expect(201, "/swaps", {"changes": reseat})

@@ -5,6 +5,7 @@ import subprocess
 import time
 import urllib.error
 import urllib.request
+from datetime import datetime, timedelta, timezone
 
 TOKEN = "the-admin-token-for-this-script"
 PORTS = [int(os.environ["PORT"]), int(os.environ["PORT"]) + 1]
@@ -35,6 +36,10 @@ def expect(status, path, body=None):
 
 def create(path, body):
     return expect(201, path, body)["id"]
+
+
+def hours_from_now(hours):
+    return (datetime.now(timezone.utc) + timedelta(hours=hours)).strftime("%Y-%m-%dT%H:%M:%S.%fZ")
 
 
 def every_item(path):
