@@ -75,6 +75,14 @@ fn show_readiness(
     until == question.until and readiness_rules.assess_until(_, _, as_of, until) returned decided
   }
 
+  claim before WaiverEnds.new(waivers, _) {
+    any records_at(_, _) returned loaded { waivers == loaded.waivers }
+  }
+
+  claim before present(_, _, _, waiver_ends, as_of, _) {
+    WaiverEnds.new(_, as_of) returned waiver_ends
+  }
+
   claim if succeeds { present returned result }
 
   if question.until is some(until) and not is_in_range(until, Clock.now()) {
@@ -105,6 +113,16 @@ fn present(
 ) -> Readiness {
   claim result.ready == verdict.is_ready()
   claim result.ready == result.blockers.is_empty()
+  claim result.as_of == now and result.until == until
+
+  // Each blocker has the time from which it blocks, and what's waived has none.
+  claim if verdict is :judged(found) {
+    every at, blocker in found.blockers {
+      result.blockers[at].blocks_from == blocker.blocks_from(waiver_ends, now)
+    }
+  }
+
+  claim every entry in result.waived { entry.blocker.value.blocks_from is none }
 
   // The reply shows each of the verdict's blockers and each that it waived, and no others.
   claim match verdict {

@@ -63,7 +63,69 @@ pub fn assess_until(
   now: Moment,
   until: Moment?,
 ) -> Verdict {
-  assess(positions, records, last_instant(now, until))
+  // It's ready exactly when it has positions, and each is fit at every instant of that time.
+  claim result.is_ready()
+    == (positions.size > 0 and every instant: Moment {
+      if is_within(instant, now, until) {
+        every position in positions { is_fit(position, records, instant) }
+      }
+    })
+
+  // The blockers are just what stops it at some instant, so they include all that stops it now.
+  claim (result is :no_positions) == positions.is_empty()
+  claim if result is :judged(found) {
+    every blocker: Blocker {
+      found.blockers.has(blocker) == any instant: Moment {
+        is_within(instant, now, until) and stops(blocker, positions, records, instant)
+      }
+    }
+  }
+
+  // All else that would block at some instant is listed as waived, and nothing is in both lists.
+  claim if result is :judged(found) {
+    every blocker: Blocker, instant: Moment {
+      if is_within(instant, now, until) and would_block(blocker, positions, records, instant) {
+        found.blockers.has(blocker) != any entry in found.waived { entry.blocker == blocker }
+      }
+    }
+  }
+
+  // What's listed as waived would block at some instant, and its waiver lasts through all of them.
+  claim if result is :judged(found) {
+    every entry in found.waived {
+      records.waivers.has(entry.waiver)
+        and (any instant: Moment {
+          is_within(instant, now, until) and would_block(entry.blocker, positions, records, instant)
+        })
+        and every instant: Moment {
+          if is_within(instant, now, until) { excuses(entry.waiver, entry.blocker, instant) }
+        }
+    }
+  }
+
+  // Nothing is listed twice unless it was given twice.
+  claim if result is :judged(found)
+      and positions.all_distinct(position => position.id)
+      and has_no_repeats(records) {
+    found.blockers.all_distinct(blocker => blocker)
+      and found.waived.all_distinct(entry => entry.blocker)
+  }
+
+  last = last_instant(now, until)
+  prove is_within(last, now, until)
+  prove every blocker: Blocker, instant: Moment {
+    if instant <= last and would_block(blocker, positions, records, instant) {
+      would_block(blocker, positions, records, last)
+    }
+  }
+
+  prove every position in positions {
+    every instant: Moment {
+      if instant <= last and is_fit(position, records, last) { is_fit(position, records, instant) }
+    }
+  }
+
+  assess(positions, records, last)
 }
 
 // `until` can pass while the records are being loaded, and what blocks now still has to count.
@@ -283,6 +345,15 @@ fn is_at(subject: Subject, position: Position) -> Bool {
 
 // ## What the claims mean
 
+// The time that's asked about always has `now`, and stops just short of any `until`.
+spec fn is_within(instant: Moment, now: Moment, until: Moment?) -> Bool {
+  instant == now or (until is some(end) and now <= instant < end)
+}
+
+spec fn stops(blocker: Blocker, positions: [Position], records: Records, now: Moment) -> Bool {
+  would_block(blocker, positions, records, now) and not is_excused(blocker, records.waivers, now)
+}
+
 // What the operator relies on at each position.
 spec fn is_fit(position: Position, records: Records, now: Moment) -> Bool {
   has_part = position.installation_id is not none
@@ -429,6 +500,35 @@ spec fn has_no_repeats(records: Records) -> Bool {
   records.jobs.all_distinct(job => job.id)
     and records.schedules.all_distinct(schedule => schedule.id)
     and records.calibrations.all_distinct(calibration => calibration.id)
+}
+
+// The database allows a record one active waiver, and only an installation's latest calibration is
+// loaded.
+spec fn has_no_rivals(records: Records) -> Bool {
+  records.waivers.all_distinct(waiver => waiver.about)
+    and records.calibrations.all_distinct(calibration => calibration.installation_id)
+}
+
+// A blocker stops the telescope from its `blocks_from` on, and no sooner. One with none does now.
+pub proof fn blocks_from_is_exact(
+  blocker: Blocker,
+  positions: [Position],
+  records: Records,
+  now: Moment,
+  later: Moment,
+) {
+  require has_no_rivals(records) and stops(blocker, positions, records, later)
+
+  claim (blocker.blocks_from(WaiverEnds(records.waivers, now), now) is none)
+    == stops(blocker, positions, records, now)
+
+  claim if blocker.blocks_from(WaiverEnds(records.waivers, now), now) is some(start) {
+    every instant: Moment {
+      if now <= instant {
+        stops(blocker, positions, records, instant) == (start <= instant)
+      }
+    }
+  }
 }
 
 // Each blocker names its position, so joining the positions' lists repeats none.
