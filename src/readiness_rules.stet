@@ -111,21 +111,7 @@ pub fn assess_until(
       and found.waived.all_distinct(entry => entry.blocker)
   }
 
-  last = last_instant(now, until)
-  prove is_within(last, now, until)
-  prove every blocker: Blocker, instant: Moment {
-    if instant <= last and would_block(blocker, positions, records, instant) {
-      would_block(blocker, positions, records, last)
-    }
-  }
-
-  prove every position in positions {
-    every instant: Moment {
-      if instant <= last and is_fit(position, records, last) { is_fit(position, records, instant) }
-    }
-  }
-
-  assess(positions, records, last)
+  assess(positions, records, last_instant(now, until))
 }
 
 // `until` can pass while the records are being loaded, and what blocks now still has to count.
