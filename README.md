@@ -2,7 +2,8 @@
 
 An HTTP service on Postgres that decides which faults, schedules and calibrations travel with a
 removed part, and which stay with its place on the telescope. Technicians record swaps. The night
-operator asks whether a telescope is ready, and gets every blocking record with its reason.
+operator asks whether a telescope is ready, now or until dawn, and gets every blocking record with
+its reason.
 
 | A record about | Such as | When the part is removed |
 |-|-|-|
@@ -76,6 +77,16 @@ instead, in the same form and with its `waiver` added. `ready` is true exactly w
 empty. It's meant for a telescope of up to 1,000 positions. Nothing limits their number, but it slows
 down beyond that.
 
+**Readiness until a time,** as in `/telescopes/1/readiness?until=2027-03-02T07:00:00-03:00`, says
+whether the telescope can observe from now up to then, if nobody records anything more. `until` is in
+the future by at most 168 hours, and any other value gets 400, even an empty one. Write an offset's
+`+` as `%2B`. The reply repeats `until`, and shows records as they are at `as_of`, the time of asking.
+- A schedule that falls due, or a calibration that expires, before `until` counts as overdue or
+  expired. One that does so at exactly `until` doesn't.
+- A record is in `waived` only if its waiver lasts up to `until`. If that ends sooner, it's a blocker.
+- A blocker that isn't stopping the telescope yet has `blocks_from`, the instant at which it will,
+  and its message gives that time. That's when it falls due or expires, or when its waiver ends.
+
 **A waiver's** `about` has exactly one of `job_id`, `schedule_id` and `calibration_id`. `until` is in
 the future by at most 168 hours, and `reason` is a note that isn't blank. The record has to count at
 that position now, and be one of these, or the request gets 409 `not_waivable`:
@@ -143,11 +154,19 @@ ask the database.
 - A record is listed as waived exactly when it would block, and a waiver of that record at that
   position is marked active and hasn't reached its `until`. An empty position, an uncalibrated part
   and a job to calibrate never are. Marking a waiver as ended is only tested.
+- Those two are about one instant. A telescope is ready until a time exactly when it would be ready at
+  every instant from now up to then. Its blockers are just what would stop it at any of them, so they
+  include all that stops it now. All else that would block in that time is waived, by a waiver that
+  lasts through it. Nothing is in both lists, or repeated unless it was loaded twice.
+- A blocker has no `blocks_from` exactly when it stops the telescope now. Otherwise that's the first
+  instant at which it does. This takes it that at most one waiver of each record, and one calibration
+  of each installation, was loaded.
 - A record is judged waivable exactly when it's one of the three kinds above, and a waiver is saved
   only after that verdict on the record and the position that were loaded for it. Granting or
   withdrawing one never writes a job, a schedule or a calibration.
 - The operator's reply comes from that verdict, on all that was loaded for the telescope. It has the
-  same `ready`, the position, reason and record of each entry, and the waiver of each that's waived.
+  same `ready`, the position, reason and record of each entry, the `blocks_from` of each blocker, and
+  the waiver of each that's waived. It's for the `until` that was asked, and repeats that.
 - A calibration counts only for the installation that it was made in, and never once it's marked void.
 - The checks chosen for a new installation are its position's, with a calibration if that's needed.
 
@@ -174,13 +193,17 @@ saves what was decided. Nor do they cover a message's wording, a refusal's statu
 **Only tested:** the SQL that loads those records and saves the decisions, including which
 calibrations are void or superseded, and that a swap closes no fault; a swap's report and the lists;
 how far a service moves a due time; that a change to a position mends a job to calibrate that was out
-of step, and touches no other job; which waivers each action ends, and with what status; roles and
-limits; and that, despite races, crashes and retries, a swap is saved whole and once, and a change to
-a position is saved together with its job.
+of step, and touches no other job; which waivers each action ends, and with what status; that a
+calibration which has yet to expire is shown as valid; roles and limits, including those on `until`;
+and that, despite races, crashes and retries, a swap is saved whole and once, and a change to a
+position is saved together with its job.
 - src/main.tests runs generated swaps, faults, services, retirements, calibrations, waivers, changes
   to positions and waits, on the server and on a plain model of the spec with three positions and
   three parts. It compares readiness after each step, each swap's report, and at the end the lists,
-  which include every job that each part has had, and each waiver's status.
+  which include every job that each part has had, and each waiver's status. After each step it also
+  asks about the next two days and the next week, which the model lives through a day at a time.
+- src/readiness_until.tests tries due times, expiries and waivers on each side of `until`, reads the
+  messages, and checks that asking changes no record.
 - src/waivers.tests races grants and withdrawals with swaps, with the work and with each other.
 - src/access.tests tries the routes as each role, and sends generated requests in search of a 500.
 - The simulations try a sample of the possible crashes and orders, and not all of them.
