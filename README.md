@@ -140,38 +140,54 @@ first reply, or 409 `already_done` if that was over 1 MiB. `GET /healthz` needs 
 ask the database.
 
 ## What's proved, and what isn't
-**Proved,** of the functions that decide, for any records that they're given:
+**Proved,** of the functions that decide, for any records that they're given.
+
+Swaps:
 - A swap is accepted exactly when each removed part was where it says, each installed part is
   compatible and free, its position is free, and nothing is listed twice. An accepted swap never
-  leaves a part in two positions, or two parts in one. The reason for a refusal is true of the part
-  and the position that it names, though any true reason may be the one that's chosen.
+  leaves a part in two positions, or two parts in one.
+- The reason for a refusal is true of the part and the position that it names. If several reasons are
+  true, it may be any of them.
 - A swap is judged against all that was loaded for it, and only accepted changes reach the code that
   saves it. A swap never writes a schedule or a calibration.
-- A telescope is ready exactly when it has positions, and all that would block them is waived. Each
-  thing that would block is either a blocker or waived, nothing else is listed, and none is repeated
-  unless a record was loaded twice. A part's faults and schedules count at the position that holds it
-  now, and a position's count there whatever it holds.
-- A record is listed as waived exactly when it would block, and a waiver of that record at that
-  position is marked active and hasn't reached its `until`. An empty position, an uncalibrated part
-  and a job to calibrate never are. Marking a waiver as ended is only tested.
-- Those two are about one instant. A telescope is ready until a time exactly when it would be ready at
-  every instant from now up to then. Its blockers are just what would stop it at any of them, so they
-  include all that stops it now. All else that would block in that time is waived, by a waiver that
-  lasts through it. Nothing is in both lists, or repeated unless it was loaded twice.
-- A blocker has no `blocks_from` exactly when it stops the telescope now. Otherwise that's the first
-  instant at which it does. This takes it that at most one waiver of each record, and one calibration
-  of each installation, was loaded.
-- A record is judged waivable exactly when it's one of the three kinds above, and a waiver is saved
-  only after that verdict on the record and the position that were loaded for it. Granting or
-  withdrawing one never writes a job, a schedule or a calibration.
-- The operator's reply comes from that verdict, on all that was loaded for the telescope. It has the
-  same `ready`, the position, reason and record of each entry, the `blocks_from` of each blocker, and
-  the waiver of each that's waived. It's for the `until` that was asked, and repeats that.
-- A calibration counts only for the installation that it was made in, and never once it's marked void.
 - The checks chosen for a new installation are its position's, with a calibration if that's needed.
 
-The proofs stop at the SQL. They don't show that the right records are loaded, or that a statement
-saves what was decided. Nor do they cover a message's wording, a refusal's status and code, or JSON.
+Readiness now:
+- A telescope is ready exactly when it has positions, and nothing blocks them that isn't waived.
+- An open job or an overdue schedule blocks, unless it's marked as not blocking or is retired. So does
+  a missing part or a missing or expired calibration, at a position that needs one.
+- A part's faults and schedules count at the position that holds it now. A position's own count there
+  whatever it holds.
+- A calibration counts only for the installation that it was made in, and never once it's marked as
+  void or superseded.
+- A record is waived exactly when it would block, but has a waiver at that position that's marked
+  active and hasn't run out. An empty position, an uncalibrated part and a job to calibrate never are.
+
+Readiness until a time:
+- A telescope is ready until a time exactly when it would be ready at every instant from now up to
+  then. Its blockers are just what would stop it at any of those instants, including now.
+- A record is listed as waived only if its waiver lasts through all of that time.
+- A blocker's `blocks_from` is the first instant at which it stops the telescope. It has none exactly
+  when it does so already.
+
+The operator's reply, with or without `until`:
+- All that would block is listed once, as a blocker or as waived, and nothing else is listed.
+- It shows the verdict on all that was loaded for the telescope: `ready`, and each entry's position,
+  reason, record, and `blocks_from` or waiver. It's for the `until` that was asked, and repeats that.
+
+Waivers:
+- A record is judged waivable exactly when it's one of the three kinds listed under API. A waiver is
+  saved only after its record has been judged waivable at its position.
+- Granting or withdrawing one never writes a job, a schedule or a calibration.
+
+**The proofs don't cover** what goes into those decisions, or what's done with them:
+- That the right records are loaded, and rightly marked as void, superseded or ended. The proofs about
+  readiness assume that no record is loaded twice. The one about `blocks_from` also assumes at most one
+  waiver for each record, and one calibration for each installation.
+- That the changes which a swap judges and saves are the ones that the technician sent.
+- That "now", which the reply gives as `as_of`, is really the time of asking.
+- That a valid request isn't refused for some other reason, or that what was decided is saved.
+- A message's wording, a refusal's status and code, or the JSON.
 
 **Checked by the database** on every insert, update and delete, whoever sends it:
 - Parts and positions are one to one and compatible, and an installation that has ended never resumes.
