@@ -29,10 +29,14 @@ The ticket that gave readiness an `until` doesn't mention waivers. Are these two
 13. A telescope is ready until a time only if, with nothing more recorded, it would be ready at every
     instant from now up to that time. Whatever blocks it now is also a blocker then, and is listed once.
 14. Asking about readiness changes no record.
+15. A misspelled parameter or a blank filter is never treated as if it had been left out.
 
 ## Other rules
 - There are three roles. Operators read, report faults and withdraw waivers. Technicians also do the
   maintenance and grant waivers. Admins also manage the accounts, telescopes and positions.
+- Of several parameters that are unknown or blank, `field` names the first. That 400 comes before any
+  other 400, and before a 404 for a record. A blank `limit` is refused too. A value of only spaces
+  isn't blank, so `/parts?serial=%20` finds nothing.
 - A fault or a schedule blocks unless whoever enters it says `"blocks": false`.
 - Each position lists its own checks, and says whether it needs a calibration. Taking a part out
   creates no check, and a swap creates none at other positions.

@@ -69,6 +69,10 @@ Requests carry a bearer token, and bodies are JSON. A field marked `?` may be le
 
 A fault's or a schedule's `about` is `{"part_id": N}` or `{"position_id": N}`. Times are in RFC 3339.
 
+A query parameter that its route doesn't take, or that has no value, gets 400 with its name in
+`field`, and nothing is saved. Case counts, and a 401 or a 403 comes first. Only readiness and the
+lists take any.
+
 **Readiness** has `ready`, `blockers` and `waived`. Each blocker has a `reason`, a `message`, its
 `position_id`, and the `job`, `schedule` or `calibration` at fault, if there is one. The reasons are
 `open_fault`, `open_check`, `overdue_schedule`, `not_calibrated`, `calibration_expired`,
@@ -118,9 +122,9 @@ voids any calibration that was made in between.
 and all of its records, and the service can't tell a mistake from a swap that nobody recorded. If
 another part was put in, add that part and record the swap.
 
-**Lists** are for any role. Each returns up to 100 `items`, and a `next` to pass as `?after=`.
-Positions, parts, jobs, schedules and waivers can also be read one at a time, as in `GET /jobs/7`. A
-filter that isn't listed for its route is ignored.
+**Lists** are for any role. Each returns up to 100 `items`, or fewer with `?limit=`, and a `next` to
+pass as `?after=`. A blank `after` gives the first page. Positions, parts, jobs, schedules and
+waivers can also be read one at a time, as in `GET /jobs/7`.
 
 | `GET` | Filters |
 |-|-|
@@ -136,8 +140,8 @@ filter that isn't listed for its route is ignored.
 installations, past and present, in the order of their ids. It never lists a position's own faults.
 
 To retry a write safely within a day, send it with an `idempotency-key` header. The retry gets the
-first reply, or 409 `already_done` if that was over 1 MiB. `GET /healthz` needs no token, and doesn't
-ask the database.
+first reply, or 409 `already_done` if that was over 1 MiB. `GET /healthz` needs no token, ignores any
+parameters, and doesn't ask the database.
 
 ## What's proved, and what isn't
 **Proved,** of the functions that decide, for any records that they're given.
@@ -222,6 +226,7 @@ position is saved together with its job.
   messages, and checks that asking changes no record.
 - src/waivers.tests races grants and withdrawals with swaps, with the work and with each other.
 - src/access.tests tries the routes as each role, and sends generated requests in search of a 500.
+- src/parameters.tests tries every route with parameters that aren't its own, and with blank ones.
 - The simulations try a sample of the possible crashes and orders, and not all of them.
 - src/inputs.tests tries many ways of typing one name, and the times at each end of the calendar.
 - test/largest.py runs the largest requests and some races on two copies of the built server, and

@@ -14,6 +14,7 @@ import ./calibrations
 import ./database
 import ./history
 import ./jobs
+import ./parameters
 import ./parts
 import ./positions
 import ./readiness
@@ -69,6 +70,7 @@ pub fn main() {
         request => access.sign_in(request, admin_token),
         http.json_errors,
         add_routes,
+        order: parameters.Checked {},
       )
     }
   })

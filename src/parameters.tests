@@ -62,6 +62,16 @@ test "a swap that's sent as a dry run is refused, and isn't recorded" {
   })
 }
 
+test "HEAD takes the same parameters as GET" {
+  with_server(() => {
+    statuses = ["serial=A", "serial=", "x=1"].map(query => {
+      admin().call("HEAD", "/parts?{query}", "").status()
+    })
+
+    expect statuses == [200, 400, 400]
+  })
+}
+
 // ## Every route
 
 // The filters that README.md gives each list.

@@ -156,7 +156,8 @@ test "`until` has to be a time in the next 168 hours" {
     expect admin().get("/telescopes/{antu}/readiness?until").status() == 400
     expect ask(dusk + 167h).status() == 200 and ask(Clock.now() + 168h).status() == 200
     expect ask(dawn, 999).status() == 404
-    expect admin().get("/telescopes/{antu}/readiness?night=&%ff=%zz").status() == 200
+    expect crew.is_bad_field(admin().get("/telescopes/{antu}/readiness?night=&%ff=%zz"), "night")
+    expect crew.is_bad_field(admin().get("/telescopes/{antu}/readiness?%ff=%zz"), "\u{fffd}")
   })
 }
 
