@@ -57,3 +57,23 @@ test "a part isn't registered again under text that looks the same" {
     expect crew.ids(admin().get("/parts?serial={serial.percent_encode()}"), "items") == [id]
   })
 }
+
+test "a part isn't registered again with another kind of dash" {
+  with_server(() => {
+    (a, b) = (new_part("P-200", "H-17"), new_part("P-200", "B"))
+    for dash in "\u{2010}\u{2011}\u{2012}\u{2013}\u{2014}\u{2015}\u{2212}".chars {
+      serial = "H{dash}17"
+      again = json.object().put("model", "P-200").put("serial", serial).finish()
+      expect is_conflict(admin().post("/parts", again), "serial_taken")
+      expect crew.ids(admin().get("/parts?serial={serial.percent_encode()}"), "items") == [a]
+      expect admin().patch("/parts/{b}", json.object().put("serial", serial).finish()).status()
+        == 409
+    }
+
+    other_model = json.object().put("model", "P\u{2011}200").put("serial", "H-17").finish()
+    expect is_conflict(admin().post("/parts", other_model), "serial_taken")
+    for serial in ["H17", "H-l7", "K\u{2011}9"] {
+      expect admin().get("/parts/{new_part("P-200", serial)}").text_at("serial") == serial
+    }
+  })
+}

@@ -34,3 +34,11 @@ test "a change to a position keeps what it leaves out" {
     expect position.json_at("checks") == `["Leak test"]`
   })
 }
+
+test "a position's name is taken whichever dash it has" {
+  with_server(() => {
+    _ = crew.new_position(crew.new_telescope("Antu"), "Pump-1", "P-200")
+    again = `{"name":"Pump\u20131","accepts":["P-200"],"needs_calibration":false}`
+    expect crew.is_conflict(admin().post("/telescopes/1/positions", again), "name_taken")
+  })
+}

@@ -16,3 +16,10 @@ test "an admin adds telescopes, each with a name of its own" {
     expect listed.json_at("items") == `[{"id":1,"name":"Antu"}]`
   })
 }
+
+test "a name in Greek capitals is the same as one that ends in a final sigma" {
+  with_server(() => {
+    _ = crew.new_telescope("ΟΔΟΣ")
+    expect crew.is_conflict(admin().post("/telescopes", `{"name":"οδος"}`), "name_taken")
+  })
+}
