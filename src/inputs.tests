@@ -9,6 +9,8 @@ with scenarios, Keys, keys.KeyChecks = crew.test_keys()
 
 // ## Names
 
+const dashes: Str = "-\u{2010}\u{2011}\u{2012}\u{2013}\u{2014}\u{2015}\u{2212}"
+
 // Each list has ways to type or paste one name. A person can tell any two lists apart.
 fn spellings() -> List<List<Text>> {
   chars = List.filled_by(0xe1000, code => Char.of(u32(code))).filter_map(char => char)
@@ -18,10 +20,23 @@ fn spellings() -> List<List<Text>> {
     ["Ñandu", "ñandu", "N\u{303}andu", "n\u{303}andu"],
     ["Ñandú", "ÑANDÚ", "N\u{303}andu\u{301}", "Ñandu\u{200d}\u{301}"],
     ["5 \u{b5}m", "5 \u{3bc}m"],
-    ["A-17", "\u{feff}A-17", "A-17 \u{200b}"],
+    ["A-17", "\u{feff}A-17", "A-17 \u{200b}"] + forms(dashes, chars).map(dash => "A{dash}17"),
+    ["B-1-2", "B\u{2011}1\u{2212}2"],
+    ["B--1-2", "B\u{2014}\u{2013}1-2"],
+    ["B_1_2", "b_1_2"],
+    ["O1", "o1"],
+    ["01", "\u{ff10}1"],
+    ["ΟΔΟΣ"] + forms("Σσς", chars).map(sigma => "οδο{sigma}"),
+    ["ΟΣ ΟΣΟΣ-1", "ος οσος-1", "οσ οςοσ\u{2013}1"],
     ["A 17", "A \u{200b} 17"] + chars.filter(char => char.is_space()).map(char => "A {char}17"),
     ["A17"] + invisible.chunks(97).map(some_of_them => "A{some_of_them.join("")}17"),
   ]
+}
+
+// Returns those of `chars` that are one of `plain`, or its wide, small, raised or bold form.
+fn forms(plain: Str, chars: [Char]) -> List<Char> {
+  wanted = plain.char_list().map(char => "{char}")
+  chars.filter(char => wanted.has(unicode.nfkc("{char}")))
 }
 
 // Where a name can be given. The last three correct a record that's there already.
