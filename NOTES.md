@@ -92,8 +92,9 @@ The ticket that gave readiness an `until` doesn't mention waivers. Are these two
 - A position accepts a model by its exact spelling, and `/parts?model=` finds it by that too.
 - A second telescope of one name, a second position of one name on a telescope, or a second part of
   one model and serial is refused if it reads the same. That ignores case, invisible characters, the
-  kind and number of spaces between words, and how a letter was typed. Accents count. `/parts?serial=`
-  compares in the same way. A duplicate that an earlier release let in ends in `(duplicate N)`.
+  kind and number of spaces between words, and how a letter was typed. U+2010 to U+2015 and U+2212
+  count as `-`, and `ς` as `σ`. Accents count. `/parts?serial=` compares in the same way. Of two that
+  an earlier release let in, the later is cut to 68 characters and ends in `(duplicate N)`.
 - Nothing is deleted. A scrapped part stays in the store, and a disused position is set to
   `may_be_empty`.
 - ADMIN_TOKEN signs in as account 1, and is revoked only by changing that setting. That account has

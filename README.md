@@ -118,6 +118,12 @@ twice.
 A reseat names only its part, so one that's sent twice without an `idempotency-key` counts twice, and
 voids any calibration that was made in between.
 
+**Names** are stored as typed, and compared by how they read. That ignores case, invisible characters
+and the kind of space, and counts U+2010 to U+2015 and U+2212 as `-`, and `ς` as `σ`. Other
+look-alikes, such as O and 0, stay different. A second part of one model and serial gets 409
+`serial_taken`, and a second telescope or position of one name gets 409 `name_taken`. If an upgrade
+finds two that now read the same, the later gets `(duplicate N)` added, and keeps its records.
+
 **Correcting a part's** model or serial is only for a typing mistake. The part keeps its calibration
 and all of its records, and the service can't tell a mistake from a swap that nobody recorded. If
 another part was put in, add that part and record the swap.

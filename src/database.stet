@@ -406,5 +406,60 @@ pub Migrations is db.Schema {
           where position_id = new.position_id and ending is null and until > clock_timestamp())
         """,
     ),
+    // These dashes count as a hyphen, and a final sigma as any other. An index keeps to the
+    // function that it was made with, so it's right until its own step replaces it.
+    db.step(
+      "key_dashes_and_sigma",
+      """
+        alter function name_key rename to basic_name_key;
+        create function name_key(name text) returns text language sql immutable strict
+        return translate(basic_name_key(name),
+          U&'\\2010\\2011\\2012\\2013\\2014\\2015\\2212\\03c2', U&'-------\\03c3')
+        """,
+    ),
+    // These mark duplicates as before. They go round again if a marked name is itself taken.
+    db.step(
+      "rekey_telescope_name",
+      """
+        drop index telescope_name;
+        do $$ begin for kept in reverse 68..0 loop
+          update telescope set name = left(name, kept) || ' (duplicate ' || id || ')'
+            where exists (select 1 from telescope earlier where earlier.id < telescope.id
+              and name_key(earlier.name) = name_key(telescope.name));
+          exit when not found;
+        end loop; end $$;
+        create unique index telescope_name on telescope (name_key(name))
+        """,
+    ),
+    // Postgres won't index a table while one of its rules is still waiting to be checked.
+    db.step(
+      "rekey_position_name",
+      """
+        set constraints all immediate;
+        drop index position_name;
+        do $$ begin for kept in reverse 68..0 loop
+          update position set name = left(name, kept) || ' (duplicate ' || id || ')'
+            where exists (select 1 from position earlier where earlier.id < position.id
+              and earlier.telescope_id = position.telescope_id
+              and name_key(earlier.name) = name_key(position.name));
+          exit when not found;
+        end loop; end $$;
+        create unique index position_name on position (telescope_id, name_key(name))
+        """,
+    ),
+    db.step(
+      "rekey_part_serial",
+      """
+        drop index part_serial;
+        do $$ begin for kept in reverse 68..0 loop
+          update part set serial = left(serial, kept) || ' (duplicate ' || id || ')'
+            where exists (select 1 from part earlier where earlier.id < part.id
+              and name_key(earlier.serial) = name_key(part.serial)
+              and name_key(earlier.model) = name_key(part.model));
+          exit when not found;
+        end loop; end $$;
+        create unique index part_serial on part (name_key(serial), name_key(model))
+        """,
+    ),
   ]
 }

@@ -184,9 +184,9 @@ test "the database won't delete a calibration, which would put the one before it
   })
 }
 
-// Runs a scene on a database that had these rows when only the first 28 migrations had been run.
-fn with_old_rows(inserts: [Sql], scene: fn()) {
-  test_db.run(main.main, database.Migrations.steps[..28], inserts: inserts, scene)
+// Runs a scene on a database that had these rows when only its first migrations had been run.
+fn with_old_rows(inserts: [Sql], migrations: Int = 28, scene: fn()) {
+  test_db.run(main.main, database.Migrations.steps[..migrations], inserts: inserts, scene)
 }
 
 test "duplicates that an earlier release let in are marked, and keep their records" {
@@ -213,6 +213,58 @@ test "duplicates that an earlier release let in are marked, and keep their recor
     expect crew.ids(admin().get("/parts?serial=A%20(duplicate%202)"), "items") == [2]
     expect crew.ids(admin().get("/jobs?part_id=2"), "items") == [1]
     expect admin().patch("/parts/2", `{"serial":"B"}`).status() == 200
+  })
+}
+
+test "so are duplicates that differ in a dash or a sigma, even if they're in use" {
+  inserts: List<Sql> = [
+    "insert into telescope (name) values ('ΟΔΟΣ'), ('οδος'), ('οδοσ\u{2013}')",
+    """
+      insert into position (telescope_id, name, accepts, checks, needs_calibration, may_be_empty)
+      select telescope_id, name, array['P-200'], array[]::text[], false, false
+      from (values (1, 'a-b'), (1, 'a\u{2013}b'), (2, 'a\u{2013}b')) given (telescope_id, name)
+      """,
+    """
+      insert into part (model, serial) values ('P-200', 'H-17'), ('fan', 'H\u{2011}17'),
+        ('P-200', 'H\u{2011}17'), ('P\u{2212}200', 'H-17')
+      """,
+    "insert into swap (note, recorded_by) values ('', 1)",
+    install(2, 3),
+    "insert into job (title, part_id, blocks, opened_by) values ('Rattles', 3, true, 1)",
+  ]
+
+  with_old_rows(inserts, migrations: each(28, 45), () => {
+    names =
+      ["/telescopes", "/positions"].map(path => crew.texts(admin().get(path), "items", "name"))
+    expect names[0] == ["ΟΔΟΣ", "οδος (duplicate 2)", "οδοσ\u{2013}"]
+    expect names[1] == ["a-b", "a\u{2013}b (duplicate 2)", "a\u{2013}b"]
+    expect crew.texts(admin().get("/parts"), "items", "serial")
+      == ["H-17", "H\u{2011}17", "H\u{2011}17 (duplicate 3)", "H-17 (duplicate 4)"]
+    expect crew.ids(admin().get("/jobs?part_id=3&state=open"), "items") == [1]
+    expect crew.occupant(2) == 3
+
+    again = `{"model":"P-200","serial":"H\u201417"}`
+    expect crew.is_conflict(admin().post("/parts", again), "serial_taken")
+  })
+}
+
+test "an upgrade still starts if a duplicate's marked name is taken too" {
+  name = "-".repeat(each(1, 68))
+  names = ["{name} (duplicate 3)", copy name, name.replace("-", "\u{2013}")]
+  inserts: List<Sql> = [
+    "insert into telescope (name) select unnest({names}::text[])",
+    "insert into part (model, serial) select 'pump', name from telescope order by id",
+    """
+      insert into position (telescope_id, name, accepts, checks, needs_calibration, may_be_empty)
+      select 1, name, array['pump'], array[]::text[], false, false from telescope order by id
+      """,
+  ]
+
+  with_old_rows(inserts, migrations: 45, () => {
+    for (path, field) in [("/telescopes", "name"), ("/positions", "name"), ("/parts", "serial")] {
+      shown = crew.texts(admin().get(path), "items", field)
+      expect shown[..2] == names[..2] and shown[2].ends_with(" (duplicate 3)")
+    }
   })
 }
 
