@@ -1,6 +1,7 @@
+import json
 import keys
 import tasks
-import server/scenarios { wait }
+import server/scenarios { Reply, wait }
 import ./crew {
   admin, calibrate, created, exchange, finish, is_conflict, new_part, new_position, new_telescope,
   put_in, swap_parts, take_out, with_server,
@@ -48,9 +49,9 @@ test "only a calibration closes the job that asks for one" {
 
 test "a calibration closes neither another position's job nor its own position's checks" {
   with_server(() => {
-    antu = new_telescope("Antu")
+    telescope = new_telescope("Antu")
     moves = ["azimuth", "elevation", "rotator"].map(name => {
-      drive = new_position(antu, name, "motor", checks: ["Slew test"], needs_calibration: true)
+      drive = new_position(telescope, name, "motor", checks: ["Slew test"], needs_calibration: true)
       put_in(drive, new_part("motor", name))
     })
 
@@ -112,5 +113,58 @@ test "a calibration can't last until a time that its reply couldn't give in RFC 
   with_server(() => {
     (_, _, installation) = set_up()
     expect calibrate(installation, until: "9999-12-31T23:59:59-03:00").status() == 400
+  })
+}
+
+// ## Naming the position and the part
+
+// Each telescope's cooler and first installation have the telescope's own id.
+const antu = 1
+const kueyen = 2
+const pump_a = 1
+const pump_b = 2
+
+fn calibrate_at(installation: Int, position: Int?, part: Int? = none) -> Reply {
+  var calibration = json.object().put("installation_id", installation)
+  if position is some(id) { calibration = calibration.put("position_id", id) }
+  if part is some(id) { calibration = calibration.put("part_id", id) }
+  admin().post("/calibrations", calibration.finish())
+}
+
+fn are_ready() -> List<Bool> {
+  [antu, kueyen].map(id => admin().get("/telescopes/{id}/readiness").json_at("ready") == "true")
+}
+
+test "a calibration for one telescope can't make another ready" {
+  with_server(() => {
+    _ = crew.set_up_two_coolers(checks: [])
+    report = swap_parts([exchange(antu, pump_a, pump_a), exchange(kueyen, pump_b, pump_b)])
+    (new_a, new_b) = (report.int_at("installed.0.id"), report.int_at("installed.1.id"))
+
+    expect is_conflict(calibrate_at(new_b, antu), "not_there")
+    expect is_conflict(calibrate_at(new_b, kueyen, part: pump_a), "not_there")
+    expect is_conflict(calibrate_at(new_b, 999), "not_there")
+    expect statuses() == ["voided", "voided"] and are_ready() == [false, false]
+    expect crew.ids(admin().get("/jobs?state=open"), "items") == crew.ids(report, "new_checks")
+
+    expect is_conflict(calibrate_at(kueyen, antu), "part_removed")
+    expect calibrate_at(999, antu).status() == 404
+    expired = `{"installation_id":4,"position_id":1,"valid_until":"2027-01-01T00:00:00Z"}`
+    expect admin().post("/calibrations", expired).status() == 400
+
+    _ = created(calibrate_at(new_b, kueyen, part: pump_b))
+    expect are_ready() == [false, true]
+    _ = created(calibrate(new_a))
+    expect are_ready() == [true, true]
+  })
+}
+
+test "a calibration that names the wrong position supersedes none, and resolves no waiver" {
+  with_server(() => {
+    _ = crew.set_up_two_coolers()
+    brief = created(calibrate(antu, until: "{Clock.now() + 1h}"))
+    _ = created(crew.waive("calibration_id", brief, antu, lasts: 10h))
+    expect is_conflict(calibrate_at(antu, kueyen), "not_there")
+    expect crew.waiver_statuses() == ["active"] and statuses() == ["superseded", "valid", "valid"]
   })
 }
