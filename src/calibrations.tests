@@ -1,7 +1,6 @@
-import json
 import keys
 import tasks
-import server/scenarios { Reply, wait }
+import server/scenarios { wait }
 import ./crew {
   admin, calibrate, created, exchange, finish, is_conflict, new_part, new_position, new_telescope,
   put_in, swap_parts, take_out, with_server,
@@ -124,13 +123,6 @@ const kueyen = 2
 const pump_a = 1
 const pump_b = 2
 
-fn calibrate_at(installation: Int, position: Int?, part: Int? = none) -> Reply {
-  var calibration = json.object().put("installation_id", installation)
-  if position is some(id) { calibration = calibration.put("position_id", id) }
-  if part is some(id) { calibration = calibration.put("part_id", id) }
-  admin().post("/calibrations", calibration.finish())
-}
-
 fn are_ready() -> List<Bool> {
   [antu, kueyen].map(id => admin().get("/telescopes/{id}/readiness").json_at("ready") == "true")
 }
@@ -141,18 +133,18 @@ test "a calibration for one telescope can't make another ready" {
     report = swap_parts([exchange(antu, pump_a, pump_a), exchange(kueyen, pump_b, pump_b)])
     (new_a, new_b) = (report.int_at("installed.0.id"), report.int_at("installed.1.id"))
 
-    expect is_conflict(calibrate_at(new_b, antu), "not_there")
-    expect is_conflict(calibrate_at(new_b, kueyen, part: pump_a), "not_there")
-    expect is_conflict(calibrate_at(new_b, 999), "not_there")
+    expect is_conflict(calibrate(new_b, position: antu), "not_there")
+    expect is_conflict(calibrate(new_b, position: kueyen, part: pump_a), "not_there")
+    expect is_conflict(calibrate(new_b, position: 999), "not_there")
     expect statuses() == ["voided", "voided"] and are_ready() == [false, false]
     expect crew.ids(admin().get("/jobs?state=open"), "items") == crew.ids(report, "new_checks")
 
-    expect is_conflict(calibrate_at(kueyen, antu), "part_removed")
-    expect calibrate_at(999, antu).status() == 404
+    expect is_conflict(calibrate(kueyen, position: antu), "part_removed")
+    expect calibrate(999, position: antu).status() == 404
     expired = `{"installation_id":4,"position_id":1,"valid_until":"2027-01-01T00:00:00Z"}`
     expect admin().post("/calibrations", expired).status() == 400
 
-    _ = created(calibrate_at(new_b, kueyen, part: pump_b))
+    _ = created(calibrate(new_b, position: kueyen, part: pump_b))
     expect are_ready() == [false, true]
     _ = created(calibrate(new_a))
     expect are_ready() == [true, true]
@@ -164,7 +156,7 @@ test "a calibration that names the wrong position supersedes none, and resolves 
     _ = crew.set_up_two_coolers()
     brief = created(calibrate(antu, until: "{Clock.now() + 1h}"))
     _ = created(crew.waive("calibration_id", brief, antu, lasts: 10h))
-    expect is_conflict(calibrate_at(antu, kueyen), "not_there")
+    expect is_conflict(calibrate(antu, position: kueyen), "not_there")
     expect crew.waiver_statuses() == ["active"] and statuses() == ["superseded", "valid", "valid"]
   })
 }

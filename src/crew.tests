@@ -121,8 +121,15 @@ pub fn finish(job: Int, client: TestClient = admin()) -> Reply {
   client.post("/jobs/{job}/close", `{"resolution":"Done"}`)
 }
 
-pub fn calibrate(installation: Int, until: Str? = none) -> Reply {
+pub fn calibrate(
+  installation: Int,
+  until: Str? = none,
+  position: Int? = none,
+  part: Int? = none,
+) -> Reply {
   var calibration = json.object().put("installation_id", installation)
+  if position is some(id) { calibration = calibration.put("position_id", id) }
+  if part is some(id) { calibration = calibration.put("part_id", id) }
   if until is some(end) { calibration = calibration.put("valid_until", end) }
   admin().post("/calibrations", calibration.finish())
 }

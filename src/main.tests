@@ -52,6 +52,7 @@ type Action =
   | service(Pick)
   | retire(Pick)
   | calibrate(Place, lasts: Span?)
+  | calibrate_naming(Place, Place?, Piece?)  // which are often the wrong position or part
   | finish_work(Place)
   | change(Place, Setting, Bool)
   | waive(Pick, Place, Span)  // which is often the wrong position
@@ -334,11 +335,23 @@ fn Model.retire(edit self, at: Int) {
   @resolve(:schedule(@schedules[at].id))
 }
 
-fn Model.calibrate(edit self, place: Place, lasts: Span?) {
+fn Model.calibrate(
+  edit self,
+  place: Place,
+  lasts: Span?,
+  named_place: Place? = none,
+  named_piece: Piece? = none,
+) {
   edit slot = @slots[Int(place)]
   if slot.piece is none { return }
   until = lasts.map(span => "{Clock.now() + 24h * span.days}")
-  id = created(calibrate(slot.installation, until))
+  reply = calibrate(slot.installation, until, named_place?.id, named_piece?.id)
+  if not [none, some(place)].has(named_place) or not [none, slot.piece].has(named_piece) {
+    expect crew.is_conflict(reply, "not_there")
+    return
+  }
+
+  id = created(reply)
   latest = Calibration { id, end_day: lasts.map(span => @today + span.days) }
   if replace(edit slot.calibration, latest) is some(earlier) { @resolve(:calibration(earlier.id)) }
   @open_jobs.retain(job => not job.calibrates(place))
@@ -450,6 +463,8 @@ fn Model.act(edit self, action: Action) {
     :service(pick) => @service(pick % @schedules.size)
     :retire(pick) => @retire(pick % @schedules.size)
     :calibrate(place, lasts) => @calibrate(place, lasts)
+    :calibrate_naming(place, named_place, named_piece) =>
+      @calibrate(place, none, named_place, named_piece)
     :finish_work(place) => @finish_work(place)
     :change(place, setting, is_on) => @change(place, setting, is_on)
     :waive(pick, place, lasts) => {
@@ -655,6 +670,21 @@ fn compare_after_each(actions: [Action]) {
 
 test "the server agrees with a plain model of the spec" (actions: Actions) {
   set_time_limit(5m)
+  compare_after_each(actions)
+}
+
+test "it agrees whichever position and part a calibration names" {
+  set_time_limit(5m)
+  places: List<Place?> = Place.all.map(place => some(place)) + [none]
+  pieces: List<Piece?> = Piece.all.map(piece => some(piece)) + [none]
+
+  // The pumps change places first, so each has been in the position that's wrong for it.
+  var actions: List<Action> = [:move(:pump_a, :chiller), :move(:pump_b, :cooler), :reseat_all]
+  calibrated = each(Place.all)
+  for place in places {
+    for piece in pieces { actions.push(:calibrate_naming(calibrated, place, piece)) }
+  }
+
   compare_after_each(actions)
 }
 
