@@ -30,6 +30,7 @@ The ticket that gave readiness an `until` doesn't mention waivers. Are these two
     instant from now up to that time. Whatever blocks it now is also a blocker then, and is listed once.
 14. Asking about readiness changes no record.
 15. A misspelled parameter or a blank filter is never treated as if it had been left out.
+16. A calibration is never recorded for another position or part than its request names.
 
 ## Other rules
 - There are three roles. Operators read, report faults and withdraw waivers. Technicians also do the
@@ -53,6 +54,8 @@ The ticket that gave readiness an `until` doesn't mention waivers. Are these two
   lists both that job and the position that isn't calibrated.
 - Only an installation's latest calibration counts, even if an earlier one would have lasted longer.
   One with no `valid_until` lasts until the part is removed. One that has already expired is refused.
+- A calibration's `position_id` or `part_id` that's null counts as left out, like any optional field.
+  One that doesn't exist gets 409 `not_there`, and not 404.
 - An expired calibration blocks only where the position needs one, and creates no job.
 - A calibration expires, and a schedule is overdue, at the very instant given.
 - A schedule is next due `every_days` × 24 hours after its latest service was recorded, or after it

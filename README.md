@@ -37,7 +37,7 @@ In a shell with the same ADMIN_TOKEN, this brings a telescope to ready, and then
     api /parts '{"model": "P-200", "serial": "A-17"}'
     api /swaps '{"changes": [{"position_id": 1, "install": 1}]}'
     api /jobs/1/close '{"resolution": "No leaks"}'
-    api /calibrations '{"installation_id": 1}'
+    api /calibrations '{"installation_id": 1, "position_id": 1}'
     api /telescopes/1/readiness    # ready
     api /faults '{"about": {"part_id": 1}, "title": "Bearing noise"}'
     api /swaps '{"changes": [{"position_id": 1, "remove": 1, "install": 1}]}'
@@ -55,7 +55,7 @@ Requests carry a bearer token, and bodies are JSON. A field marked `?` may be le
 | `POST /waivers` | technician | `about`, `position_id`, `until`, `reason` |
 | `POST /swaps` | technician | `changes`, `note?`. Each change has a `position_id`, and a part's id in `remove`, `install` or both |
 | `POST /jobs/:id/close` | technician | `resolution` |
-| `POST /calibrations` | technician | `installation_id`, `valid_until?`, `note?` |
+| `POST /calibrations` | technician | `installation_id`, `position_id?`, `part_id?`, `valid_until?`, `note?` |
 | `POST /schedules` | technician | `about`, `title`, `every_days`, `due_at?`, `blocks?` |
 | `POST /schedules/:id/services` | technician | `note?`. This records that the work was done |
 | `POST /schedules/:id/retire` | technician | |
@@ -117,6 +117,12 @@ removed and not installed goes to the store. The reply lists the installations `
 twice.
 A reseat names only its part, so one that's sent twice without an `idempotency-key` counts twice, and
 voids any calibration that was made in between.
+
+**A calibration** is of one installation, whose id is in the swap's report and in its position. Send
+`position_id` or `part_id` too, so that a wrong id can't make another telescope ready. If either isn't
+that installation's, it gets 409 `not_there` and changes nothing. A 400, a 404 or 409 `part_removed`
+comes first. A calibration can't be withdrawn, so after a mistaken one, report a fault on that
+position, and leave it open until the part is really calibrated.
 
 **Names** are stored as typed, and compared by how they read. That ignores case, invisible characters
 and the kind of space, and counts U+2010 to U+2015 and U+2212 as `-`, and `ς` as `σ`. Other
@@ -189,6 +195,10 @@ Waivers:
 - A record is judged waivable exactly when it's one of the three kinds listed under API. A waiver is
   saved only after its record has been judged waivable at its position.
 - Granting or withdrawing one never writes a job, a schedule or a calibration.
+
+Calibrations:
+- A calibration is saved only if any position or part that its request names is that of the
+  installation that was loaded for it.
 
 **The proofs don't cover** what goes into those decisions, or what's done with them:
 - That the right records are loaded, and rightly marked as void, superseded or ended. The proofs about

@@ -11,6 +11,7 @@ import server/verbs { Verbs }
 import ./access { CalibrationId, Crew, InstallationId, PartId, PositionId, SwapId, Technician }
 import ./checks
 import ./inputs { Deadline, Note, Paging }
+import ./installations { Installation }
 import ./waivers { Target }
 
 pub fn add_routes(edit router: http.Router<Text>) {
@@ -87,21 +88,58 @@ fn list_calibrations(_: Crew, filter: Filter, paging: Paging) -> Page<View> {
   Page { items: page.items.map(calibration => calibration.view(now)), next: page.next }
 }
 
-// This names the installation, and not the part and the position. Otherwise a calibration that was
-// entered late could be counted for a part that had been out and back since.
+// This has to name the installation. Otherwise a calibration that was entered late could be counted
+// for a part that had been out and back since. The position and the part only catch a wrong id.
 data NewCalibration is Json {
   installation_id: InstallationId,
+  position_id: PositionId? = none,
+  part_id: PartId? = none,
   note: Note = "",
   valid_until: Deadline? = none,
 }
 
 fn record_calibration(technician: Technician, edit tx: Tx, new: NewCalibration) -> Created<View> {
+  // It's saved only if any position or part that it names is that of its installation, as loaded.
+  claim before save(_, _, saved) {
+    saved == new and any find_in_place(_, asked) returned found {
+      asked == new.installation_id
+        and (new.position_id is none or new.position_id == some(found.position_id))
+        and (new.part_id is none or new.part_id == some(found.part_id))
+    }
+  }
+
   now = Clock.now()
   if new.valid_until is some(end) and end <= now {
     fail error.bad_request("valid_until has to be in the future.")
   }
 
-  check_in_place(edit tx, new.installation_id)
+  installation = find_in_place(edit tx, new.installation_id)
+  if new.position_id is some(id) and id != installation.position_id {
+    fail error.conflict("That installation isn't at position {id}.", code: "not_there")
+  }
+
+  if new.part_id is some(id) and id != installation.part_id {
+    fail error.conflict("That installation isn't of part {id}.", code: "not_there")
+  }
+
+  Created(find(edit tx, save(technician, edit tx, new)).view(now))
+}
+
+data Found is Row { installation: Installation, is_removed: Bool }
+
+fn find_in_place(edit tx: Tx, id: InstallationId) -> Installation {
+  found = tx.one<Found>("""
+    select *, removed_in_swap is not null as is_removed from {access.installations()} where id = {id}
+    """)
+    else fail error.not_found("There's no installation {id}.")
+  if found.is_removed {
+    fail error.conflict("That part has since been removed.", code: "part_removed")
+  }
+
+  found.installation
+}
+
+fn save(technician: Technician, edit tx: Tx, new: NewCalibration) -> CalibrationId {
   for superseded in latest_of(edit tx, [new.installation_id]) {
     waivers.resolve(technician, edit tx, Target { calibration_id: superseded.id })
   }
@@ -114,14 +152,5 @@ fn record_calibration(technician: Technician, edit tx: Tx, new: NewCalibration) 
     returning id
     """))
   checks.finish_calibration(technician, edit tx, new.installation_id)
-  Created(find(edit tx, id).view(now))
-}
-
-fn check_in_place(edit tx: Tx, id: InstallationId) {
-  is_removed = tx.one<Bool>(
-    "select removed_in_swap is not null from {access.installations()} where id = {id}"
-  ) else fail error.not_found("There's no installation {id}.")
-  if is_removed {
-    fail error.conflict("That part has since been removed.", code: "part_removed")
-  }
+  id
 }
