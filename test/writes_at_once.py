@@ -74,4 +74,57 @@ def two_waivers():
             waive_at_once(new_record, ports, senders=2, rounds=100)
 
 
-with_servers(two_waivers)
+def many_waivers():
+    """That's more than the two copies have connections, and than the tries that a write gets."""
+    for new_record in [fault, overdue_schedule, brief_calibration]:
+        waive_at_once(new_record, PORTS, senders=48, rounds=3)
+
+
+# Each of these returns requests that compete for one of the database's other unique keys.
+
+
+def one_part_for_two_positions():
+    part = new_part()
+    changes = [{"position_id": new_cooler(), "install": part} for _ in range(2)]
+    return [("/swaps", {"changes": [change]}) for change in changes]
+
+
+def two_parts_for_one_position():
+    at = new_cooler()
+    return [("/swaps", {"changes": [{"position_id": at, "install": new_part()}]}) for _ in range(2)]
+
+
+def one_serial():
+    return [("/parts", {"model": "P-200", "serial": str(next(numbers))})] * 2
+
+
+def one_telescope_name():
+    return [("/telescopes", {"name": str(next(numbers))})] * 2
+
+
+def one_position_name():
+    setup = {"name": str(next(numbers)), "accepts": ["P-200"], "needs_calibration": False}
+    return [("/telescopes/1/positions", setup)] * 2
+
+
+def outcomes(replies):
+    return sorted((status, reply.get("code", "")) for status, reply in replies)
+
+
+def as_if_in_turn():
+    """Requests that are sent at once get the answers that they'd get in turn."""
+    for rivals in [
+        one_part_for_two_positions,
+        two_parts_for_one_position,
+        one_serial,
+        one_telescope_name,
+        one_position_name,
+    ]:
+        in_turn = outcomes([call(path, body) for path, body in rivals()])
+        assert [status for status, _ in in_turn] == [201, 409], in_turn
+        for _ in range(50):
+            replies = at_once(rivals(), PORTS)
+            assert outcomes(replies) == in_turn, (rivals.__name__, replies)
+
+
+with_servers(two_waivers, many_waivers, as_if_in_turn)
