@@ -31,6 +31,8 @@ The ticket that gave readiness an `until` doesn't mention waivers. Are these two
 14. Asking about readiness changes no record.
 15. A misspelled parameter or a blank filter is never treated as if it had been left out.
 16. A calibration is never recorded for another position or part than its request names.
+17. A waiver is never refused because another was sent at the same moment, and a record never has two
+    that are active.
 
 ## Other rules
 - There are three roles. Operators read, report faults and withdraw waivers. Technicians also do the

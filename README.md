@@ -105,7 +105,7 @@ the first of these happens, and then has `ended_at`.
 |-|-|
 | `expired` | `until` comes |
 | `withdrawn` | Anyone withdraws it, and is shown in `withdrawn_by`. One that isn't active gets 409 `not_active` |
-| `replaced` | The same record gets a new waiver, even a shorter one |
+| `replaced` | The same record gets a new waiver, even a shorter one, or one that was sent at the same moment |
 | `resolved` | Its job is done, its schedule is serviced or retired, or its calibration is superseded |
 | `voided` | A swap removes, installs or reseats a part at its position |
 
@@ -248,3 +248,5 @@ position is saved together with its job.
 - test/largest.py runs the largest requests and some races on two copies of the built server, and
   test/overlapping_swaps.py checks that swaps which overlap are dated in their order.
   test/many_waivers.py voids 5,000 waivers in one swap, and races grants with a swap on both copies.
+  test/writes_at_once.py sends up to 48 waivers for one record at once, which all have to be granted,
+  and checks that rival swaps and names get the answers that they'd get in turn.

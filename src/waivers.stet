@@ -160,6 +160,8 @@ fn look_up(edit tx: Tx, target: Target) -> Records {
   found
 }
 
+// The insert can only conflict with a waiver that was saved since this transaction began. With
+// `on conflict`, Postgres then has the transaction run again, so it replaces that one in its turn.
 fn save(technician: Technician, edit tx: Tx, new: NewWaiver) -> WaiverId {
   _ = end(edit tx, access.waivers_for(technician).where(is_about(new.about)), :replaced)
   row.required(tx.execute_one<WaiverId>("""
@@ -167,7 +169,7 @@ fn save(technician: Technician, edit tx: Tx, new: NewWaiver) -> WaiverId {
       (job_id, schedule_id, calibration_id, position_id, until, reason, granted_by)
     values ({new.about.job_id}, {new.about.schedule_id}, {new.about.calibration_id},
       {new.position_id}, {new.until}, {new.reason}, {access.account_id(technician.caller)})
-    returning id
+    on conflict do nothing returning id
     """))
 }
 
