@@ -359,3 +359,43 @@ test "the database refuses a swap that leaves a waiver active at its position" {
     expect breaks("removing_voids_waivers", "update installation set removed_in_swap = 1")
   })
 }
+
+// A pump in Antu's cooler, with a calibration and schedules that the first release accepted.
+fn old_deadlines(valid_until: Str?, due_times: [Str]) -> List<Sql> {
+  [
+    "insert into telescope (name) values ('Antu')",
+    """
+      insert into position (telescope_id, name, accepts, checks, needs_calibration, may_be_empty)
+      values (1, 'Cooler', array['P-200'], array[]::text[], false, false)
+      """,
+    "insert into part (model, serial) values ('P-200', 'H-17')",
+    "insert into swap (note, recorded_by) values ('', 1)",
+    install(1, 1),
+    "update position set needs_calibration = true",
+    """
+      insert into calibration (installation_id, note, valid_until, recorded_by)
+      values (1, '', {valid_until}::text::timestamptz, 1)
+      """,
+    """
+      insert into schedule (title, part_id, every_days, due_at, blocks)
+      select 'Oil', 1, 1, unnest({due_times}::text[])::timestamptz, true
+      """,
+  ]
+}
+
+test "a time that the first release took from outside the calendar is shown as its nearest end" {
+  (too_early, too_late) = ("0001-01-01 00:00:00+01 BC", "9999-12-31 23:59:59-03")
+  (first, last) = ("0000-01-01T00:00:00.000Z", "9999-12-31T23:59:59.999999Z")
+  with_old_rows(old_deadlines(too_late, [too_late, too_early]), () => {
+    expect crew.texts(admin().get("/calibrations"), "items", "valid_until") == [last]
+    expect crew.texts(admin().get("/schedules"), "items", "due_at") == [last, first]
+
+    readiness = admin().get("/telescopes/1/readiness")
+    expect crew.findings(readiness, "blockers") == ["overdue_schedule 2"]
+    expect readiness.text_at("blockers.0.message") == "Cooler: overdue since {first}: Oil"
+
+    report = swap_parts([crew.take_out(1, 1)])
+    expect crew.texts(report, "voided_calibrations", "valid_until") == [last]
+    expect crew.texts(report, "traveled.schedules", "due_at") == [last, first]
+  })
+}
