@@ -25,7 +25,7 @@ pub data Calibration is Json, Row {
   position_id: PositionId,
   part_id: PartId,
   note: Text,
-  valid_until: Moment?,
+  valid_until: Deadline?,
   recorded_by: Int,
   recorded_at: Moment,
   superseded_by: CalibrationId?,  // the next calibration of the same installation

@@ -399,3 +399,53 @@ test "a time that the first release took from outside the calendar is shown as i
     expect crew.texts(report, "traveled.schedules", "due_at") == [last, first]
   })
 }
+
+// A time as it's stored and as it's shown, on each side of both ends of the calendar.
+const stored_times: List<(Text, Text)> = [
+  ("4713-01-01 00:00:00+00 BC", "0000-01-01T00:00:00.000Z"),
+  ("0002-12-31 23:59:59.999999+00 BC", "0000-01-01T00:00:00.000Z"),
+  ("0001-01-01 00:00:00+00 BC", "0000-01-01T00:00:00.000Z"),
+  ("0001-01-01 00:00:00.000001+00 BC", "0000-01-01T00:00:00.000001Z"),
+  ("2027-03-01 05:00:00-03", "2027-03-01T08:00:00.000Z"),
+  ("9999-12-31 23:59:59.999998+00", "9999-12-31T23:59:59.999998Z"),
+  ("9999-12-31 23:59:59.999999+00", "9999-12-31T23:59:59.999999Z"),
+  ("10000-01-01 00:00:00+00", "9999-12-31T23:59:59.999999Z"),
+  ("19000-01-01 00:00:00+00", "9999-12-31T23:59:59.999999Z"),
+]
+
+test "every reply shows a stored time as the nearest that's allowed, and judges it the same" {
+  (stored, shown) = each(stored_times)
+  with_old_rows(old_deadlines(stored, [stored]), () => {
+    has_passed = shown < "2028"
+    calibrations = admin().get("/calibrations")
+    expect calibrations.text_at("items.0.valid_until") == shown
+    expect calibrations.text_at("items.0.status") == if has_passed { "expired" } else { "valid" }
+    expect admin().get("/schedules").text_at("items.0.due_at") == shown
+    expect admin().get("/schedules/1").text_at("due_at") == shown
+
+    for query in ["", "until={Clock.now() + 168h}"] {
+      readiness = admin().get("/telescopes/1/readiness?{query}")
+      expect readiness.int_at("blockers.size") == if has_passed { 2 } else { 0 }
+      if not has_passed { continue }
+      expect readiness.text_at("blockers.0.calibration.valid_until") == shown
+      expect readiness.text_at("blockers.1.schedule.due_at") == shown
+      expect readiness.text_at("blockers.1.message") == "Cooler: overdue since {shown}: Oil"
+    }
+
+    for record in ["calibration_id", "schedule_id"] {
+      expect crew.waive(record, 1, 1).status() == if has_passed { 201 } else { 409 }
+    }
+
+    report = swap_parts([crew.take_out(1, 1)])
+    expect report.text_at("voided_calibrations.0.valid_until") == shown
+    expect report.text_at("traveled.schedules.0.due_at") == shown
+    expect crew.retire(1).text_at("due_at") == shown
+  })
+}
+
+test "a calibration that was stored with no expiry isn't given one" {
+  with_old_rows(old_deadlines(none, []), () => {
+    expect not admin().get("/calibrations").contains("valid_until")
+    expect admin().get("/telescopes/1/readiness").json_at("ready") == "true"
+  })
+}

@@ -28,7 +28,7 @@ pub data Schedule is Json, Row {
   title: Text,
   about: Subject,
   every_days: Days,
-  due_at: Moment,
+  due_at: Deadline,
   blocks: Bool,
   at_position_id: PositionId?,  // none if its part is in the store
   at_telescope_id: TelescopeId?,
