@@ -111,3 +111,6 @@ The ticket that gave readiness an `until` doesn't mention waivers. Are these two
 - Names and titles have 1 to 100 characters, with no space at either end, and notes have up to 4,000.
   A swap has up to 100 changes, a position up to 50 models and 50 checks, a schedule's interval up to
   36,500 days, and a request's body up to 64 KiB. A time has to fall in the years 0 to 9999 in UTC.
+- A due time or an expiry that the first release stored outside those years stays as it's stored, and
+  is shown as `0000-01-01T00:00:00.000Z` or `9999-12-31T23:59:59.999999Z`. A retry with an
+  `idempotency-key` from before the upgrade still gets its first reply, as that was written.

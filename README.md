@@ -245,6 +245,7 @@ position is saved together with its job.
 - src/parameters.tests tries every route with parameters that aren't its own, and with blank ones.
 - The simulations try a sample of the possible crashes and orders, and not all of them.
 - src/inputs.tests tries many ways of typing one name, and the times at each end of the calendar.
+- src/database.tests upgrades databases with duplicate names, and with times from beyond those ends.
 - test/largest.py runs the largest requests and some races on two copies of the built server, and
   test/overlapping_swaps.py checks that swaps which overlap are dated in their order.
   test/many_waivers.py voids 5,000 waivers in one swap, and races grants with a swap on both copies.

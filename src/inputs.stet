@@ -13,9 +13,10 @@ pub type Name = Text
 
 pub type Note = Text where it.char_count() <= 4000, "must have at most 4000 characters"
 
-const first_time = time.parse("0000-01-01T00:00:00Z") else panic("it's a valid time")
-const last_time = time.parse("9999-12-31T23:59:59.999999Z") else panic("it's a valid time")
+pub const first_time = time.parse("0000-01-01T00:00:00Z") else panic("it's a valid time")
+pub const last_time = time.parse("9999-12-31T23:59:59.999999Z") else panic("it's a valid time")
 
-// Replies give times in UTC and in RFC 3339, which has no other years.
+// Replies give times in UTC and in RFC 3339, which has no other years. The first release stored
+// times outside them, so a statement that reads one has to move it to the nearer end.
 pub type Deadline = Moment
   where first_time <= it <= last_time, "must be in the years 0 to 9999, in UTC"

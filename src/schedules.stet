@@ -38,7 +38,9 @@ pub data Schedule is Json, Row {
 
 fn rows() -> sql.Rows<Schedule> {
   """
-    select schedule.*, null::bigint as installation_id,
+    select schedule.id, title, schedule.part_id, schedule.position_id, every_days, blocks,
+      greatest({inputs.first_time}, least(due_at, {inputs.last_time})) as due_at,
+      retired_by, retired_at, null::bigint as installation_id,
       position.id as at_position_id, position.telescope_id as at_telescope_id
     from {access.schedules()}
     left join {installations.current()} of_part on of_part.part_id = schedule.part_id
