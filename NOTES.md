@@ -1,12 +1,7 @@
 # Notes
 
 ## Open questions about the spec
-The ticket that gave readiness an `until` doesn't mention waivers. Are these two choices right?
-- A waiver that ends before that `until` doesn't make the telescope ready, by rules 10 and 13. Its
-  record is listed once, as a blocker, even if it's waived at the time of asking. `blocks_from` is
-  when the waiver ends, and the message says so. The entry has no `waiver`, like any other blocker.
-- A record whose waiver lasts up to that `until`, or to exactly then, is in `waived`, even if it only
-  falls due or expires later in the night. It has no `blocks_from`, since it won't stop the telescope.
+None.
 
 ## Rules that must always hold
 1. A part is in at most one position, and a position holds at most one part, of a model it accepts.
@@ -81,6 +76,11 @@ The ticket that gave readiness an `until` doesn't mention waivers. Are these two
 - Readiness's `until` is in the future by at most 168 hours, on the server's clock, and is checked for
   400 before 404. It's read to the microsecond, and repeated in UTC. What falls due, expires or loses
   its waiver at exactly `until` doesn't block.
+- A record whose waiver ends before readiness's `until` is listed once, as a blocker, even if it's
+  waived at the time of asking. `blocks_from` is no sooner than the waiver's end, which the message
+  gives. The entry has no `waiver`, like any other blocker.
+- A record whose waiver lasts up to that `until`, or to exactly then, is in `waived`, even if it only
+  falls due or expires later in the night. It has no `blocks_from`, since it won't stop the telescope.
 - A blocker has `blocks_from` just if it isn't stopping the telescope yet. Records are shown as they
   are at `as_of`, and no message says that something has happened before it has.
 - An empty position blocks unless it `may_be_empty`. Its own faults and schedules block either way.

@@ -67,7 +67,11 @@ Requests carry a bearer token, and bodies are JSON. A field marked `?` may be le
 | `GET /accounts`, `POST /accounts` | admin | `name`, `role` |
 | `POST` or `DELETE /accounts/:id/token` | admin | This replaces or revokes the account's token. Account 1's is ADMIN_TOKEN, so it gets 409 |
 
-A fault's or a schedule's `about` is `{"part_id": N}` or `{"position_id": N}`. Times are in RFC 3339.
+A fault's or a schedule's `about` is `{"part_id": N}` or `{"position_id": N}`.
+
+Times are in RFC 3339, and in the years 0 to 9999 in UTC. In any time that you send, an offset may also
+be written as `-0300` or `-03`. A time that the first release stored outside those years is shown as
+the nearest that's allowed.
 
 A query parameter that its route doesn't take, or that has no value, gets 400 with its name in
 `field`, and nothing is saved. Case counts, and a 401 or a 403 comes first. Only readiness and the

@@ -103,6 +103,8 @@ const times: List<(Text, Text?)> = [
   ("0000-01-01T00:59:59.999999+01:00", none),
   ("0000-01-01T01:00:00+01:00", "0000-01-01T00:00:00.000Z"),
   ("2028-02-29T22:00:00-03:00", "2028-03-01T01:00:00.000Z"),
+  ("2028-02-29T22:00:00-0300", "2028-03-01T01:00:00.000Z"),
+  ("2028-02-29T22:00:00-03", "2028-03-01T01:00:00.000Z"),
   ("9999-12-31T23:59:59+14:00", "9999-12-31T09:59:59.000Z"),
   ("9999-12-31T20:59:59.9999999-03:00", "9999-12-31T23:59:59.999999Z"),
   ("9999-12-31T21:00:00-03:00", none),

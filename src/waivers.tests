@@ -50,6 +50,17 @@ test "a waiver shows what was sent, and leaves its record as it was" {
   })
 }
 
+test "a waiver's `until` may have its offset in any of three forms" {
+  with_server(() => {
+    _ = set_up_two_coolers()
+    _ = new_fault("part_id", pump_a)
+    for offset in ["-03:00", "-0300", "-03"] {
+      reply = send(`{"job_id":5}`, "2027-03-01T18:00:00{offset}")
+      expect reply.text_at("until") == "2027-03-01T21:00:00.000Z"
+    }
+  })
+}
+
 test "a request that's malformed, or for a record that can't be waived, saves nothing" {
   with_server(() => {
     tomas = set_up_two_coolers()
