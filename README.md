@@ -130,9 +130,9 @@ position, and leave it open until the part is really calibrated.
 
 **Names** are stored as typed, and compared by how they read. That ignores case, invisible characters
 and the kind of space, and counts U+2010 to U+2015 and U+2212 as `-`, and `ς` as `σ`. Other
-look-alikes, such as O and 0, stay different. A second part of one model and serial gets 409
-`serial_taken`, and a second telescope or position of one name gets 409 `name_taken`. If an upgrade
-finds two that now read the same, the later gets `(duplicate N)` added, and keeps its records.
+look-alikes, such as O and 0, stay different. Adding a second part of one model and serial gets 409
+`serial_taken`, and a second telescope of one name, or position on one telescope, gets `name_taken`.
+If an upgrade finds two that read the same, the later gets `(duplicate N)`, and keeps its records.
 
 **Correcting a part's** model or serial is only for a typing mistake. The part keeps its calibration
 and all of its records, and the service can't tell a mistake from a swap that nobody recorded. If
@@ -221,7 +221,8 @@ Calibrations:
 - A new installation has an open, blocking job for each of its position's checks, and for its
   calibration if it needs one. None stays open once the part is removed. Before that, only a job to
   calibrate can be canceled, and only at a position that needs no calibration. It's done only if its
-  installation has a calibration.
+  installation has a calibration. Those last two are only checked when a job is updated, so one that's
+  inserted by hand as canceled or done gets past them.
 - When a position's `needs_calibration` changes, its part is left with an open job to calibrate just
   if it now needs a calibration and has had none in this installation.
 - A schedule's due time moves only when a service of that schedule is saved with it.
