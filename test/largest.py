@@ -1,6 +1,7 @@
 #!/usr/bin/env python3
 """Runs two copies of the built server on one database, with the largest requests that it allows."""
 from concurrent.futures import ThreadPoolExecutor
+from urllib.parse import quote
 
 from servers import PORTS, call, create, every_item, expect, hours_from_now, with_servers
 
@@ -31,7 +32,8 @@ def largest_swap():
     fill = [{"position_id": at, "install": part} for at, part in zip(positions, parts)]
     expect(400, "/swaps", {"changes": fill + fill[:1]})
     for installation in expect(201, "/swaps", {"changes": fill, "note": note})["installed"]:
-        create("/calibrations", {"installation_id": installation["id"], "note": note})
+        named = {key: installation[key] for key in ["position_id", "part_id"]}
+        create("/calibrations", {"installation_id": installation["id"], **named, "note": note})
 
     rotate = [
         {"position_id": at, "remove": parts[i], "install": parts[i - 1]}
@@ -48,6 +50,11 @@ def largest_swap():
     assert len(blockers) == MAX_CHANGES * (MAX_CHECKS + 3)
     for path in ["/positions", "/parts", "/jobs", "/schedules", "/calibrations", "/installations"]:
         assert len(expect(200, path)["items"]) == 100
+
+    # The longest filter is taken, and a stray parameter is found behind thousands of blank ones.
+    found = expect(200, f"/parts?serial={quote(names[0])}&model={quote(longest_name(0))}")["items"]
+    assert [part["id"] for part in found] == parts[:1]
+    assert expect(400, "/parts?" + "after&" * 5000 + "x=1")["field"] == "x"
 
     # The largest change to a position cancels one job, and the next opens another.
     for is_needed in [False, True]:
