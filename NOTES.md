@@ -32,9 +32,9 @@ None.
 ## Other rules
 - There are three roles. Operators read, report faults and withdraw waivers. Technicians also do the
   maintenance and grant waivers. Admins also manage the accounts, telescopes and positions.
-- Of several parameters that are unknown or blank, `field` names the first. That 400 comes before any
-  other 400, and before a 404 for a record. A blank `limit` is refused too. A value of only spaces
-  isn't blank, so `/parts?serial=%20` finds nothing.
+- Of several parameters that are unknown or blank, `field` names the first. That 400 comes before one
+  for a bad value or body, and before a 404 for a record. A blank `limit` is refused too. A value of
+  only spaces isn't blank, so `/parts?serial=%20` finds nothing.
 - A fault or a schedule blocks unless whoever enters it says `"blocks": false`.
 - Each position lists its own checks, and says whether it needs a calibration. Taking a part out
   creates no check, and a swap creates none at other positions.

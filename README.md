@@ -236,8 +236,10 @@ calibrations are void or superseded, and that a swap closes no fault; a swap's r
 how far a service moves a due time; that a change to a position mends a job to calibrate that was out
 of step, and touches no other job; which waivers each action ends, and with what status; that a
 calibration which has yet to expire is shown as valid; roles and limits, including those on `until`;
-and that, despite races, crashes and retries, a swap is saved whole and once, and a change to a
-position is saved together with its job.
+which parameters are refused, which names read the same, and how an old time is shown; that a
+calibration which names the right position and part is accepted; that waivers sent at once are all
+granted; and that, despite races, crashes and retries, a swap is saved whole and once, and a change to
+a position is saved together with its job.
 - src/main.tests runs generated swaps, faults, services, retirements, calibrations, waivers, changes
   to positions and waits, on the server and on a plain model of the spec with three positions and
   three parts. It compares readiness after each step, each swap's report, and at the end the lists,
