@@ -2,8 +2,8 @@ import keys
 import tasks
 import server/scenarios { wait }
 import ./crew {
-  admin, calibrate, created, exchange, finish, is_conflict, new_part, new_position, new_telescope,
-  put_in, swap_parts, take_out, with_server,
+  admin, blockers, calibrate, created, exchange, finish, is_conflict, new_part, new_position,
+  new_telescope, put_in, swap_parts, take_out, with_server,
 }
 
 with scenarios, Keys, keys.KeyChecks = crew.test_keys()
@@ -123,20 +123,18 @@ const kueyen = 2
 const pump_a = 1
 const pump_b = 2
 
-fn are_ready() -> List<Bool> {
-  [antu, kueyen].map(id => admin().get("/telescopes/{id}/readiness").json_at("ready") == "true")
-}
-
 test "a calibration for one telescope can't make another ready" {
   with_server(() => {
     _ = crew.set_up_two_coolers(checks: [])
     report = swap_parts([exchange(antu, pump_a, pump_a), exchange(kueyen, pump_b, pump_b)])
     (new_a, new_b) = (report.int_at("installed.0.id"), report.int_at("installed.1.id"))
+    uncalibrated = crew.ids(report, "new_checks").map(job => ["not_calibrated", "open_check {job}"])
 
     expect is_conflict(calibrate(new_b, position: antu), "not_there")
     expect is_conflict(calibrate(new_b, position: kueyen, part: pump_a), "not_there")
     expect is_conflict(calibrate(new_b, position: 999), "not_there")
-    expect statuses() == ["voided", "voided"] and are_ready() == [false, false]
+    expect statuses() == ["voided", "voided"]
+    expect blockers(antu) == uncalibrated[0] and blockers(kueyen) == uncalibrated[1]
     expect crew.ids(admin().get("/jobs?state=open"), "items") == crew.ids(report, "new_checks")
 
     expect is_conflict(calibrate(kueyen, position: antu), "part_removed")
@@ -145,9 +143,9 @@ test "a calibration for one telescope can't make another ready" {
     expect admin().post("/calibrations", expired).status() == 400
 
     _ = created(calibrate(new_b, position: kueyen, part: pump_b))
-    expect are_ready() == [false, true]
+    expect blockers(antu) == uncalibrated[0] and blockers(kueyen).is_empty()
     _ = created(calibrate(new_a))
-    expect are_ready() == [true, true]
+    expect blockers(antu).is_empty() and blockers(kueyen).is_empty()
   })
 }
 

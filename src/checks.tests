@@ -3,16 +3,16 @@ import keys
 import tasks
 import server/scenarios { TestClient, wait }
 import ./crew {
-  admin, calibrate, created, exchange, finish, hire, is_conflict, new_fault, new_part, new_position,
-  new_telescope, put_in, swap_parts, take_out, with_server,
+  admin, blockers, calibrate, created, exchange, finish, hire, is_conflict, new_fault, new_part,
+  new_position, new_telescope, put_in, swap_parts, take_out, with_server,
 }
 
 with scenarios, Keys, keys.KeyChecks = crew.test_keys()
 
 test "each installation gets its own checks, and those left open end with it" {
   with_server(() => {
-    antu = new_telescope("Antu")
-    cooler = new_position(antu, "cooler", "pump", checks: ["Leak test", "Flow test"])
+    telescope = new_telescope("Antu")
+    cooler = new_position(telescope, "cooler", "pump", checks: ["Leak test", "Flow test"])
     a = new_part("pump", "A")
 
     first = swap_parts([put_in(cooler, a)])
@@ -25,7 +25,7 @@ test "each installation gets its own checks, and those left open end with it" {
     expect crew.ids(second, "canceled_checks") == [2] and crew.ids(second, "new_checks") == [3, 4]
     expect admin().get("/jobs/1").text_at("state") == "done"
     expect is_conflict(finish(2), "not_open")
-    expect crew.ids(admin().get("/jobs?state=open&at_telescope_id={antu}"), "items") == [3, 4]
+    expect crew.ids(admin().get("/jobs?state=open&at_telescope_id={telescope}"), "items") == [3, 4]
 
     last = swap_parts([take_out(cooler, a)])
     expect crew.ids(last, "canceled_checks") == [3, 4] and crew.ids(last, "new_checks").is_empty()
@@ -64,7 +64,8 @@ test "a check that's closed during a swap is done or canceled, and never counts 
 
 // ## The job to calibrate follows its position's setting
 
-// The two jobs that `crew.set_up_cooler` leaves open.
+// The telescope that `crew.set_up_cooler` adds, and the two jobs that it leaves open.
+const antu = 1
 const leak_test = 1
 const first_job = 2
 
@@ -83,24 +84,13 @@ fn needs_calibration(position: Int) -> Bool {
 
 fn job_states() -> List<Text> { crew.texts(admin().get("/jobs"), "items", "state") }
 
-// Returns the reason for each blocker, with its job's id if it has one.
-fn blockers() -> List<Text> {
-  reply = admin().get("/telescopes/1/readiness")
-  expect reply.json_at("ready") == "{reply.int_at("blockers.size") == 0}"
-  List.filled_by(reply.int_at("blockers.size"), i => {
-    reason = reply.text_at("blockers.{i}.reason")
-    if not reason.starts_with("open_") { return reason }
-    "{reason} {reply.int_at("blockers.{i}.job.id")}"
-  })
-}
-
 test "a position that stops needing a calibration is ready without one" {
   with_server(() => {
     (cooler, _, _) = crew.set_up_cooler()
     expect finish(leak_test).status() == 200
     wait(1h)
     set_calibration(cooler, false, hire("ana", "admin"))
-    expect blockers().is_empty()
+    expect blockers(antu).is_empty()
 
     job = admin().get("/jobs/{first_job}")
     expect job.text_at("state") == "canceled" and job.int_at("closed_by") == 2
@@ -117,14 +107,14 @@ test "a position that needs a calibration again gets one new job, and isn't read
     ana = hire("ana", "admin")
     for _ in 0..2 { set_calibration(cooler, true, ana) }
     expect job_states() == ["done", "canceled", "open"]
-    expect blockers() == ["not_calibrated", "open_check 3"]
+    expect blockers(antu) == ["not_calibrated", "open_check 3"]
 
     job = admin().get("/jobs/3")
     expect job.text_at("kind") == "calibration" and job.text_at("title") == "Calibrate"
     expect job.int_at("about.installation_id") == 1 and job.int_at("opened_by") == 2
 
     _ = created(calibrate(1))
-    expect job_states() == ["done", "canceled", "done"] and blockers().is_empty()
+    expect job_states() == ["done", "canceled", "done"] and blockers(antu).is_empty()
   })
 }
 
@@ -132,12 +122,12 @@ test "turning the setting off cancels that position's job to calibrate, and noth
   with_server(() => {
     (cooler, a, b) = crew.set_up_cooler()
     fault = new_fault("part_id", a)
-    chiller = new_position(1, "Chiller", "P-200", needs_calibration: true)
+    chiller = new_position(antu, "Chiller", "P-200", needs_calibration: true)
     other_job = swap_parts([put_in(chiller, b)]).int_at("new_checks.0.id")
 
     set_calibration(cooler, false)
     expect job_states() == ["open", "canceled", "open", "open"]
-    expect blockers() == [
+    expect blockers(antu) == [
       "open_check {leak_test}",
       "open_fault {fault}",
       "not_calibrated",
@@ -160,20 +150,20 @@ test "a part that has a calibration gets no new job from the setting, even once 
   with_server(() => {
     (cooler, _, _) = crew.set_up_cooler()
     expect finish(leak_test).status() == 200
-    _ = created(calibrate(1, until: "{Clock.now() + 1m}"))
+    brief = created(calibrate(1, until: "{Clock.now() + 1m}"))
     turn_off_and_on(cooler)
-    expect job_states() == ["done", "done"] and blockers().is_empty()
+    expect job_states() == ["done", "done"] and blockers(antu).is_empty()
 
     wait(1m)
     turn_off_and_on(cooler)
-    expect job_states() == ["done", "done"] and blockers() == ["calibration_expired"]
+    expect job_states() == ["done", "done"] and blockers(antu) == ["calibration_expired {brief}"]
   })
 }
 
 test "a change that's refused leaves the job to calibrate open" {
   with_server(() => {
     (cooler, _, _) = crew.set_up_cooler()
-    _ = new_position(1, "Chiller", "P-200")
+    _ = new_position(antu, "Chiller", "P-200")
     patch = each(
       `{"needs_calibration":false,"accepts":["M-1"]}`,
       `{"needs_calibration":false,"name":"Chiller"}`,
@@ -218,7 +208,7 @@ test "a calibration that's recorded as the setting is turned on leaves no job to
       if i == 0 { set_calibration(cooler, true) } else { _ = created(calibrate(1)) }
     }))
 
-    expect blockers() == ["open_check {leak_test}"]
+    expect blockers(antu) == ["open_check {leak_test}"]
   })
 }
 

@@ -198,6 +198,22 @@ pub fn commission(report: Reply) {
   }
 }
 
+// ## Readiness
+
+pub fn readiness(telescope: Int, until: Moment? = none, client: TestClient = admin()) -> Reply {
+  query = until.map(time => "?until={time}") else ""
+  client.get("/telescopes/{telescope}/readiness{query}")
+}
+
+// This is empty just if the telescope is ready, since `findings` checks `ready` against it.
+pub fn blockers(telescope: Int, until: Moment? = none) -> List<Text> {
+  findings(readiness(telescope, until), "blockers")
+}
+
+pub fn waived(telescope: Int, until: Moment? = none) -> List<Text> {
+  findings(readiness(telescope, until), "waived")
+}
+
 // Returns each entry of readiness's "blockers" or "waived", as its reason and its record's id, and
 // then "by" and the id of any waiver, or "from" and any `blocks_from`.
 pub fn findings(reply: Reply, list: Str) -> List<Text> {

@@ -78,7 +78,7 @@ test "a fault past the first page is on the next, and readiness lists them all" 
     first = admin().get("/jobs?state=open")
     expect crew.ids(first, "items") == faults[..100]
     expect open_jobs("after={first.text_at("next").percent_encode()}") == faults[100..]
-    expect admin().get("/telescopes/{antu}/readiness").int_at("blockers.size") == 1 + faults.size
+    expect crew.blockers(antu).size == 1 + faults.size
   })
 }
 

@@ -2,37 +2,33 @@ import keys
 import tasks
 import server/scenarios { wait }
 import ./crew {
-  admin, calibrate, created, exchange, finish, new_fault, new_part, new_position, new_schedule,
-  new_telescope, put_in, swap_parts, take_out, with_server,
+  admin, blockers, calibrate, created, exchange, finish, new_fault, new_part, new_position,
+  new_schedule, new_telescope, put_in, readiness, swap_parts, waived, with_server,
 }
 
 with scenarios, Keys, keys.KeyChecks = crew.test_keys()
 
-fn reasons(telescope: Int) -> List<Text> {
-  reply = admin().get("/telescopes/{telescope}/readiness")
-  found = crew.texts(reply, "blockers", "reason")
-  expect reply.json_at("ready") == "{found.is_empty()}" and reply.json_at("waived") == "[]"
-  found
-}
-
 test "a telescope becomes ready one step at a time, and a swap undoes that" {
   with_server(() => {
-    expect admin().get("/telescopes/1/readiness").status() == 404
+    expect readiness(1).status() == 404
     antu = new_telescope("Antu")
-    expect reasons(antu) == ["no_positions"]
+    expect blockers(antu) == ["no_positions"] and waived(antu).is_empty()
 
     drive = new_position(antu, "drive", "motor", checks: ["Slew test"], needs_calibration: true)
-    expect reasons(antu) == ["empty_position"]
+    expect blockers(antu) == ["empty_position"] and waived(antu).is_empty()
 
     motor = new_part("motor", "M")
     _ = created(swap_parts([put_in(drive, motor)]))
-    expect reasons(antu) == ["not_calibrated", "open_check", "open_check"]
+    expect blockers(antu) == ["not_calibrated", "open_check 1", "open_check 2"]
+      and waived(antu).is_empty()
     _ = created(calibrate(1))
-    expect reasons(antu) == ["open_check"]
-    expect finish(1).status() == 200 and reasons(antu).is_empty()
+    expect blockers(antu) == ["open_check 1"] and waived(antu).is_empty()
+    expect finish(1).status() == 200
+    expect blockers(antu).is_empty() and waived(antu).is_empty()
 
     _ = created(swap_parts([exchange(drive, motor, motor)]))
-    expect reasons(antu) == ["not_calibrated", "open_check", "open_check"]
+    expect blockers(antu) == ["not_calibrated", "open_check 3", "open_check 4"]
+      and waived(antu).is_empty()
   })
 }
 
@@ -46,13 +42,19 @@ test "the operator gets each blocking record, with its reason" {
     schedule = new_schedule("part_id", motor, "2027-03-01T10:00:00Z")
     _ = new_schedule("position_id", drive, "2027-01-01T00:00:00Z", blocks: false)
     _ = new_fault("part_id", motor, blocks: false)
-    expect reasons(antu).is_empty()
+    expect blockers(antu).is_empty() and waived(antu).is_empty()
 
     (bearing, bracket) = (new_fault("part_id", motor), new_fault("position_id", drive))
     wait(1h)
-    expect reasons(antu) == ["calibration_expired", "open_fault", "open_fault", "overdue_schedule"]
+    expect blockers(antu) == [
+      "calibration_expired {calibration}",
+      "open_fault {bearing}",
+      "open_fault {bracket}",
+      "overdue_schedule {schedule}",
+    ]
+    expect waived(antu).is_empty()
 
-    reply = crew.hire("olga", "operator").get("/telescopes/{antu}/readiness")
+    reply = readiness(antu, client: crew.hire("olga", "operator"))
     expect crew.texts(reply, "blockers", "message") == [
       "drive: the calibration has expired",
       "drive: fault in the part: Rattles",
@@ -71,9 +73,9 @@ test "a position that may be empty still blocks with its own faults" {
     antu = new_telescope("Antu")
     guider = new_position(antu, "guider", "camera", needs_calibration: true)
     expect admin().patch("/positions/{guider}", `{"may_be_empty":true}`).status() == 200
-    expect reasons(antu).is_empty()
-    _ = new_fault("position_id", guider)
-    expect reasons(antu) == ["open_fault"]
+    expect blockers(antu).is_empty() and waived(antu).is_empty()
+    fault = new_fault("position_id", guider)
+    expect blockers(antu) == ["open_fault {fault}"] and waived(antu).is_empty()
   })
 }
 
@@ -89,7 +91,7 @@ test "a fault that's moving between a telescope's positions is never missed" {
       if i == 0 {
         _ = created(swap_parts([exchange(left, a, b), exchange(right, b, a)]))
       } else {
-        reply = admin().get("/telescopes/{antu}/readiness")
+        reply = readiness(antu)
         expect crew.texts(reply, "blockers", "reason") == ["open_fault"]
         expect reply.int_at("blockers.0.position_id")
           == reply.int_at("blockers.0.job.at_position_id")

@@ -1,10 +1,10 @@
 // Asks whether a telescope will stay ready until a time.
 import json
 import keys
-import server/scenarios { Reply, TestClient, wait }
+import server/scenarios { wait }
 import ./crew {
-  admin, calibrate, created, exchange, new_fault, new_part, new_schedule, new_telescope, swap_parts,
-  with_server,
+  admin, blockers, calibrate, created, exchange, new_fault, new_part, new_schedule, new_telescope,
+  readiness, swap_parts, waived, with_server,
 }
 
 with scenarios, Keys, keys.KeyChecks = crew.test_keys()
@@ -24,15 +24,6 @@ fn at_dusk(scene: fn(Moment, Moment)) {
   })
 }
 
-fn ask(until: Moment?, telescope: Int = antu, client: TestClient = admin()) -> Reply {
-  query = until.map(time => "?until={time}") else ""
-  client.get("/telescopes/{telescope}/readiness{query}")
-}
-
-fn blockers(until: Moment?, telescope: Int = antu) -> List<Text> {
-  crew.findings(ask(until, telescope), "blockers")
-}
-
 fn daily(subject: Str, id: Int, due_at: Moment, blocks: Bool = true) -> Int {
   new_schedule(subject, id, "{due_at}", blocks, every_days: 1)
 }
@@ -41,13 +32,13 @@ test "the reply repeats `until`, and is as of the time of asking" {
   at_dusk((_, dawn) => {
     operator = crew.hire("olga", "operator")
     asked_at = Clock.now()
-    reply = ask(dawn, client: operator)
+    reply = readiness(antu, dawn, operator)
     expect reply.json_at("ready") == "true" and reply.json_at("blockers") == "[]"
     expect reply.text_at("until") == "{dawn}"
     expect asked_at <= json.decode<Moment>(reply.json_at("as_of")) <= Clock.now()
-    expect not ask(none).contains("until")
+    expect not readiness(antu).contains("until")
 
-    undescribed = ask(dawn, new_telescope("Yepun"))
+    undescribed = readiness(new_telescope("Yepun"), dawn)
     expect crew.findings(undescribed, "blockers") == ["no_positions"]
     expect undescribed.text_at("until") == "{dawn}"
   })
@@ -57,19 +48,21 @@ test "a schedule that falls due in the night blocks from then" {
   at_dusk((dusk, dawn) => {
     due = dusk + 4h
     oil = daily("part_id", pump_a, due)
-    for until in [none, some(dusk + 3h), some(due)] { expect blockers(until).is_empty() }
+    for until in [none, some(dusk + 3h), some(due)] { expect blockers(antu, until).is_empty() }
     for until in [due + 1us, due + 1s, dawn] {
-      expect blockers(until) == ["overdue_schedule {oil} from {due}"]
+      expect blockers(antu, until) == ["overdue_schedule {oil} from {due}"]
     }
 
-    expect ask(dawn).text_at("blockers.0.message") == "Cooler: falls due at {due}: Service"
-    expect ask(dawn).json_at("blockers.0.schedule") == admin().get("/schedules/{oil}").body
-    expect blockers(dawn, kueyen).is_empty()
+    expect readiness(antu, dawn).text_at("blockers.0.message")
+      == "Cooler: falls due at {due}: Service"
+    expect readiness(antu, dawn).json_at("blockers.0.schedule")
+      == admin().get("/schedules/{oil}").body
+    expect blockers(kueyen, dawn).is_empty()
 
     _ = created(crew.service(oil))
     next_due = admin().get("/schedules/{oil}").text_at("due_at")
-    expect blockers(dawn).is_empty()
-    expect blockers(dusk + 25h) == ["overdue_schedule {oil} from {next_due}"]
+    expect blockers(antu, dawn).is_empty()
+    expect blockers(antu, dusk + 25h) == ["overdue_schedule {oil} from {next_due}"]
   })
 }
 
@@ -77,14 +70,14 @@ test "a calibration that expires in the night blocks from then, and is still sho
   at_dusk((dusk, dawn) => {
     end = dusk + 6h
     calibration = created(calibrate(antu, "{end}"))
-    reply = ask(dawn)
+    reply = readiness(antu, dawn)
     expect crew.findings(reply, "blockers") == ["calibration_expired {calibration} from {end}"]
     expect reply.text_at("blockers.0.calibration.status") == "valid"
     expect reply.text_at("blockers.0.message") == "Cooler: the calibration expires at {end}"
-    expect blockers(end).is_empty()
+    expect blockers(antu, end).is_empty()
 
     _ = created(calibrate(antu, "{dusk + 12h}"))
-    expect blockers(dawn).is_empty()
+    expect blockers(antu, dawn).is_empty()
   })
 }
 
@@ -93,16 +86,17 @@ test "what blocks already is listed once, and just as it is with no `until`" {
     fault = new_fault("part_id", pump_a)
     (late, next) = (daily("position_id", antu, dusk - 1h), daily("position_id", antu, dusk + 2h))
     already = ["open_fault {fault}", "overdue_schedule {late}"]
-    expect blockers(dawn) == already[..] + ["overdue_schedule {next} from {dusk + 2h}"]
-    expect blockers(none) == already
+    expect blockers(antu, dawn) == already[..] + ["overdue_schedule {next} from {dusk + 2h}"]
+    expect blockers(antu) == already
     for at in 0..2 {
-      expect ask(dawn).json_at("blockers.{at}") == ask(none).json_at("blockers.{at}")
+      expect readiness(antu, dawn).json_at("blockers.{at}")
+        == readiness(antu).json_at("blockers.{at}")
     }
 
     _ = created(calibrate(antu, "{dusk + 1h}"))
     wait(3h)
-    expect blockers(none).size == 4
-      and ask(dawn).json_at("blockers") == ask(none).json_at("blockers")
+    expect blockers(antu).size == 4
+      and readiness(antu, dawn).json_at("blockers") == readiness(antu).json_at("blockers")
   })
 }
 
@@ -113,7 +107,7 @@ test "what never blocks doesn't block the night" {
     _ = daily("part_id", new_part("P-200", "C"), dusk + 1h)
     _ = created(calibrate(antu, "{dusk + 1h}"))
     expect admin().patch("/positions/{antu}", `{"needs_calibration":false}`).status() == 200
-    expect blockers(dawn).is_empty()
+    expect blockers(antu, dawn).is_empty()
   })
 }
 
@@ -122,8 +116,8 @@ test "what will block follows its part or stays at its position" {
     (oil, bolts) = (daily("part_id", pump_a, dusk + 4h), daily("position_id", antu, dusk + 5h))
     _ = created(calibrate(antu, "{dusk + 6h}"))
     crew.commission(swap_parts([exchange(antu, pump_a, pump_b), exchange(kueyen, pump_b, pump_a)]))
-    expect blockers(dawn) == ["overdue_schedule {bolts} from {dusk + 5h}"]
-    expect blockers(dawn, kueyen) == ["overdue_schedule {oil} from {dusk + 4h}"]
+    expect blockers(antu, dawn) == ["overdue_schedule {bolts} from {dusk + 5h}"]
+    expect blockers(kueyen, dawn) == ["overdue_schedule {oil} from {dusk + 4h}"]
   })
 }
 
@@ -154,8 +148,9 @@ test "`until` has to be a time in the next 168 hours" {
     }
 
     expect admin().get("/telescopes/{antu}/readiness?until").status() == 400
-    expect ask(dusk + 167h).status() == 200 and ask(Clock.now() + 168h).status() == 200
-    expect ask(dawn, 999).status() == 404
+    expect readiness(antu, dusk + 167h).status() == 200
+      and readiness(antu, Clock.now() + 168h).status() == 200
+    expect readiness(999, dawn).status() == 404
     expect crew.is_bad_field(admin().get("/telescopes/{antu}/readiness?night=&%ff=%zz"), "night")
     expect crew.is_bad_field(admin().get("/telescopes/{antu}/readiness?%ff=%zz"), "\u{fffd}")
   })
@@ -182,27 +177,28 @@ fn waive(record: Str, id: Int, lasts: Duration) -> (Int, Moment) {
   (created(reply), json.decode<Moment>(reply.json_at("until")))
 }
 
-fn waived(until: Moment?) -> List<Text> { crew.findings(ask(until), "waived") }
-
 test "a record whose waiver ends in the night blocks from then, and is listed once" {
   at_dusk((_, dawn) => {
     fault = new_fault("part_id", pump_a)
     (waiver, end) = waive("job_id", fault, 5h)
     for until in [none, some(end - 1h), some(end)] {
-      expect blockers(until).is_empty() and waived(until) == ["open_fault {fault} by {waiver}"]
+      expect blockers(antu, until).is_empty()
+        and waived(antu, until) == ["open_fault {fault} by {waiver}"]
     }
 
     for until in [end + 1us, dawn] {
-      expect blockers(until) == ["open_fault {fault} from {end}"] and waived(until).is_empty()
+      expect blockers(antu, until) == ["open_fault {fault} from {end}"]
+        and waived(antu, until).is_empty()
     }
 
-    expect ask(dawn).text_at("blockers.0.message")
+    expect readiness(antu, dawn).text_at("blockers.0.message")
       == "Cooler: fault in the part: Rattles (its waiver ends at {end})"
 
     (renewal, _) = waive("job_id", fault, 12h)
-    expect blockers(dawn).is_empty() and ask(dawn).json_at("waived") == ask(none).json_at("waived")
+    expect blockers(antu, dawn).is_empty()
+      and readiness(antu, dawn).json_at("waived") == readiness(antu).json_at("waived")
     expect crew.withdraw(renewal).status() == 200
-    expect blockers(dawn) == ["open_fault {fault}"] and waived(dawn).is_empty()
+    expect blockers(antu, dawn) == ["open_fault {fault}"] and waived(antu, dawn).is_empty()
   })
 }
 
@@ -212,34 +208,34 @@ test "what falls due or expires under a waiver is listed, and blocks only once t
     (calibration, oil) = (created(calibrate(antu, "{expiry}")), daily("part_id", pump_a, due))
     (first, first_end) = waive("calibration_id", calibration, 6h)
     (second, second_end) = waive("schedule_id", oil, 8h)
-    expect blockers(expiry).is_empty() and waived(expiry).is_empty()
+    expect blockers(antu, expiry).is_empty() and waived(antu, expiry).is_empty()
 
-    expect blockers(first_end).is_empty()
-    expect waived(first_end)
+    expect blockers(antu, first_end).is_empty()
+    expect waived(antu, first_end)
       == ["calibration_expired {calibration} by {first}", "overdue_schedule {oil} by {second}"]
-    expect crew.texts(ask(first_end), "waived", "message")
+    expect crew.texts(readiness(antu, first_end), "waived", "message")
       == ["Cooler: the calibration expires at {expiry}", "Cooler: falls due at {due}: Service"]
 
     both = [
       "calibration_expired {calibration} from {first_end}",
       "overdue_schedule {oil} from {second_end}",
     ]
-    expect blockers(dawn) == both and waived(dawn).is_empty()
-    expect crew.texts(ask(dawn), "blockers", "message") == [
+    expect blockers(antu, dawn) == both and waived(antu, dawn).is_empty()
+    expect crew.texts(readiness(antu, dawn), "blockers", "message") == [
       "Cooler: the calibration expires at {expiry} (its waiver ends at {first_end})",
       "Cooler: falls due at {due}: Service (its waiver ends at {second_end})",
     ]
 
     wait(5h)
-    expect blockers(none).is_empty() and blockers(dawn) == both
-    expect crew.texts(ask(dawn), "blockers", "message") == [
+    expect blockers(antu).is_empty() and blockers(antu, dawn) == both
+    expect crew.texts(readiness(antu, dawn), "blockers", "message") == [
       "Cooler: the calibration has expired (its waiver ends at {first_end})",
       "Cooler: overdue since {due}: Service (its waiver ends at {second_end})",
     ]
 
     wait(4h)
-    expect blockers(none).size == 2
-      and ask(dawn).json_at("blockers") == ask(none).json_at("blockers")
+    expect blockers(antu).size == 2
+      and readiness(antu, dawn).json_at("blockers") == readiness(antu).json_at("blockers")
   })
 }
 
@@ -253,7 +249,7 @@ test "asking past every due time, expiry and waiver changes no record" {
     _ = created(calibrate(antu, "{dusk + 1h}"))
     _ = waive("job_id", new_fault("part_id", pump_a), 1h)
     before = every_record()
-    expect blockers(dawn).size == 3
-    expect every_record() == before and blockers(none).is_empty()
+    expect blockers(antu, dawn).size == 3
+    expect every_record() == before and blockers(antu).is_empty()
   })
 }

@@ -73,7 +73,7 @@ test "a service clears no other schedule, even of the same part or position" {
 
     serviced = each(all)
     _ = created(service(serviced))
-    readiness = admin().get("/telescopes/{antu}/readiness")
+    readiness = crew.readiness(antu)
     expect crew.numbers(readiness, "blockers", "schedule.id") == all.filter(id => id != serviced)
     for id in all {
       logged = admin().get("/schedules/{id}/services").int_at("items.size")

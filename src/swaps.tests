@@ -2,8 +2,8 @@ import keys
 import tasks
 import server/scenarios
 import ./crew {
-  admin, created, hire, is_conflict, new_part, new_position, new_telescope, occupant, put_in,
-  exchange, swap_parts, take_out, with_server,
+  admin, created, exchange, hire, is_conflict, new_part, new_position, new_telescope, occupant,
+  put_in, swap_parts, take_out, with_server,
 }
 
 with scenarios, Keys, keys.KeyChecks = crew.test_keys()

@@ -1,6 +1,6 @@
 import keys
 import server/scenarios { anonymous }
-import ./crew { new_telescope, admin, hire, is_conflict, with_server }
+import ./crew { admin, hire, is_conflict, new_telescope, with_server }
 
 with scenarios, Keys, keys.KeyChecks = crew.test_keys()
 

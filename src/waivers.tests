@@ -3,8 +3,9 @@ import keys
 import tasks
 import server/scenarios { Reply, wait }
 import ./crew {
-  admin, calibrate, created, exchange, finish, hire, is_conflict, new_fault, new_part, new_schedule,
-  set_up_two_coolers, swap_parts, waive, waiver_statuses, with_server,
+  admin, blockers, calibrate, created, exchange, finish, hire, is_conflict, new_fault, new_part,
+  new_schedule, readiness, set_up_two_coolers, swap_parts, waive, waived, waiver_statuses,
+  with_server,
 }
 
 with scenarios, Keys, keys.KeyChecks = crew.test_keys()
@@ -17,10 +18,6 @@ const pump_b = 2
 
 fn from_now(time: Duration) -> Text { "{Clock.now() + time}" }
 fn listed(query: Str) -> List<Int> { crew.ids(admin().get("/waivers?{query}"), "items") }
-
-fn readiness(telescope: Int) -> Reply { admin().get("/telescopes/{telescope}/readiness") }
-fn blockers(telescope: Int) -> List<Text> { crew.findings(readiness(telescope), "blockers") }
-fn waived(telescope: Int) -> List<Text> { crew.findings(readiness(telescope), "waived") }
 
 // ## Granting
 
