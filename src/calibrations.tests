@@ -1,6 +1,10 @@
 import keys
 import tasks
 import server/scenarios { wait }
+import ./coolers {
+  antu, antu_cooler, installation_of_a, installation_of_b, kueyen, kueyen_cooler, pump_a, pump_b,
+  set_up_two_coolers,
+}
 import ./crew {
   admin, blockers, calibrate, created, exchange, finish, is_conflict, new_part, new_position,
   new_telescope, put_in, swap_parts, take_out, with_server,
@@ -117,32 +121,27 @@ test "a calibration can't last until a time that its reply couldn't give in RFC 
 
 // ## Naming the position and the part
 
-// Each telescope's cooler and first installation have the telescope's own id.
-const antu = 1
-const kueyen = 2
-const pump_a = 1
-const pump_b = 2
-
 test "a calibration for one telescope can't make another ready" {
   with_server(() => {
-    _ = crew.set_up_two_coolers(checks: [])
-    report = swap_parts([exchange(antu, pump_a, pump_a), exchange(kueyen, pump_b, pump_b)])
+    _ = set_up_two_coolers(checks: [])
+    report =
+      swap_parts([exchange(antu_cooler, pump_a, pump_a), exchange(kueyen_cooler, pump_b, pump_b)])
     (new_a, new_b) = (report.int_at("installed.0.id"), report.int_at("installed.1.id"))
     uncalibrated = crew.ids(report, "new_checks").map(job => ["not_calibrated", "open_check {job}"])
 
-    expect is_conflict(calibrate(new_b, position: antu), "not_there")
-    expect is_conflict(calibrate(new_b, position: kueyen, part: pump_a), "not_there")
+    expect is_conflict(calibrate(new_b, position: antu_cooler), "not_there")
+    expect is_conflict(calibrate(new_b, position: kueyen_cooler, part: pump_a), "not_there")
     expect is_conflict(calibrate(new_b, position: 999), "not_there")
     expect statuses() == ["voided", "voided"]
     expect blockers(antu) == uncalibrated[0] and blockers(kueyen) == uncalibrated[1]
     expect crew.ids(admin().get("/jobs?state=open"), "items") == crew.ids(report, "new_checks")
 
-    expect is_conflict(calibrate(kueyen, position: antu), "part_removed")
-    expect calibrate(999, position: antu).status() == 404
+    expect is_conflict(calibrate(installation_of_b, position: antu_cooler), "part_removed")
+    expect calibrate(999, position: antu_cooler).status() == 404
     expired = `{"installation_id":4,"position_id":1,"valid_until":"2027-01-01T00:00:00Z"}`
     expect admin().post("/calibrations", expired).status() == 400
 
-    _ = created(calibrate(new_b, position: kueyen, part: pump_b))
+    _ = created(calibrate(new_b, position: kueyen_cooler, part: pump_b))
     expect blockers(antu) == uncalibrated[0] and blockers(kueyen).is_empty()
     _ = created(calibrate(new_a))
     expect blockers(antu).is_empty() and blockers(kueyen).is_empty()
@@ -151,10 +150,10 @@ test "a calibration for one telescope can't make another ready" {
 
 test "a calibration that names the wrong position supersedes none, and resolves no waiver" {
   with_server(() => {
-    _ = crew.set_up_two_coolers()
-    brief = created(calibrate(antu, until: "{Clock.now() + 1h}"))
-    _ = created(crew.waive("calibration_id", brief, antu, lasts: 10h))
-    expect is_conflict(calibrate(antu, position: kueyen), "not_there")
+    _ = set_up_two_coolers()
+    brief = created(calibrate(installation_of_a, until: "{Clock.now() + 1h}"))
+    _ = created(crew.waive("calibration_id", brief, antu_cooler, lasts: 10h))
+    expect is_conflict(calibrate(installation_of_a, position: kueyen_cooler), "not_there")
     expect crew.waiver_statuses() == ["active"] and statuses() == ["superseded", "valid", "valid"]
   })
 }

@@ -2,6 +2,7 @@ import json
 import keys
 import tasks
 import server/scenarios { TestClient, wait }
+import ./coolers { antu, installation_of_a, set_up_cooler }
 import ./crew {
   admin, blockers, calibrate, created, exchange, finish, hire, is_conflict, new_fault, new_part,
   new_position, new_telescope, put_in, swap_parts, take_out, with_server,
@@ -64,8 +65,7 @@ test "a check that's closed during a swap is done or canceled, and never counts 
 
 // ## The job to calibrate follows its position's setting
 
-// The telescope that `crew.set_up_cooler` adds, and the two jobs that it leaves open.
-const antu = 1
+// The two jobs that `set_up_cooler` leaves open.
 const leak_test = 1
 const first_job = 2
 
@@ -86,7 +86,7 @@ fn job_states() -> List<Text> { crew.texts(admin().get("/jobs"), "items", "state
 
 test "a position that stops needing a calibration is ready without one" {
   with_server(() => {
-    (cooler, _, _) = crew.set_up_cooler()
+    (cooler, _, _) = set_up_cooler()
     expect finish(leak_test).status() == 200
     wait(1h)
     set_calibration(cooler, false, hire("ana", "admin"))
@@ -101,7 +101,7 @@ test "a position that stops needing a calibration is ready without one" {
 
 test "a position that needs a calibration again gets one new job, and isn't ready until it's done" {
   with_server(() => {
-    (cooler, _, _) = crew.set_up_cooler()
+    (cooler, _, _) = set_up_cooler()
     expect finish(leak_test).status() == 200
     set_calibration(cooler, false)
     ana = hire("ana", "admin")
@@ -111,16 +111,16 @@ test "a position that needs a calibration again gets one new job, and isn't read
 
     job = admin().get("/jobs/3")
     expect job.text_at("kind") == "calibration" and job.text_at("title") == "Calibrate"
-    expect job.int_at("about.installation_id") == 1 and job.int_at("opened_by") == 2
+    expect job.int_at("about.installation_id") == installation_of_a and job.int_at("opened_by") == 2
 
-    _ = created(calibrate(1))
+    _ = created(calibrate(installation_of_a))
     expect job_states() == ["done", "canceled", "done"] and blockers(antu).is_empty()
   })
 }
 
 test "turning the setting off cancels that position's job to calibrate, and nothing else" {
   with_server(() => {
-    (cooler, a, b) = crew.set_up_cooler()
+    (cooler, a, b) = set_up_cooler()
     fault = new_fault("part_id", a)
     chiller = new_position(antu, "Chiller", "P-200", needs_calibration: true)
     other_job = swap_parts([put_in(chiller, b)]).int_at("new_checks.0.id")
@@ -148,9 +148,9 @@ test "a check that's only named Calibrate doesn't follow the setting" {
 
 test "a part that has a calibration gets no new job from the setting, even once that has expired" {
   with_server(() => {
-    (cooler, _, _) = crew.set_up_cooler()
+    (cooler, _, _) = set_up_cooler()
     expect finish(leak_test).status() == 200
-    brief = created(calibrate(1, until: "{Clock.now() + 1m}"))
+    brief = created(calibrate(installation_of_a, until: "{Clock.now() + 1m}"))
     turn_off_and_on(cooler)
     expect job_states() == ["done", "done"] and blockers(antu).is_empty()
 
@@ -162,7 +162,7 @@ test "a part that has a calibration gets no new job from the setting, even once 
 
 test "a change that's refused leaves the job to calibrate open" {
   with_server(() => {
-    (cooler, _, _) = crew.set_up_cooler()
+    (cooler, _, _) = set_up_cooler()
     _ = new_position(antu, "Chiller", "P-200")
     patch = each(
       `{"needs_calibration":false,"accepts":["M-1"]}`,
@@ -175,9 +175,9 @@ test "a change that's refused leaves the job to calibrate open" {
 
 test "an empty position gets no job, and the calibration of an earlier stay doesn't spare one" {
   with_server(() => {
-    (cooler, a, _) = crew.set_up_cooler()
+    (cooler, a, _) = set_up_cooler()
     expect finish(leak_test).status() == 200
-    _ = created(calibrate(1))
+    _ = created(calibrate(installation_of_a))
     _ = created(swap_parts([take_out(cooler, a)]))
     turn_off_and_on(cooler)
     expect job_states() == ["done", "done"]
@@ -193,7 +193,7 @@ test "an empty position gets no job, and the calibration of an earlier stay does
 
 test "admins who turn the setting on at once open one job" {
   with_server(() => {
-    (cooler, _, _) = crew.set_up_cooler()
+    (cooler, _, _) = set_up_cooler()
     set_calibration(cooler, false)
     _ = simulate(only: [], () => tasks.map_index(2, _ => set_calibration(cooler, true)))
     expect job_states() == ["open", "canceled", "open"]
@@ -202,10 +202,10 @@ test "admins who turn the setting on at once open one job" {
 
 test "a calibration that's recorded as the setting is turned on leaves no job to calibrate" {
   with_server(() => {
-    (cooler, _, _) = crew.set_up_cooler()
+    (cooler, _, _) = set_up_cooler()
     set_calibration(cooler, false)
     _ = simulate(only: [], () => tasks.map_index(2, i => {
-      if i == 0 { set_calibration(cooler, true) } else { _ = created(calibrate(1)) }
+      if i == 0 { set_calibration(cooler, true) } else { _ = created(calibrate(installation_of_a)) }
     }))
 
     expect blockers(antu) == ["open_check {leak_test}"]
@@ -214,7 +214,7 @@ test "a calibration that's recorded as the setting is turned on leaves no job to
 
 test "a part that's put in as the setting changes has a job to calibrate just if it needs one" {
   with_server(() => {
-    (cooler, a, b) = crew.set_up_cooler()
+    (cooler, a, b) = set_up_cooler()
     is_needed = each(true, false)
     set_calibration(cooler, not is_needed)
     _ = simulate(only: [], () => tasks.map_index(2, i => {
@@ -233,7 +233,7 @@ test "a part that's put in as the setting changes has a job to calibrate just if
 test "whatever fails, the setting and its job change together, or not at all" {
   set_time_limit(5m)
   with_server(() => {
-    (cooler, _, _) = crew.set_up_cooler()
+    (cooler, _, _) = set_up_cooler()
     is_needed = each(true, false)
     set_calibration(cooler, not is_needed)
     before = job_states()

@@ -93,16 +93,6 @@ pub fn swap_parts(moves: [Move], client: TestClient = admin()) -> Reply {
   client.post("/swaps", json.object().put("changes", moves).finish())
 }
 
-// Returns a position, the pump that has just been installed there, and a spare. That leaves two
-// jobs open: a leak test, and then one to calibrate.
-pub fn set_up_cooler() -> (Int, Int, Int) {
-  antu = new_telescope("Antu")
-  cooler = new_position(antu, "Cooler", "P-200", checks: ["Leak test"], needs_calibration: true)
-  (a, b) = (new_part("P-200", "A"), new_part("P-200", "B"))
-  _ = created(swap_parts([put_in(cooler, a)]))
-  (cooler, a, b)
-}
-
 pub fn occupant(position: Int) -> Int? {
   json.parse(admin().get("/positions/{position}").body).at("part_id").opt_int()
 }
@@ -177,16 +167,6 @@ pub fn withdraw(waiver: Int, client: TestClient = admin()) -> Reply {
 }
 
 pub fn waiver_statuses() -> List<Text> { texts(admin().get("/waivers"), "items", "status") }
-
-// Leaves both telescopes ready, and returns a technician, whose account is number 2.
-pub fn set_up_two_coolers(checks: [Str] = ["Leak test"]) -> TestClient {
-  for (name, serial) in [("Antu", "A"), ("Kueyen", "B")] {
-    cooler = new_position(new_telescope(name), "Cooler", "P-200", checks, true)
-    commission(swap_parts([put_in(cooler, new_part("P-200", serial))]))
-  }
-
-  hire("tomas", "technician")
-}
 
 // Closes the checks that a swap created, and calibrates the parts that it installed.
 pub fn commission(report: Reply) {

@@ -5,6 +5,7 @@ import server/scenarios { wait }
 import server/test_db
 import ./database
 import ./main
+import ./coolers { set_up_cooler }
 import ./crew {
   admin, created, new_part, new_position, new_telescope, put_in, swap_parts, with_server,
 }
@@ -143,7 +144,7 @@ test "the database won't let a check or a calibration be skipped while its part 
 
 test "the database won't change a position's need of a calibration and leave its job as it was" {
   with_server(() => {
-    (cooler, _, spare) = crew.set_up_cooler()
+    (cooler, _, spare) = set_up_cooler()
     chiller = new_position(1, "Chiller", "P-200")
     _ = created(swap_parts([put_in(chiller, spare)]))
     expect breaks(
@@ -314,7 +315,7 @@ test "jobs that an earlier release left out of step stay so until their position
 
 test "the database keeps each waiver as it was granted, and never reopens one" {
   with_server(() => {
-    (cooler, a, _) = crew.set_up_cooler()
+    (cooler, a, _) = set_up_cooler()
     fault = crew.new_fault("part_id", a)
     for _ in 0..2 { _ = created(crew.waive("job_id", fault, cooler)) }
     other = new_position(1, "Chiller", "P-200")
@@ -336,7 +337,7 @@ test "the database keeps each waiver as it was granted, and never reopens one" {
 
 test "the database refuses a service that leaves its schedule's waiver active" {
   with_server(() => {
-    (cooler, a, _) = crew.set_up_cooler()
+    (cooler, a, _) = set_up_cooler()
     oil = crew.new_schedule("part_id", a, "2027-01-01T00:00:00Z")
     _ = created(crew.waive("schedule_id", oil, cooler))
     log: Sql = "insert into service (schedule_id, note, recorded_by) values ({oil}, '', 1)"

@@ -1,6 +1,7 @@
 import json
 import keys
 import server/scenarios
+import ./coolers { set_up_cooler }
 import ./crew {
   admin, created, exchange, finish, hire, is_conflict, new_fault, new_part, new_position,
   new_telescope, put_in, swap_parts, take_out, with_server,
@@ -102,7 +103,7 @@ test "a title has 1 to 100 characters with no space at either end, and a note up
 
 test "a part's jobs include the checks of each of its stays, past and present" {
   with_server(() => {
-    (cooler, a, b) = crew.set_up_cooler()
+    (cooler, a, b) = set_up_cooler()
     expect admin().post("/jobs/1/close", `{"resolution":"Slight weep at the seal"}`).status() == 200
     fault = new_fault("part_id", a)
     _ = new_fault("position_id", cooler)

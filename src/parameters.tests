@@ -1,6 +1,7 @@
 import keys
 import server/scenarios { Reply, TestClient, anonymous }
-import ./crew { admin, hire, is_bad_field, set_up_two_coolers, with_server }
+import ./coolers { antu_cooler, kueyen_cooler, pump_a, set_up_two_coolers }
+import ./crew { admin, hire, is_bad_field, with_server }
 
 with scenarios, Keys, keys.KeyChecks = crew.test_keys()
 
@@ -9,7 +10,7 @@ const readiness: Str = "/telescopes/1/readiness"
 test "a misspelled `until` is refused, and isn't answered as a question about now" {
   with_server(() => {
     _ = set_up_two_coolers()
-    _ = crew.new_schedule("part_id", 1, "2027-03-01T13:00:00Z", every_days: 1)
+    _ = crew.new_schedule("part_id", pump_a, "2027-03-01T13:00:00Z", every_days: 1)
     dawn = "2027-03-01T16:00:00"
 
     for name in ["untill", "Until"] {
@@ -124,7 +125,7 @@ fn fitting_value(name: Str) -> Str {
 // Makes two records of each kind, and returns a technician and an operator.
 fn set_up_records() -> (TestClient, TestClient) {
   tomas = set_up_two_coolers()
-  for cooler in 1..=2 {
+  for cooler in [antu_cooler, kueyen_cooler] {
     oil = crew.new_schedule("position_id", cooler, "2027-01-01T00:00:00Z")
     _ = crew.created(crew.waive("schedule_id", oil, cooler))
   }

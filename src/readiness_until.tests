@@ -2,6 +2,9 @@
 import json
 import keys
 import server/scenarios { wait }
+import ./coolers {
+  antu, antu_cooler, installation_of_a, kueyen, kueyen_cooler, pump_a, pump_b, set_up_two_coolers,
+}
 import ./crew {
   admin, blockers, calibrate, created, exchange, new_fault, new_part, new_schedule, new_telescope,
   readiness, swap_parts, waived, with_server,
@@ -9,16 +12,10 @@ import ./crew {
 
 with scenarios, Keys, keys.KeyChecks = crew.test_keys()
 
-// Each telescope's cooler and pump have the telescope's own id, as does that first installation.
-const antu = 1
-const kueyen = 2
-const pump_a = 1
-const pump_b = 2
-
 // Starts with both telescopes ready, and gives the scene the time at which it starts, and dawn.
 fn at_dusk(scene: fn(Moment, Moment)) {
   with_server(() => {
-    _ = crew.set_up_two_coolers(checks: [])
+    _ = set_up_two_coolers(checks: [])
     dusk = Clock.now()
     scene(dusk, dusk + 10h)
   })
@@ -69,14 +66,14 @@ test "a schedule that falls due in the night blocks from then" {
 test "a calibration that expires in the night blocks from then, and is still shown as valid" {
   at_dusk((dusk, dawn) => {
     end = dusk + 6h
-    calibration = created(calibrate(antu, "{end}"))
+    calibration = created(calibrate(installation_of_a, "{end}"))
     reply = readiness(antu, dawn)
     expect crew.findings(reply, "blockers") == ["calibration_expired {calibration} from {end}"]
     expect reply.text_at("blockers.0.calibration.status") == "valid"
     expect reply.text_at("blockers.0.message") == "Cooler: the calibration expires at {end}"
     expect blockers(antu, end).is_empty()
 
-    _ = created(calibrate(antu, "{dusk + 12h}"))
+    _ = created(calibrate(installation_of_a, "{dusk + 12h}"))
     expect blockers(antu, dawn).is_empty()
   })
 }
@@ -84,7 +81,8 @@ test "a calibration that expires in the night blocks from then, and is still sho
 test "what blocks already is listed once, and just as it is with no `until`" {
   at_dusk((dusk, dawn) => {
     fault = new_fault("part_id", pump_a)
-    (late, next) = (daily("position_id", antu, dusk - 1h), daily("position_id", antu, dusk + 2h))
+    (late, next) =
+      (daily("position_id", antu_cooler, dusk - 1h), daily("position_id", antu_cooler, dusk + 2h))
     already = ["open_fault {fault}", "overdue_schedule {late}"]
     expect blockers(antu, dawn) == already[..] + ["overdue_schedule {next} from {dusk + 2h}"]
     expect blockers(antu) == already
@@ -93,7 +91,7 @@ test "what blocks already is listed once, and just as it is with no `until`" {
         == readiness(antu).json_at("blockers.{at}")
     }
 
-    _ = created(calibrate(antu, "{dusk + 1h}"))
+    _ = created(calibrate(installation_of_a, "{dusk + 1h}"))
     wait(3h)
     expect blockers(antu).size == 4
       and readiness(antu, dawn).json_at("blockers") == readiness(antu).json_at("blockers")
@@ -105,17 +103,21 @@ test "what never blocks doesn't block the night" {
     _ = daily("part_id", pump_a, dusk + 1h, blocks: false)
     expect crew.retire(daily("part_id", pump_a, dusk + 1h)).status() == 200
     _ = daily("part_id", new_part("P-200", "C"), dusk + 1h)
-    _ = created(calibrate(antu, "{dusk + 1h}"))
-    expect admin().patch("/positions/{antu}", `{"needs_calibration":false}`).status() == 200
+    _ = created(calibrate(installation_of_a, "{dusk + 1h}"))
+    expect admin().patch("/positions/{antu_cooler}", `{"needs_calibration":false}`).status() == 200
     expect blockers(antu, dawn).is_empty()
   })
 }
 
 test "what will block follows its part or stays at its position" {
   at_dusk((dusk, dawn) => {
-    (oil, bolts) = (daily("part_id", pump_a, dusk + 4h), daily("position_id", antu, dusk + 5h))
-    _ = created(calibrate(antu, "{dusk + 6h}"))
-    crew.commission(swap_parts([exchange(antu, pump_a, pump_b), exchange(kueyen, pump_b, pump_a)]))
+    (oil, bolts) =
+      (daily("part_id", pump_a, dusk + 4h), daily("position_id", antu_cooler, dusk + 5h))
+    _ = created(calibrate(installation_of_a, "{dusk + 6h}"))
+    crew.commission(swap_parts([
+      exchange(antu_cooler, pump_a, pump_b),
+      exchange(kueyen_cooler, pump_b, pump_a),
+    ]))
     expect blockers(antu, dawn) == ["overdue_schedule {bolts} from {dusk + 5h}"]
     expect blockers(kueyen, dawn) == ["overdue_schedule {oil} from {dusk + 4h}"]
   })
@@ -173,7 +175,7 @@ test "`until` may be written with any offset" {
 
 // Returns the id of a new waiver at Antu's cooler, and the time at which it ends.
 fn waive(record: Str, id: Int, lasts: Duration) -> (Int, Moment) {
-  reply = crew.waive(record, id, antu, lasts)
+  reply = crew.waive(record, id, antu_cooler, lasts)
   (created(reply), json.decode<Moment>(reply.json_at("until")))
 }
 
@@ -205,7 +207,8 @@ test "a record whose waiver ends in the night blocks from then, and is listed on
 test "what falls due or expires under a waiver is listed, and blocks only once that ends" {
   at_dusk((dusk, dawn) => {
     (expiry, due) = (dusk + 2h, dusk + 4h)
-    (calibration, oil) = (created(calibrate(antu, "{expiry}")), daily("part_id", pump_a, due))
+    (calibration, oil) =
+      (created(calibrate(installation_of_a, "{expiry}")), daily("part_id", pump_a, due))
     (first, first_end) = waive("calibration_id", calibration, 6h)
     (second, second_end) = waive("schedule_id", oil, 8h)
     expect blockers(antu, expiry).is_empty() and waived(antu, expiry).is_empty()
@@ -246,7 +249,7 @@ fn every_record() -> List<Text> {
 test "asking past every due time, expiry and waiver changes no record" {
   at_dusk((dusk, dawn) => {
     _ = daily("part_id", pump_a, dusk + 1h)
-    _ = created(calibrate(antu, "{dusk + 1h}"))
+    _ = created(calibrate(installation_of_a, "{dusk + 1h}"))
     _ = waive("job_id", new_fault("part_id", pump_a), 1h)
     before = every_record()
     expect blockers(antu, dawn).size == 3

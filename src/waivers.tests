@@ -1,33 +1,33 @@
 import json
 import keys
 import tasks
-import server/scenarios { Reply, wait }
+import server/scenarios { Reply, TestClient, wait }
+import ./coolers {
+  antu, antu_cooler, calibration_of_a, installation_of_a, installation_of_b, kueyen, kueyen_cooler,
+  pump_a, pump_b, set_up_two_coolers,
+}
 import ./crew {
   admin, blockers, calibrate, created, exchange, finish, hire, is_conflict, new_fault, new_part,
-  new_schedule, readiness, set_up_two_coolers, swap_parts, waive, waived, waiver_statuses,
-  with_server,
+  new_schedule, readiness, swap_parts, waive, waived, waiver_statuses, with_server,
 }
 
 with scenarios, Keys, keys.KeyChecks = crew.test_keys()
-
-// Each telescope's cooler, first installation and first calibration have the telescope's own id.
-const antu = 1
-const kueyen = 2
-const pump_a = 1
-const pump_b = 2
 
 fn from_now(time: Duration) -> Text { "{Clock.now() + time}" }
 fn listed(query: Str) -> List<Int> { crew.ids(admin().get("/waivers?{query}"), "items") }
 
 // ## Granting
 
-fn send(about: Str, until: Str = "2027-03-01T21:00:00Z", reason: Str = "Tonight only") -> Reply {
-  waiver = json.object()
-    .put("about", json.decode<json.Tree>(about))
-    .put("position_id", antu)
-    .put("until", until)
-    .put("reason", reason)
-  admin().post("/waivers", waiver.finish())
+fn send(
+  about: [(Str, Int)],
+  until: Str = "2027-03-01T21:00:00Z",
+  reason: Str = "Tonight only",
+  client: TestClient = admin(),
+) -> Reply {
+  var ids = json.object()
+  for (record, id) in about { ids = ids.put(record, id) }
+  waiver = json.object().object("about", ids).put("position_id", antu_cooler).put("until", until)
+  client.post("/waivers", waiver.put("reason", reason).finish())
 }
 
 test "a waiver shows what was sent, and leaves its record as it was" {
@@ -36,10 +36,11 @@ test "a waiver shows what was sent, and leaves its record as it was" {
     fault = new_fault("part_id", pump_a)
     before = admin().get("/jobs/{fault}").body
 
-    reply = send(`{"job_id":5}`, "2027-03-01T18:00:00-03:00", " Bearing ")
+    reply = send([("job_id", fault)], "2027-03-01T18:00:00-03:00", " Bearing ")
     expect created(reply) == 1 and reply.is_time_near("granted_at", 0s)
     expect reply.body.replace(reply.text_at("granted_at"), "now")
-      == `{"id":1,"about":{"job_id":5},"position_id":1,"until":"2027-03-01T21:00:00.000Z",`
+      == "\{\"id\":1,\"about\":\{\"job_id\":{fault}\},\"position_id\":{antu_cooler},"
+        + `"until":"2027-03-01T21:00:00.000Z",`
         + `"reason":" Bearing ","status":"active","granted_by":1,"granted_at":"now"}`
     expect hire("olga", "operator").get("/waivers/1").body == reply.body
     expect admin().get("/waivers/2").status() == 404
@@ -50,9 +51,9 @@ test "a waiver shows what was sent, and leaves its record as it was" {
 test "a waiver's `until` may have its offset in any of three forms" {
   with_server(() => {
     _ = set_up_two_coolers()
-    _ = new_fault("part_id", pump_a)
+    fault = new_fault("part_id", pump_a)
     for offset in ["-03:00", "-0300", "-03"] {
-      reply = send(`{"job_id":5}`, "2027-03-01T18:00:00{offset}")
+      reply = send([("job_id", fault)], "2027-03-01T18:00:00{offset}")
       expect reply.text_at("until") == "2027-03-01T21:00:00.000Z"
     }
   })
@@ -63,19 +64,18 @@ test "a request that's malformed, or for a record that can't be waived, saves no
     tomas = set_up_two_coolers()
     fault = new_fault("part_id", pump_a)
     for lasts in [-1s, 169h] {
-      expect waive("job_id", fault, antu, lasts, tomas).status() == 400
+      expect waive("job_id", fault, antu_cooler, lasts, tomas).status() == 400
     }
 
     for reason in ["", "   ", "\t\n\u{a0}\u{3000}", "x".repeat(4001)] {
-      expect send(`{"job_id":5}`, reason: reason).status() == 400
+      expect send([("job_id", fault)], reason: reason).status() == 400
     }
 
-    for about in [`{"job_id":5,"calibration_id":1}`, `{}`, `{"part_id":1}`] {
-      expect send(about).status() == 400
-    }
+    expect send([("job_id", fault), ("calibration_id", calibration_of_a)]).status() == 400
+    expect send([]).status() == 400 and send([("part_id", pump_a)]).status() == 400
 
     for record in ["job_id", "schedule_id", "calibration_id"] {
-      expect waive(record, 999, antu).status() == 404
+      expect waive(record, 999, antu_cooler).status() == 404
     }
 
     expect waive("job_id", fault, 999).status() == 404
@@ -87,14 +87,14 @@ test "a request that's malformed, or for a record that can't be waived, saves no
       ("job_id", closed),
       ("job_id", new_fault("part_id", pump_a, blocks: false)),
       ("job_id", new_fault("part_id", new_part("P-200", "C"))),
-      ("job_id", new_fault("position_id", kueyen)),
+      ("job_id", new_fault("position_id", kueyen_cooler)),
       ("schedule_id", new_schedule("part_id", pump_a, from_now(13h))),
       ("schedule_id", new_schedule("part_id", pump_a, from_now(1h), blocks: false)),
       ("schedule_id", new_schedule("part_id", pump_b, from_now(1h))),
       ("schedule_id", retired),
-      ("calibration_id", antu),
+      ("calibration_id", calibration_of_a),
     ] {
-      expect is_conflict(waive(record, id, antu, client: tomas), "not_waivable")
+      expect is_conflict(waive(record, id, antu_cooler, client: tomas), "not_waivable")
     }
 
     expect listed("").is_empty()
@@ -110,20 +110,20 @@ test "a waiver lasts from an instant to 168 hours" {
 test "only the latest calibration can be waived, and only where one is needed" {
   with_server(() => {
     _ = set_up_two_coolers()
-    earlier = created(calibrate(antu, until: from_now(1h)))
-    latest = created(calibrate(antu, until: from_now(2h)))
-    expect is_conflict(waive("calibration_id", earlier, antu), "not_waivable")
-    expect is_conflict(waive("calibration_id", latest, kueyen), "not_waivable")
-    expect is_conflict(waive("calibration_id", latest, antu, lasts: 1h), "not_waivable")
-    _ = created(waive("calibration_id", latest, antu, lasts: 168h))
+    earlier = created(calibrate(installation_of_a, until: from_now(1h)))
+    latest = created(calibrate(installation_of_a, until: from_now(2h)))
+    expect is_conflict(waive("calibration_id", earlier, antu_cooler), "not_waivable")
+    expect is_conflict(waive("calibration_id", latest, kueyen_cooler), "not_waivable")
+    expect is_conflict(waive("calibration_id", latest, antu_cooler, lasts: 1h), "not_waivable")
+    _ = created(waive("calibration_id", latest, antu_cooler, lasts: 168h))
 
-    expect admin().patch("/positions/{antu}", `{"needs_calibration":false}`).status() == 200
-    expect is_conflict(waive("calibration_id", latest, antu), "not_waivable")
-    expect admin().patch("/positions/{antu}", `{"needs_calibration":true}`).status() == 200
+    expect admin().patch("/positions/{antu_cooler}", `{"needs_calibration":false}`).status() == 200
+    expect is_conflict(waive("calibration_id", latest, antu_cooler), "not_waivable")
+    expect admin().patch("/positions/{antu_cooler}", `{"needs_calibration":true}`).status() == 200
     expect waiver_statuses() == ["active"]
 
-    _ = created(swap_parts([exchange(antu, pump_a, pump_a)]))
-    expect is_conflict(waive("calibration_id", latest, antu), "not_waivable")
+    _ = created(swap_parts([exchange(antu_cooler, pump_a, pump_a)]))
+    expect is_conflict(waive("calibration_id", latest, antu_cooler), "not_waivable")
   })
 }
 
@@ -132,9 +132,9 @@ test "only the latest calibration can be waived, and only where one is needed" {
 test "a new waiver replaces its own record's, unless that has expired" {
   with_server(() => {
     _ = set_up_two_coolers()
-    (fault, other) = (new_fault("part_id", pump_a), new_fault("position_id", kueyen))
-    _ = created(waive("job_id", other, kueyen))
-    for lasts in [12h, 1m] { _ = created(waive("job_id", fault, antu, lasts)) }
+    (fault, other) = (new_fault("part_id", pump_a), new_fault("position_id", kueyen_cooler))
+    _ = created(waive("job_id", other, kueyen_cooler))
+    for lasts in [12h, 1m] { _ = created(waive("job_id", fault, antu_cooler, lasts)) }
     expect waiver_statuses() == ["active", "replaced", "active"]
     expect admin().get("/waivers/2").is_time_near("ended_at", 0s)
 
@@ -144,9 +144,10 @@ test "a new waiver replaces its own record's, unless that has expired" {
     expect expired.text_at("ended_at") == expired.text_at("until")
     expect listed("status=expired") == [3] and listed("status=active") == [1]
 
-    _ = created(waive("job_id", fault, antu))
+    _ = created(waive("job_id", fault, antu_cooler))
     expect admin().get("/waivers/3").body == expired.body
-    expect listed("position_id={antu}") == [2, 3, 4] and listed("telescope_id={kueyen}") == [1]
+    expect listed("position_id={antu_cooler}") == [2, 3, 4]
+      and listed("telescope_id={kueyen}") == [1]
     expect listed("telescope_id={antu}&status=active") == [4] and listed("limit=2") == [1, 2]
   })
 }
@@ -155,8 +156,8 @@ test "an operator can't grant a waiver, but can withdraw one while it's active" 
   with_server(() => {
     (tomas, olga) = (set_up_two_coolers(), hire("olga", "operator"))
     fault = new_fault("part_id", pump_a)
-    expect waive("job_id", fault, antu, client: olga).status() == 403
-    waiver = created(waive("job_id", fault, antu, client: tomas))
+    expect waive("job_id", fault, antu_cooler, client: olga).status() == 403
+    waiver = created(waive("job_id", fault, antu_cooler, client: tomas))
 
     wait(1h)
     reply = crew.withdraw(waiver, olga)
@@ -167,7 +168,7 @@ test "an operator can't grant a waiver, but can withdraw one while it's active" 
     expect listed("telescope_id={antu}") == [waiver] and listed("telescope_id={kueyen}").is_empty()
     expect listed("status=active").is_empty()
 
-    brief = created(waive("job_id", fault, antu, lasts: 1m))
+    brief = created(waive("job_id", fault, antu_cooler, lasts: 1m))
     wait(12h)
     expect is_conflict(crew.withdraw(brief), "not_active") and crew.withdraw(999).status() == 404
     expect olga.get("/waivers/{waiver}").body == reply.body
@@ -175,40 +176,55 @@ test "an operator can't grant a waiver, but can withdraw one while it's active" 
   })
 }
 
-// Waives a fault, two schedules and a calibration, at Antu and then at Kueyen.
-fn waive_each_kind() {
-  for (cooler, pump) in [(antu, pump_a), (kueyen, pump_b)] {
+// Waives a fault, two schedules and a calibration, at Antu and then at Kueyen. Returns the id of
+// each of those records, by the id of its waiver.
+fn waive_each_kind() -> Map<Int, Int> {
+  var records = Map<Int, Int>()
+  for (cooler, pump, installation) in [
+    (antu_cooler, pump_a, installation_of_a),
+    (kueyen_cooler, pump_b, installation_of_b),
+  ] {
     for (record, id) in [
       ("job_id", new_fault("part_id", pump)),
       ("schedule_id", new_schedule("part_id", pump, from_now(1h))),
       ("schedule_id", new_schedule("position_id", cooler, from_now(1h))),
-      ("calibration_id", created(calibrate(cooler, until: from_now(1h)))),
+      ("calibration_id", created(calibrate(installation, until: from_now(1h)))),
     ] {
-      _ = created(waive(record, id, cooler))
+      records[created(waive(record, id, cooler))] = id
     }
   }
+
+  records
 }
 
-// Does the work that one of Antu's four waivers put off.
-fn do_work_of(waiver: Int) -> Reply {
-  match waiver {
-    1 => finish(5)
-    2 => crew.service(1)
-    3 => crew.retire(2)
-    else => calibrate(antu)
+// The work that each of those four waivers at Antu puts off.
+table Work    | waiver: Int | record: Str {
+  repair      | 1           | "job_id"
+  service     | 2           | "schedule_id"
+  retirement  | 3           | "schedule_id"
+  calibration | 4           | "calibration_id"
+}
+
+fn Work.carry_out(self, record_id: Int) -> Reply {
+  match self {
+    :repair => finish(record_id)
+    :service => crew.service(record_id)
+    :retirement => crew.retire(record_id)
+    :calibration => calibrate(installation_of_a)
   }
 }
 
 test "doing the work resolves its own waiver and no other, unless that has expired" {
   with_server(() => {
     _ = set_up_two_coolers()
-    waive_each_kind()
-    (waiver, is_late) = (each(1..=4), each(false, true))
+    records = waive_each_kind()
+    (work, is_late) = (each(Work.all), each(false, true))
+    waiver = work.waiver
     wait(if is_late { 12h } else { 2h })
 
     var expected = List.filled(8, Text(if is_late { "expired" } else { "active" }))
     if not is_late { expected[waiver - 1] = "resolved" }
-    expect do_work_of(waiver).status() is 200 | 201
+    expect work.carry_out(records[waiver]).status() is 200 | 201
     expect waiver_statuses() == expected
     expect admin().get("/waivers/{waiver}").is_time_near("ended_at", 0s)
   })
@@ -217,9 +233,9 @@ test "doing the work resolves its own waiver and no other, unless that has expir
 test "changing a position or correcting a part ends no waiver" {
   with_server(() => {
     _ = set_up_two_coolers()
-    waive_each_kind()
+    _ = waive_each_kind()
     change = `{"name":"Chiller","accepts":["P-200","P-300"],"checks":[],"needs_calibration":false}`
-    expect admin().patch("/positions/{antu}", change).status() == 200
+    expect admin().patch("/positions/{antu_cooler}", change).status() == 200
     expect admin().patch("/parts/{pump_a}", `{"model":"P-300","serial":"Z"}`).status() == 200
     expect listed("status=active").size == 8
   })
@@ -228,13 +244,14 @@ test "changing a position or correcting a part ends no waiver" {
 test "a removal or a reseat voids every active waiver at its position, and no other" {
   with_server(() => {
     _ = set_up_two_coolers()
-    waive_each_kind()
-    _ = created(waive("job_id", new_fault("part_id", pump_a), antu, lasts: 1m))
+    _ = waive_each_kind()
+    _ = created(waive("job_id", new_fault("part_id", pump_a), antu_cooler, lasts: 1m))
     wait(1m)
-    expect is_conflict(swap_parts([crew.take_out(antu, pump_b)]), "not_there")
+    expect is_conflict(swap_parts([crew.take_out(antu_cooler, pump_b)]), "not_there")
     expect listed("status=active").size == 8
 
-    report = swap_parts([each(crew.take_out(antu, pump_a), exchange(antu, pump_a, pump_a))])
+    report =
+      swap_parts([each(crew.take_out(antu_cooler, pump_a), exchange(antu_cooler, pump_a, pump_a))])
     expect crew.ids(report, "voided_waivers") == [1, 2, 3, 4]
     expect report.json_at("voided_waivers")
       == admin().get("/waivers?status=voided").json_at("items")
@@ -246,9 +263,9 @@ test "a removal or a reseat voids every active waiver at its position, and no ot
 test "filling an empty position voids the waiver of its own fault" {
   with_server(() => {
     _ = set_up_two_coolers()
-    expect swap_parts([crew.take_out(antu, pump_a)]).json_at("voided_waivers") == "[]"
-    waiver = created(waive("job_id", new_fault("position_id", antu), antu))
-    expect crew.ids(swap_parts([crew.put_in(antu, pump_a)]), "voided_waivers") == [waiver]
+    expect swap_parts([crew.take_out(antu_cooler, pump_a)]).json_at("voided_waivers") == "[]"
+    waiver = created(waive("job_id", new_fault("position_id", antu_cooler), antu_cooler))
+    expect crew.ids(swap_parts([crew.put_in(antu_cooler, pump_a)]), "voided_waivers") == [waiver]
   })
 }
 
@@ -259,7 +276,7 @@ test "a waived fault stays open, and is shown as it was with its waiver added" {
     tomas = set_up_two_coolers()
     f = new_fault("part_id", pump_a)
     as_blocker = readiness(antu).json_at("blockers.0")
-    waiver = waive("job_id", f, antu, client: tomas)
+    waiver = waive("job_id", f, antu_cooler, client: tomas)
     expect waiver.text_at("status") == "active" and waiver.int_at("granted_by") == 2
     expect admin().get("/jobs/{f}").text_at("state") == "open"
     expect blockers(antu).is_empty() and waived(antu) == ["open_fault {f} by 1"]
@@ -275,19 +292,25 @@ test "a waived fault stays open, and is shown as it was with its waiver added" {
 test "a reseat brings back the faults of the part and of the position, at that telescope alone" {
   with_server(() => {
     tomas = set_up_two_coolers()
-    (f, g) = (new_fault("part_id", pump_a), new_fault("position_id", antu))
+    (f, g) = (new_fault("part_id", pump_a), new_fault("position_id", antu_cooler))
     h = new_fault("part_id", pump_b)
-    for (fault, cooler) in [(f, antu), (g, antu), (h, kueyen)] {
+    for (fault, cooler) in [(f, antu_cooler), (g, antu_cooler), (h, kueyen_cooler)] {
       _ = created(waive("job_id", fault, cooler, client: tomas))
     }
 
-    report = swap_parts([exchange(antu, pump_a, pump_a)])
+    report = swap_parts([exchange(antu_cooler, pump_a, pump_a)])
     expect crew.numbers(report, "voided_waivers", "about.job_id") == [f, g]
     expect crew.texts(report, "voided_waivers", "status") == ["voided", "voided"]
     expect crew.ids(report, "traveled.jobs") == [f] and crew.ids(report, "stayed.jobs") == [g]
     expect waived(antu).is_empty()
-    expect blockers(antu)
-      == ["not_calibrated", "open_fault {f}", "open_fault {g}", "open_check 8", "open_check 9"]
+    [leak_test, to_calibrate] = crew.ids(report, "new_checks") else panic("the cooler needs both")
+    expect blockers(antu) == [
+      "not_calibrated",
+      "open_fault {f}",
+      "open_fault {g}",
+      "open_check {leak_test}",
+      "open_check {to_calibrate}",
+    ]
     expect blockers(kueyen).is_empty() and waived(kueyen) == ["open_fault {h} by 3"]
   })
 }
@@ -296,14 +319,20 @@ test "a waiver doesn't travel with its part, or come back with it" {
   with_server(() => {
     tomas = set_up_two_coolers()
     f = new_fault("part_id", pump_a)
-    _ = created(waive("job_id", f, antu, client: tomas))
-    crew.commission(swap_parts([exchange(antu, pump_a, pump_b), exchange(kueyen, pump_b, pump_a)]))
+    _ = created(waive("job_id", f, antu_cooler, client: tomas))
+    crew.commission(swap_parts([
+      exchange(antu_cooler, pump_a, pump_b),
+      exchange(kueyen_cooler, pump_b, pump_a),
+    ]))
     expect blockers(antu).is_empty() and blockers(kueyen) == ["open_fault {f}"]
 
-    crew.commission(swap_parts([exchange(antu, pump_b, pump_a), exchange(kueyen, pump_a, pump_b)]))
+    crew.commission(swap_parts([
+      exchange(antu_cooler, pump_b, pump_a),
+      exchange(kueyen_cooler, pump_a, pump_b),
+    ]))
     expect blockers(antu) == ["open_fault {f}"] and waiver_statuses() == ["voided"]
-    expect is_conflict(waive("job_id", f, kueyen, client: tomas), "not_waivable")
-    _ = created(waive("job_id", f, antu, client: tomas))
+    expect is_conflict(waive("job_id", f, kueyen_cooler, client: tomas), "not_waivable")
+    _ = created(waive("job_id", f, antu_cooler, client: tomas))
     expect blockers(antu).is_empty()
   })
 }
@@ -311,11 +340,14 @@ test "a waiver doesn't travel with its part, or come back with it" {
 test "a check can be waived, but nothing excuses an uncalibrated part" {
   with_server(() => {
     tomas = set_up_two_coolers()
-    report = swap_parts([exchange(antu, pump_a, pump_a)])
+    report = swap_parts([exchange(antu_cooler, pump_a, pump_a)])
     (leak_test, to_calibrate) = (report.int_at("new_checks.0.id"), report.int_at("new_checks.1.id"))
-    _ = created(waive("job_id", leak_test, antu, client: tomas))
-    expect is_conflict(waive("job_id", to_calibrate, antu, client: tomas), "not_waivable")
-    expect is_conflict(waive("calibration_id", antu, antu, client: tomas), "not_waivable")
+    _ = created(waive("job_id", leak_test, antu_cooler, client: tomas))
+    expect is_conflict(waive("job_id", to_calibrate, antu_cooler, client: tomas), "not_waivable")
+    expect is_conflict(
+      waive("calibration_id", calibration_of_a, antu_cooler, client: tomas),
+      "not_waivable",
+    )
     expect blockers(antu) == ["not_calibrated", "open_check {to_calibrate}"]
 
     _ = created(calibrate(report.int_at("installed.0.id")))
@@ -329,10 +361,10 @@ test "work can be waived before it falls due, and the waiver doesn't cover the n
   with_server(() => {
     tomas = set_up_two_coolers()
     oil = new_schedule("part_id", pump_a, from_now(1m), every_days: 1)
-    calibration = created(calibrate(antu, until: from_now(1m)))
+    calibration = created(calibrate(installation_of_a, until: from_now(1m)))
     before = ["/schedules", "/calibrations"].map(path => admin().get(path).body)
-    _ = created(waive("schedule_id", oil, antu, 72h, tomas))
-    _ = created(waive("calibration_id", calibration, antu, 72h, tomas))
+    _ = created(waive("schedule_id", oil, antu_cooler, 72h, tomas))
+    _ = created(waive("calibration_id", calibration, antu_cooler, 72h, tomas))
     expect ["/schedules", "/calibrations"].map(path => admin().get(path).body) == before
     expect blockers(antu).is_empty() and waived(antu).is_empty()
 
@@ -341,7 +373,7 @@ test "work can be waived before it falls due, and the waiver doesn't cover the n
     expect waived(antu) == ["calibration_expired {calibration} by 2", "overdue_schedule {oil} by 1"]
 
     _ = created(crew.service(oil))
-    next = created(calibrate(antu, until: from_now(24h)))
+    next = created(calibrate(installation_of_a, until: from_now(24h)))
     expect waiver_statuses() == ["resolved", "resolved"]
     wait(25h)
     expect blockers(antu) == ["calibration_expired {next}", "overdue_schedule {oil}"]
@@ -353,7 +385,7 @@ test "a fault blocks again when its latest waiver expires, though an earlier one
   with_server(() => {
     tomas = set_up_two_coolers()
     f = new_fault("part_id", pump_a)
-    for lasts in [12h, 1m] { _ = created(waive("job_id", f, antu, lasts, tomas)) }
+    for lasts in [12h, 1m] { _ = created(waive("job_id", f, antu_cooler, lasts, tomas)) }
     expect waiver_statuses() == ["replaced", "active"] and waived(antu) == ["open_fault {f} by 2"]
 
     wait(1m)
@@ -361,7 +393,7 @@ test "a fault blocks again when its latest waiver expires, though an earlier one
     ended = admin().get("/waivers")
     expect ended.text_at("items.1.ended_at") == ended.text_at("items.1.until")
     expect finish(f).status() == 200
-    expect swap_parts([exchange(antu, pump_a, pump_a)]).json_at("voided_waivers") == "[]"
+    expect swap_parts([exchange(antu_cooler, pump_a, pump_a)]).json_at("voided_waivers") == "[]"
     expect waiver_statuses() == ["replaced", "expired"]
       and admin().get("/waivers").body == ended.body
   })
@@ -371,9 +403,9 @@ test "a waiver that had expired before a swap stays ended if the clock is set ba
   with_server(() => {
     _ = set_up_two_coolers()
     f = new_fault("part_id", pump_a)
-    _ = created(waive("job_id", f, antu, lasts: 1m))
+    _ = created(waive("job_id", f, antu_cooler, lasts: 1m))
     wait(2m)
-    crew.commission(swap_parts([exchange(antu, pump_a, pump_a)]))
+    crew.commission(swap_parts([exchange(antu_cooler, pump_a, pump_a)]))
     scenarios.move_clock(-2m)
     expect waiver_statuses() == ["expired"] and blockers(antu) == ["open_fault {f}"]
   })
@@ -389,8 +421,10 @@ test "a waiver that's granted as its part is moved is either voided or refused" 
   with_server(() => {
     _ = set_up_two_coolers()
     f = new_fault("part_id", pump_a)
-    replies =
-      at_once(() => waive("job_id", f, antu), () => swap_parts([crew.take_out(antu, pump_a)]))
+    replies = at_once(
+      () => waive("job_id", f, antu_cooler),
+      () => swap_parts([crew.take_out(antu_cooler, pump_a)]),
+    )
     voided = crew.ids(replies[1], "voided_waivers")
     if replies[0].status() == 201 {
       expect voided == [created(replies[0])] and waiver_statuses() == ["voided"]
@@ -403,10 +437,9 @@ test "a waiver that's granted as its part is moved is either voided or refused" 
 test "a waiver that's granted as its work is done is either resolved or refused" {
   with_server(() => {
     _ = set_up_two_coolers()
-    waive_each_kind()
-    (waiver, record, id) =
-      each((1, "job_id", 5), (2, "schedule_id", 1), (3, "schedule_id", 2), (4, "calibration_id", 3))
-    replies = at_once(() => waive(record, id, antu), () => do_work_of(waiver))
+    work = each(Work.all)
+    (waiver, id) = (work.waiver, waive_each_kind()[work.waiver])
+    replies = at_once(() => waive(work.record, id, antu_cooler), () => work.carry_out(id))
     expect replies[1].status() is 200 | 201
     expect listed("status=active") == [1, 2, 3, 4, 5, 6, 7, 8].filter(other => other != waiver)
     if replies[0].status() == 201 {
@@ -422,7 +455,7 @@ test "of two waivers that are granted at once for one record, one replaces the o
   with_server(() => {
     _ = set_up_two_coolers()
     f = new_fault("part_id", pump_a)
-    replies = at_once(() => waive("job_id", f, antu), () => waive("job_id", f, antu))
+    replies = at_once(() => waive("job_id", f, antu_cooler), () => waive("job_id", f, antu_cooler))
     expect waiver_statuses() == ["replaced", "active"]
     expect waived(antu) == ["open_fault {f} by {max(created(replies[0]), created(replies[1]))}"]
   })
@@ -431,8 +464,9 @@ test "of two waivers that are granted at once for one record, one replaces the o
 test "a waiver that's withdrawn during a swap ends in just one way" {
   with_server(() => {
     _ = set_up_two_coolers()
-    waiver = created(waive("job_id", new_fault("position_id", antu), antu))
-    replies = at_once(() => crew.withdraw(waiver), () => swap_parts([crew.take_out(antu, pump_a)]))
+    waiver = created(waive("job_id", new_fault("position_id", antu_cooler), antu_cooler))
+    replies =
+      at_once(() => crew.withdraw(waiver), () => swap_parts([crew.take_out(antu_cooler, pump_a)]))
     voided = crew.ids(replies[1], "voided_waivers")
     if replies[0].status() == 200 {
       expect waiver_statuses() == ["withdrawn"] and voided.is_empty()
@@ -446,9 +480,9 @@ test "a waiver that's withdrawn during a swap ends in just one way" {
 test "the operator never sees a swap without its voiding, or the voiding without the swap" {
   with_server(() => {
     _ = set_up_two_coolers()
-    f = new_fault("position_id", antu)
-    _ = created(waive("job_id", f, antu))
-    replies = at_once(() => readiness(antu), () => swap_parts([crew.take_out(antu, pump_a)]))
+    f = new_fault("position_id", antu_cooler)
+    _ = created(waive("job_id", f, antu_cooler))
+    replies = at_once(() => readiness(antu), () => swap_parts([crew.take_out(antu_cooler, pump_a)]))
     seen = ["blockers", "waived"].map(list => crew.findings(replies[0], list).join(", "))
     expect seen == ["", "open_fault {f} by 1"] or seen == ["empty_position, open_fault {f}", ""]
   })
@@ -458,9 +492,9 @@ test "whatever fails, a swap is saved together with its voiding, or not at all" 
   set_time_limit(5m)
   with_server(() => {
     _ = set_up_two_coolers()
-    _ = created(waive("job_id", new_fault("position_id", antu), antu))
-    reply = simulate(() => swap_parts([crew.take_out(antu, pump_a)]))
-    if crew.occupant(antu) is none {
+    _ = created(waive("job_id", new_fault("position_id", antu_cooler), antu_cooler))
+    reply = simulate(() => swap_parts([crew.take_out(antu_cooler, pump_a)]))
+    if crew.occupant(antu_cooler) is none {
       expect waiver_statuses() == ["voided"]
     } else {
       expect waiver_statuses() == ["active"] and reply.end is not :status(201)
@@ -472,10 +506,8 @@ test "a grant that's retried after its waiver was withdrawn doesn't bring it bac
   with_server(() => {
     tomas = set_up_two_coolers().with_header("idempotency-key", "k")
     f = new_fault("part_id", pump_a)
-    body =
-      `{"about":{"job_id":5},"position_id":1,"until":"2027-03-01T21:00:00Z","reason":"Tonight"}`
-    expect crew.withdraw(created(tomas.post("/waivers", body))).status() == 200
-    expect created(tomas.post("/waivers", body)) == 1
+    expect crew.withdraw(created(send([("job_id", f)], client: tomas))).status() == 200
+    expect created(send([("job_id", f)], client: tomas)) == 1
     expect waiver_statuses() == ["withdrawn"] and blockers(antu) == ["open_fault {f}"]
   })
 }
