@@ -1,13 +1,12 @@
 import keys
-import tasks
 import server/scenarios { wait }
 import ./coolers {
   antu, antu_cooler, installation_of_a, installation_of_b, kueyen, kueyen_cooler, pump_a, pump_b,
   set_up_two_coolers,
 }
 import ./crew {
-  admin, blockers, calibrate, created, exchange, finish, is_conflict, new_part, new_position,
-  new_telescope, put_in, swap_parts, take_out, with_server,
+  admin, at_once, blockers, calibrate, created, exchange, finish, is_conflict, new_part,
+  new_position, new_telescope, put_in, swap_parts, take_out, with_server,
 }
 
 with scenarios, Keys, keys.KeyChecks = crew.test_keys()
@@ -81,15 +80,14 @@ test "the latest calibration counts, until it expires" {
 test "a calibration that races a swap never counts for the new installation" {
   with_server(() => {
     (drive, motor, installation) = set_up()
-    replies = simulate(only: [], () => tasks.map_index(2, i => {
-      if i == 0 { calibrate(installation) } else { swap_parts([exchange(drive, motor, motor)]) }
-    }))
+    (calibration, report) =
+      at_once(() => calibrate(installation), () => swap_parts([exchange(drive, motor, motor)]))
 
-    voided = crew.ids(replies[1], "voided_calibrations")
-    if is_conflict(replies[0], "part_removed") {
+    voided = crew.ids(report, "voided_calibrations")
+    if is_conflict(calibration, "part_removed") {
       expect voided.is_empty() and statuses().is_empty()
     } else {
-      expect voided == [created(replies[0])] and statuses() == ["voided"]
+      expect voided == [created(calibration)] and statuses() == ["voided"]
     }
 
     expect crew.ids(admin().get("/jobs?state=open"), "items") == [2]

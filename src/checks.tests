@@ -1,11 +1,10 @@
 import json
 import keys
-import tasks
 import server/scenarios { TestClient, wait }
 import ./coolers { antu, installation_of_a, set_up_cooler }
 import ./crew {
-  admin, blockers, calibrate, created, exchange, finish, hire, is_conflict, new_fault, new_part,
-  new_position, new_telescope, put_in, swap_parts, take_out, with_server,
+  admin, at_once, blockers, calibrate, created, exchange, finish, hire, is_conflict, new_fault,
+  new_part, new_position, new_telescope, put_in, swap_parts, take_out, with_server,
 }
 
 with scenarios, Keys, keys.KeyChecks = crew.test_keys()
@@ -49,16 +48,13 @@ test "a check that's closed during a swap is done or canceled, and never counts 
     cooler = new_position(new_telescope("Antu"), "cooler", "pump", checks: ["Leak test"])
     a = new_part("pump", "A")
     _ = created(swap_parts([put_in(cooler, a)]))
-    replies = simulate(only: [], () => tasks.map_index(2, i => {
-      if i == 0 { finish(1) } else { swap_parts([exchange(cooler, a, a)]) }
-    }))
-
-    canceled = crew.ids(replies[1], "canceled_checks")
+    (closing, report) = at_once(() => finish(1), () => swap_parts([exchange(cooler, a, a)]))
+    canceled = crew.ids(report, "canceled_checks")
     states = crew.texts(admin().get("/jobs"), "items", "state")
-    if is_conflict(replies[0], "not_open") {
+    if is_conflict(closing, "not_open") {
       expect canceled == [1] and states == ["canceled", "open"]
     } else {
-      expect replies[0].status() == 200 and canceled.is_empty() and states == ["done", "open"]
+      expect closing.status() == 200 and canceled.is_empty() and states == ["done", "open"]
     }
   })
 }
@@ -195,7 +191,7 @@ test "admins who turn the setting on at once open one job" {
   with_server(() => {
     (cooler, _, _) = set_up_cooler()
     set_calibration(cooler, false)
-    _ = simulate(only: [], () => tasks.map_index(2, _ => set_calibration(cooler, true)))
+    _ = at_once(() => set_calibration(cooler, true), () => set_calibration(cooler, true))
     expect job_states() == ["open", "canceled", "open"]
   })
 }
@@ -204,10 +200,7 @@ test "a calibration that's recorded as the setting is turned on leaves no job to
   with_server(() => {
     (cooler, _, _) = set_up_cooler()
     set_calibration(cooler, false)
-    _ = simulate(only: [], () => tasks.map_index(2, i => {
-      if i == 0 { set_calibration(cooler, true) } else { _ = created(calibrate(installation_of_a)) }
-    }))
-
+    _ = at_once(() => set_calibration(cooler, true), () => created(calibrate(installation_of_a)))
     expect blockers(antu) == ["open_check {leak_test}"]
   })
 }
@@ -217,10 +210,10 @@ test "a part that's put in as the setting changes has a job to calibrate just if
     (cooler, a, b) = set_up_cooler()
     is_needed = each(true, false)
     set_calibration(cooler, not is_needed)
-    _ = simulate(only: [], () => tasks.map_index(2, i => {
-      if i == 0 { return set_calibration(cooler, is_needed) }
-      _ = created(swap_parts([exchange(cooler, a, b)]))
-    }))
+    _ = at_once(
+      () => set_calibration(cooler, is_needed),
+      () => created(swap_parts([exchange(cooler, a, b)])),
+    )
 
     open = admin().get("/jobs?state=open")
     expect crew.texts(open, "items", "kind")

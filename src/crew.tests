@@ -2,6 +2,7 @@
 // and clock.
 import json { Json }
 import keys { FakeKeys }
+import tasks
 import server/db { Schema }
 import server/scenarios { Reply, TestClient, as_user }
 import server/test_db
@@ -16,6 +17,12 @@ pub fn test_keys() -> FakeKeys {
 }
 
 pub fn with_server(scene: fn()) { test_db.run(main.main, database.Migrations.steps, scene) }
+
+// Makes two calls at the same time, and returns both results. The test is run again for other
+// orders of their steps, with no faults.
+pub fn at_once<A, B>(first: concurrent fn() -> A, second: concurrent fn() -> B) -> (A, B) {
+  simulate(only: [], () => tasks.all(first, second))
+}
 
 fn with_token(name: Str, token: Str) -> TestClient {
   as_user(name).with_header("authorization", "Bearer {token}")

@@ -1,8 +1,7 @@
 import keys
-import tasks
 import server/scenarios { wait }
 import ./crew {
-  admin, blockers, calibrate, created, exchange, finish, new_fault, new_part, new_position,
+  admin, at_once, blockers, calibrate, created, exchange, finish, new_fault, new_part, new_position,
   new_schedule, new_telescope, put_in, readiness, swap_parts, waived, with_server,
 }
 
@@ -87,15 +86,12 @@ test "a fault that's moving between a telescope's positions is never missed" {
     _ = created(swap_parts([put_in(left, a), put_in(right, b)]))
     _ = new_fault("part_id", a)
 
-    _ = simulate(only: [], () => tasks.map_index(2, i => {
-      if i == 0 {
-        _ = created(swap_parts([exchange(left, a, b), exchange(right, b, a)]))
-      } else {
-        reply = readiness(antu)
-        expect crew.texts(reply, "blockers", "reason") == ["open_fault"]
-        expect reply.int_at("blockers.0.position_id")
-          == reply.int_at("blockers.0.job.at_position_id")
-      }
-    }))
+    (_, reply) = at_once(
+      () => created(swap_parts([exchange(left, a, b), exchange(right, b, a)])),
+      () => readiness(antu),
+    )
+
+    expect crew.texts(reply, "blockers", "reason") == ["open_fault"]
+    expect reply.int_at("blockers.0.position_id") == reply.int_at("blockers.0.job.at_position_id")
   })
 }

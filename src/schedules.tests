@@ -1,9 +1,8 @@
 import keys
-import tasks
 import server/scenarios { wait }
 import ./crew {
-  admin, created, is_conflict, new_part, new_position, new_schedule, new_telescope, put_in, service,
-  swap_parts, take_out, with_server,
+  admin, at_once, created, is_conflict, new_part, new_position, new_schedule, new_telescope, put_in,
+  service, swap_parts, take_out, with_server,
 }
 
 with scenarios, Keys, keys.KeyChecks = crew.test_keys()
@@ -110,16 +109,13 @@ test "a retired schedule is kept, and takes no more services" {
 test "a service that races a retirement is logged exactly when it moves the due time" {
   with_server(() => {
     id = new_schedule("part_id", new_part("pump", "A"), "2027-01-01T00:00:00Z")
-    replies = simulate(only: [], () => tasks.map_index(2, i => {
-      if i == 0 { service(id) } else { crew.retire(id) }
-    }))
-
-    expect replies[1].text_at("due_at") == due_at(id)
+    (serviced, retired) = at_once(() => service(id), () => crew.retire(id))
+    expect retired.text_at("due_at") == due_at(id)
     logged = crew.ids(admin().get("/schedules/{id}/services"), "items")
-    if is_conflict(replies[0], "retired") {
+    if is_conflict(serviced, "retired") {
       expect logged.is_empty() and due_at(id).starts_with("2027-01-01")
     } else {
-      expect logged == [created(replies[0])] and due_at(id).starts_with("2027-03-31")
+      expect logged == [created(serviced)] and due_at(id).starts_with("2027-03-31")
     }
   })
 }

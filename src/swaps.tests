@@ -1,9 +1,8 @@
 import keys
-import tasks
 import server/scenarios
 import ./crew {
-  admin, created, exchange, hire, is_conflict, new_part, new_position, new_telescope, occupant,
-  put_in, swap_parts, take_out, with_server,
+  admin, at_once, created, exchange, hire, is_conflict, new_part, new_position, new_telescope,
+  occupant, put_in, swap_parts, take_out, with_server,
 }
 
 with scenarios, Keys, keys.KeyChecks = crew.test_keys()
@@ -71,8 +70,8 @@ test "when technicians go for one part or one position at once, only one gets it
   with_server(() => {
     (antu, yepun, a, b) = set_up()
     moves = each([put_in(antu, a), put_in(yepun, a)], [put_in(antu, a), put_in(antu, b)])
-    statuses = simulate(only: [], () => tasks.map_index(2, i => swap_parts([moves[i]]).status()))
-    expect statuses.sorted() == [201, 409]
+    (one, other) = at_once(() => swap_parts([moves[0]]), () => swap_parts([moves[1]]))
+    expect [one.status(), other.status()].sorted() == [201, 409]
     expect admin().get("/installations").int_at("items.size") == 1
   })
 }
@@ -80,12 +79,12 @@ test "when technicians go for one part or one position at once, only one gets it
 test "a position can't stop accepting a part just as it's put in" {
   with_server(() => {
     (antu, _, a, _) = set_up()
-    statuses = simulate(only: [], () => tasks.map_index(2, i => {
-      if i == 0 { return swap_parts([put_in(antu, a)]).status() }
-      admin().patch("/positions/{antu}", `{"accepts":["pump II"]}`).status()
-    }))
+    statuses = at_once(
+      () => swap_parts([put_in(antu, a)]).status(),
+      () => admin().patch("/positions/{antu}", `{"accepts":["pump II"]}`).status(),
+    )
 
-    expect statuses == if occupant(antu) == a { [201, 409] } else { [409, 200] }
+    expect statuses == if occupant(antu) == a { (201, 409) } else { (409, 200) }
   })
 }
 

@@ -1,14 +1,13 @@
 import json
 import keys
-import tasks
 import server/scenarios { Reply, TestClient, wait }
 import ./coolers {
   antu, antu_cooler, calibration_of_a, installation_of_a, installation_of_b, kueyen, kueyen_cooler,
   pump_a, pump_b, set_up_two_coolers,
 }
 import ./crew {
-  admin, blockers, calibrate, created, exchange, finish, hire, is_conflict, new_fault, new_part,
-  new_schedule, readiness, swap_parts, waive, waived, waiver_statuses, with_server,
+  admin, at_once, blockers, calibrate, created, exchange, finish, hire, is_conflict, new_fault,
+  new_part, new_schedule, readiness, swap_parts, waive, waived, waiver_statuses, with_server,
 }
 
 with scenarios, Keys, keys.KeyChecks = crew.test_keys()
@@ -413,23 +412,19 @@ test "a waiver that had expired before a swap stays ended if the clock is set ba
 
 // ## Races and crashes
 
-fn at_once(first: concurrent fn() -> Reply, second: concurrent fn() -> Reply) -> List<Reply> {
-  simulate(only: [], () => tasks.map_index(2, i => if i == 0 { first() } else { second() }))
-}
-
 test "a waiver that's granted as its part is moved is either voided or refused" {
   with_server(() => {
     _ = set_up_two_coolers()
     f = new_fault("part_id", pump_a)
-    replies = at_once(
+    (grant, report) = at_once(
       () => waive("job_id", f, antu_cooler),
       () => swap_parts([crew.take_out(antu_cooler, pump_a)]),
     )
-    voided = crew.ids(replies[1], "voided_waivers")
-    if replies[0].status() == 201 {
-      expect voided == [created(replies[0])] and waiver_statuses() == ["voided"]
+    voided = crew.ids(report, "voided_waivers")
+    if grant.status() == 201 {
+      expect voided == [created(grant)] and waiver_statuses() == ["voided"]
     } else {
-      expect is_conflict(replies[0], "not_waivable") and voided.is_empty() and listed("").is_empty()
+      expect is_conflict(grant, "not_waivable") and voided.is_empty() and listed("").is_empty()
     }
   })
 }
@@ -439,14 +434,14 @@ test "a waiver that's granted as its work is done is either resolved or refused"
     _ = set_up_two_coolers()
     work = each(Work.all)
     (waiver, id) = (work.waiver, waive_each_kind()[work.waiver])
-    replies = at_once(() => waive(work.record, id, antu_cooler), () => work.carry_out(id))
-    expect replies[1].status() is 200 | 201
+    (grant, done) = at_once(() => waive(work.record, id, antu_cooler), () => work.carry_out(id))
+    expect done.status() is 200 | 201
     expect listed("status=active") == [1, 2, 3, 4, 5, 6, 7, 8].filter(other => other != waiver)
-    if replies[0].status() == 201 {
+    if grant.status() == 201 {
       expect listed("status=replaced") == [waiver]
-      expect listed("status=resolved") == [created(replies[0])]
+      expect listed("status=resolved") == [created(grant)]
     } else {
-      expect is_conflict(replies[0], "not_waivable") and listed("status=resolved") == [waiver]
+      expect is_conflict(grant, "not_waivable") and listed("status=resolved") == [waiver]
     }
   })
 }
@@ -455,9 +450,10 @@ test "of two waivers that are granted at once for one record, one replaces the o
   with_server(() => {
     _ = set_up_two_coolers()
     f = new_fault("part_id", pump_a)
-    replies = at_once(() => waive("job_id", f, antu_cooler), () => waive("job_id", f, antu_cooler))
+    (one, other) =
+      at_once(() => waive("job_id", f, antu_cooler), () => waive("job_id", f, antu_cooler))
     expect waiver_statuses() == ["replaced", "active"]
-    expect waived(antu) == ["open_fault {f} by {max(created(replies[0]), created(replies[1]))}"]
+    expect waived(antu) == ["open_fault {f} by {max(created(one), created(other))}"]
   })
 }
 
@@ -465,13 +461,13 @@ test "a waiver that's withdrawn during a swap ends in just one way" {
   with_server(() => {
     _ = set_up_two_coolers()
     waiver = created(waive("job_id", new_fault("position_id", antu_cooler), antu_cooler))
-    replies =
+    (withdrawal, report) =
       at_once(() => crew.withdraw(waiver), () => swap_parts([crew.take_out(antu_cooler, pump_a)]))
-    voided = crew.ids(replies[1], "voided_waivers")
-    if replies[0].status() == 200 {
+    voided = crew.ids(report, "voided_waivers")
+    if withdrawal.status() == 200 {
       expect waiver_statuses() == ["withdrawn"] and voided.is_empty()
     } else {
-      expect is_conflict(replies[0], "not_active")
+      expect is_conflict(withdrawal, "not_active")
       expect waiver_statuses() == ["voided"] and voided == [waiver]
     }
   })
@@ -482,8 +478,9 @@ test "the operator never sees a swap without its voiding, or the voiding without
     _ = set_up_two_coolers()
     f = new_fault("position_id", antu_cooler)
     _ = created(waive("job_id", f, antu_cooler))
-    replies = at_once(() => readiness(antu), () => swap_parts([crew.take_out(antu_cooler, pump_a)]))
-    seen = ["blockers", "waived"].map(list => crew.findings(replies[0], list).join(", "))
+    (reply, _) =
+      at_once(() => readiness(antu), () => swap_parts([crew.take_out(antu_cooler, pump_a)]))
+    seen = ["blockers", "waived"].map(list => crew.findings(reply, list).join(", "))
     expect seen == ["", "open_fault {f} by 1"] or seen == ["empty_position, open_fault {f}", ""]
   })
 }
