@@ -3,13 +3,11 @@
 from concurrent.futures import ThreadPoolExecutor
 from urllib.parse import quote
 
+from crew import (
+    LONGEST_NOTE, MAX_CHANGES, MAX_CHECKS, MAX_MODELS, exchange, fill_telescope, longest_name,
+    new_cooler, new_pump, new_telescope, put_in, swap, take_out,
+)
 from servers import PORTS, call, create, every_item, expect, hours_from_now, with_servers
-
-MAX_CHANGES, MAX_MODELS, MAX_CHECKS = 100, 50, 50
-
-
-def longest_name(number):
-    return str(number).ljust(100, "🔭")
 
 
 def largest_swap():
@@ -22,23 +20,20 @@ def largest_swap():
     names = [longest_name(n) for n in range(MAX_CHANGES)]
     positions = [create(f"/telescopes/{telescope}/positions", {**setup, "name": n}) for n in names]
     parts = [create("/parts", {"model": longest_name(0), "serial": n}) for n in names]
-    note = "🔭" * 4000
+    note = LONGEST_NOTE
     for part in parts:
         about = {"part_id": part}
         create("/faults", {"about": about, "title": longest_name(0), "note": note})
         oil = create("/schedules", {"about": about, "title": longest_name(0), "every_days": 36500})
         create(f"/schedules/{oil}/services", {"note": note})
 
-    fill = [{"position_id": at, "install": part} for at, part in zip(positions, parts)]
+    fill = [put_in(at, part) for at, part in zip(positions, parts)]
     expect(400, "/swaps", {"changes": fill + fill[:1]})
     for installation in expect(201, "/swaps", {"changes": fill, "note": note})["installed"]:
         named = {key: installation[key] for key in ["position_id", "part_id"]}
         create("/calibrations", {"installation_id": installation["id"], **named, "note": note})
 
-    rotate = [
-        {"position_id": at, "remove": parts[i], "install": parts[i - 1]}
-        for i, at in enumerate(positions)
-    ]
+    rotate = [exchange(at, parts[i], parts[i - 1]) for i, at in enumerate(positions)]
     report = expect(201, "/swaps", {"changes": rotate, "note": note})
     assert len(report["traveled"]["jobs"]) == len(report["traveled"]["schedules"]) == MAX_CHANGES
     assert len(report["voided_calibrations"]) == MAX_CHANGES
@@ -68,19 +63,11 @@ def largest_swap():
 
 def huge_telescope():
     """It has 1,000 positions and 50,000 open checks, and the operator gets them all."""
-    telescope = create("/telescopes", {"name": "ELT"})
+    telescope = new_telescope()
     checks = [f"check {n}" for n in range(MAX_CHECKS)]
-    setup = {"accepts": ["actuator"], "checks": checks, "needs_calibration": False}
     due_at = hours_from_now(4)
-    for first in range(0, 1000, MAX_CHANGES):
-        changes = [
-            {
-                "position_id": create(f"/telescopes/{telescope}/positions", {**setup, "name": name}),
-                "install": create("/parts", {"model": "actuator", "serial": name}),
-            }
-            for name in map(str, range(first, first + MAX_CHANGES))
-        ]
-        for installation in expect(201, "/swaps", {"changes": changes})["installed"]:
+    for _ in range(1000 // MAX_CHANGES):
+        for installation in fill_telescope(telescope, checks)["installed"]:
             about = {"part_id": installation["part_id"]}
             create("/schedules", {"about": about, "title": "Oil", "every_days": 1, "due_at": due_at})
     blockers = expect(200, f"/telescopes/{telescope}/readiness")["blockers"]
@@ -95,14 +82,11 @@ def huge_telescope():
 
 
 def race_for_one_spare():
-    telescope = create("/telescopes", {"name": "Antu"})
-    setup = {"accepts": ["pump"], "checks": ["Leak test"], "needs_calibration": False}
-    path = f"/telescopes/{telescope}/positions"
-    positions = [create(path, {**setup, "name": f"cooler {n}"}) for n in range(8)]
-    part = create("/parts", {"model": "pump", "serial": "the last spare"})
+    telescope, part = new_telescope(), new_pump()
+    positions = [new_cooler(telescope, checks=["Leak test"]) for _ in range(8)]
 
     def install(at):
-        return call("/swaps", {"changes": [{"position_id": at, "install": part}]}, PORTS[at % 2])
+        return call("/swaps", {"changes": [put_in(at, part)]}, PORTS[at % 2])
 
     for _ in range(10):
         with ThreadPoolExecutor(len(positions)) as pool:
@@ -110,15 +94,12 @@ def race_for_one_spare():
         assert sorted(status for status, _ in replies) == [201] + [409] * 7, replies
         at = expect(200, f"/parts/{part}")["position_id"]
         assert len(expect(200, f"/jobs?state=open&at_telescope_id={telescope}")["items"]) == 1
-        create("/swaps", {"changes": [{"position_id": at, "remove": part}]})
+        swap(take_out(at, part))
 
 
 def race_to_change_the_setting():
-    telescope = create("/telescopes", {"name": "Melipal"})
-    setup = {"name": "cooler", "accepts": ["pump"], "needs_calibration": True}
-    at = create(f"/telescopes/{telescope}/positions", setup)
-    part = create("/parts", {"model": "pump", "serial": "uncalibrated"})
-    create("/swaps", {"changes": [{"position_id": at, "install": part}]})
+    at, part = new_cooler(needs_calibration=True), new_pump()
+    swap(put_in(at, part))
 
     for is_needed in [False, True] * 5:
         def change(n):

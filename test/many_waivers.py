@@ -2,10 +2,11 @@
 """Waives all that the largest swap creates, and races waivers with swaps on two servers."""
 from concurrent.futures import ThreadPoolExecutor
 
+from crew import (
+    LONGEST_NOTE, MAX_CHANGES, MAX_CHECKS, exchange, fill_telescope, longest_name, new_cooler,
+    new_pump, new_telescope, put_in, swap, take_out,
+)
 from servers import PORTS, call, create, every_item, expect, hours_from_now, with_servers
-
-MAX_CHANGES, MAX_CHECKS = 100, 50
-LONGEST_NOTE = "🔭" * 4000
 
 
 def waiver_for(job, position, reason):
@@ -14,17 +15,9 @@ def waiver_for(job, position, reason):
 
 
 def largest_voiding():
-    telescope = create("/telescopes", {"name": "Antu"})
-    checks = [str(n).ljust(100, "🔭") for n in range(MAX_CHECKS)]
-    setup = {"accepts": ["pump"], "checks": checks, "needs_calibration": False}
-    fill = [
-        {
-            "position_id": create(f"/telescopes/{telescope}/positions", {**setup, "name": name}),
-            "install": create("/parts", {"model": "pump", "serial": name}),
-        }
-        for name in map(str, range(MAX_CHANGES))
-    ]
-    jobs = expect(201, "/swaps", {"changes": fill})["new_checks"]
+    telescope = new_telescope()
+    filled = fill_telescope(telescope, [longest_name(n) for n in range(MAX_CHECKS)])
+    jobs = filled["new_checks"]
 
     def waive(job):
         return create("/waivers", waiver_for(job["id"], job["at_position_id"], LONGEST_NOTE))
@@ -47,27 +40,24 @@ def largest_voiding():
         (entry["job"], entry["waiver"]["until"]) for entry in readiness["waived"]
     ]
 
-    reseat = [{**change, "remove": change["install"]} for change in fill]
-    report = expect(201, "/swaps", {"changes": reseat})
+    pairs = [(one["position_id"], one["part_id"]) for one in filled["installed"]]
+    report = swap(*[exchange(at, part, part) for at, part in pairs])
     assert [waiver["id"] for waiver in report["voided_waivers"]] == waivers
     readiness = expect(200, f"/telescopes/{telescope}/readiness")
     assert len(readiness["blockers"]) == len(waivers) and readiness["waived"] == []
 
 
 def race_to_waive_and_remove():
-    telescope = create("/telescopes", {"name": "Kueyen"})
-    setup = {"name": "cooler", "accepts": ["pump"], "needs_calibration": False}
-    at = create(f"/telescopes/{telescope}/positions", setup)
-    part = create("/parts", {"model": "pump", "serial": "noisy"})
+    at, part = new_cooler(), new_pump()
     fault = create("/faults", {"about": {"part_id": part}, "title": "Bearing"})
 
     def act(n):
         if n == 3:
-            return call("/swaps", {"changes": [{"position_id": at, "remove": part}]}, PORTS[n % 2])
+            return call("/swaps", {"changes": [take_out(at, part)]}, PORTS[n % 2])
         return call("/waivers", waiver_for(fault, at, "Tonight only"), PORTS[n % 2])
 
     for _ in range(20):
-        create("/swaps", {"changes": [{"position_id": at, "install": part}]})
+        swap(put_in(at, part))
         with ThreadPoolExecutor(8) as pool:
             replies = list(pool.map(act, range(8)))
         status, report = replies.pop(3)

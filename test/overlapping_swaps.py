@@ -3,7 +3,8 @@
 from concurrent.futures import ThreadPoolExecutor
 from datetime import datetime
 
-from servers import call, create, every_item, with_servers
+from crew import exchange, new_cooler, new_pump, put_in, swap
+from servers import call, every_item, with_servers
 
 
 def moment(text):
@@ -12,12 +13,9 @@ def moment(text):
 
 def race_to_reseat():
     """A swap that has to wait for another is recorded as the later one."""
-    telescope = create("/telescopes", {"name": "Kueyen"})
-    setup = {"name": "cooler", "accepts": ["pump"], "checks": ["Leak"], "needs_calibration": False}
-    at = create(f"/telescopes/{telescope}/positions", setup)
-    part = create("/parts", {"model": "pump", "serial": "loose"})
-    create("/swaps", {"changes": [{"position_id": at, "install": part}]})
-    reseat = {"changes": [{"position_id": at, "remove": part, "install": part}]}
+    at, part = new_cooler(checks=["Leak test"]), new_pump()
+    swap(put_in(at, part))
+    reseat = {"changes": [exchange(at, part, part)]}
     with ThreadPoolExecutor(16) as pool:
         replies = list(pool.map(lambda _: call("/swaps", reseat), range(600)))
     assert all(status == 201 for status, _ in replies)

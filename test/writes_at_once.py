@@ -1,12 +1,10 @@
 #!/usr/bin/env python3
 """Sends writes that compete for one record at the same moment, to one copy of the server or two."""
 from concurrent.futures import ThreadPoolExecutor
-from itertools import count
 from threading import Barrier
 
+from crew import PUMP, cooler_setup, new_cooler, new_pump, put_in, swap, unused_name
 from servers import PORTS, call, create, every_item, expect, hours_from_now, with_servers
-
-numbers = count()
 
 
 def at_once(requests, ports):
@@ -21,21 +19,11 @@ def at_once(requests, ports):
         return list(pool.map(send, range(len(requests))))
 
 
-def new_part():
-    return create("/parts", {"model": "P-200", "serial": str(next(numbers))})
-
-
-def new_cooler():
-    telescope = create("/telescopes", {"name": str(next(numbers))})
-    setup = {"name": "Cooler", "accepts": ["P-200"], "needs_calibration": True}
-    return create(f"/telescopes/{telescope}/positions", setup)
-
-
 def ready_cooler():
-    change = {"position_id": new_cooler(), "install": new_part()}
-    [installation] = expect(201, "/swaps", {"changes": [change]})["installed"]
+    at = new_cooler(needs_calibration=True)
+    [installation] = swap(put_in(at, new_pump()))["installed"]
     create("/calibrations", {"installation_id": installation["id"]})
-    return expect(200, f"/positions/{change['position_id']}")
+    return expect(200, f"/positions/{at}")
 
 
 def fault(cooler):
@@ -84,27 +72,25 @@ def many_waivers():
 
 
 def one_part_for_two_positions():
-    part = new_part()
-    changes = [{"position_id": new_cooler(), "install": part} for _ in range(2)]
-    return [("/swaps", {"changes": [change]}) for change in changes]
+    coolers, part = [new_cooler(needs_calibration=True) for _ in range(2)], new_pump()
+    return [("/swaps", {"changes": [put_in(at, part)]}) for at in coolers]
 
 
 def two_parts_for_one_position():
-    at = new_cooler()
-    return [("/swaps", {"changes": [{"position_id": at, "install": new_part()}]}) for _ in range(2)]
+    at = new_cooler(needs_calibration=True)
+    return [("/swaps", {"changes": [put_in(at, new_pump())]}) for _ in range(2)]
 
 
 def one_serial():
-    return [("/parts", {"model": "P-200", "serial": str(next(numbers))})] * 2
+    return [("/parts", {"model": PUMP, "serial": unused_name()})] * 2
 
 
 def one_telescope_name():
-    return [("/telescopes", {"name": str(next(numbers))})] * 2
+    return [("/telescopes", {"name": unused_name()})] * 2
 
 
 def one_position_name():
-    setup = {"name": str(next(numbers)), "accepts": ["P-200"], "needs_calibration": False}
-    return [("/telescopes/1/positions", setup)] * 2
+    return [("/telescopes/1/positions", cooler_setup())] * 2
 
 
 def outcomes(replies):
