@@ -1,5 +1,6 @@
 import keys
 import server/scenarios { anonymous }
+import ./coolers { antu, antu_cooler, pump_a, set_up_two_coolers }
 import ./crew { admin, hire, is_conflict, with_server }
 
 with scenarios, Keys, keys.KeyChecks = crew.test_keys()
@@ -22,6 +23,21 @@ test "a revoked token stops working, and its account stays" {
     expect olga.get("/telescopes").status() == 401
     expect admin().get("/accounts").json_at("items.1") == `{"id":2,"name":"olga","role":"operator"}`
     expect admin().delete("/accounts/3/token").status() == 404
+  })
+}
+
+test "revoking a token leaves its account's waivers, and the tokens that it made for others" {
+  with_server(() => {
+    _ = set_up_two_coolers(checks: [])
+    ana = hire("ana", "admin")
+    teresa = hire("teresa", "technician", boss: ana)
+    fault = crew.new_fault("part_id", pump_a)
+    waiver = crew.waive("job_id", fault, antu_cooler, 10h, ana)
+
+    expect admin().delete("/accounts/{waiver.int_at("granted_by")}/token").status() == 204
+    expect ana.get("/parts").status() == 401 and teresa.get("/parts").status() == 200
+    expect crew.waiver_statuses() == ["active"] and crew.blockers(antu).is_empty()
+    expect crew.waived(antu) == ["open_fault {fault} by {crew.created(waiver)}"]
   })
 }
 

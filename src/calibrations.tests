@@ -1,11 +1,12 @@
+import json
 import keys
-import server/scenarios { wait }
+import server/scenarios { Reply, wait }
 import ./coolers {
   antu, antu_cooler, installation_of_a, installation_of_b, kueyen, kueyen_cooler, pump_a, pump_b,
   set_up_two_coolers,
 }
 import ./crew {
-  admin, at_once, blockers, calibrate, created, exchange, finish, is_conflict, new_part,
+  admin, at_once, blockers, calibrate, created, exchange, finish, is_conflict, is_error, new_part,
   new_position, new_telescope, put_in, swap_parts, take_out, with_server,
 }
 
@@ -143,6 +144,36 @@ test "a calibration for one telescope can't make another ready" {
     expect blockers(antu) == uncalibrated[0] and blockers(kueyen).is_empty()
     _ = created(calibrate(new_a))
     expect blockers(antu).is_empty() and blockers(kueyen).is_empty()
+  })
+}
+
+// Unlike `calibrate`, this sends a null for what's none.
+data Naming { installation_id: Int, position_id: Int?, part_id: Int? }
+Naming is json.Json { writes_null = true }
+
+fn Naming.send(self) -> Reply { admin().post("/calibrations", json.encode(self)) }
+
+test "a calibration is refused for its position before its part, and a null names neither" {
+  with_server(() => {
+    _ = set_up_two_coolers(checks: [])
+    report = swap_parts([exchange(antu_cooler, pump_a, pump_a)])
+    unnamed = Naming {
+      installation_id: report.int_at("installed.0.id"),
+      position_id: none,
+      part_id: none,
+    }
+
+    for (named, message) in [
+      (Naming { ..unnamed, position_id: kueyen_cooler, part_id: pump_b }, "isn't at position 2."),
+      (Naming { ..unnamed, part_id: 999 }, "isn't of part 999."),
+    ] {
+      reply = named.send()
+      expect is_conflict(reply, "not_there") and is_error(reply, 409, "That installation {message}")
+    }
+
+    saved = unnamed.send()
+    expect saved.status() == 201 and blockers(antu).is_empty()
+    expect saved.int_at("position_id") == antu_cooler and saved.int_at("part_id") == pump_a
   })
 }
 

@@ -30,11 +30,10 @@ fn with_token(name: Str, token: Str) -> TestClient {
 
 pub fn admin() -> TestClient { with_token("admin", admin_token) }
 
-pub fn hire(name: Str, role: Str) -> TestClient {
-  id = created(
-    admin().post("/accounts", json.object().put("name", name).put("role", role).finish())
-  )
-  with_token(name, admin().post("/accounts/{id}/token", "").text_at("token"))
+// Adds an account, and returns a client with a token that `boss` made for it.
+pub fn hire(name: Str, role: Str, boss: TestClient = admin()) -> TestClient {
+  id = created(boss.post("/accounts", json.object().put("name", name).put("role", role).finish()))
+  with_token(name, boss.post("/accounts/{id}/token", "").text_at("token"))
 }
 
 // Returns the id of what a request created.
@@ -57,6 +56,10 @@ pub fn texts(reply: Reply, list: Str, field: Str) -> List<Text> {
 
 pub fn is_conflict(reply: Reply, code: Str) -> Bool {
   reply.status() == 409 and reply.text_at("code") == code
+}
+
+pub fn is_error(reply: Reply, status: Int, message: Str) -> Bool {
+  reply.status() == status and reply.text_at("error") == message
 }
 
 pub fn is_bad_field(reply: Reply, field: Str) -> Bool {

@@ -52,6 +52,15 @@ test "a blank filter, or one that its list doesn't have, is refused" {
   })
 }
 
+test "the first unknown or blank parameter is refused ahead of a bad value, id or body" {
+  with_server(() => {
+    _ = set_up_two_coolers(checks: [])
+    expect is_bad_field(admin().get("/jobs?state=gone&part_id=&x=1"), "part_id")
+    expect is_bad_field(admin().get("/jobs/999?x=1"), "x")
+    expect is_bad_field(admin().post("/jobs/999/close?x=1", `{}`), "x")
+  })
+}
+
 test "a swap that's sent as a dry run is refused, and isn't recorded" {
   with_server(() => {
     (tomas, olga) = (set_up_two_coolers(), hire("olga", "operator"))

@@ -1,6 +1,7 @@
 import json
 import keys
 import server/scenarios
+import ./coolers { antu, antu_cooler, pump_a, pump_b, set_up_two_coolers }
 import ./crew { admin, created, hire, is_conflict, new_part, with_server }
 
 with scenarios, Keys, keys.KeyChecks = crew.test_keys()
@@ -39,6 +40,30 @@ test "an admin corrects a mistyped part, unless its position would no longer acc
     expect admin().patch("/parts/{id}", `{"model":"motor"}`).status() == 409
     expect admin().patch("/parts/{id}", `{"serial":"a-2"}`).status() == 409
     expect admin().patch("/parts/99", `{}`).status() == 404
+  })
+}
+
+test "a model has to be spelled exactly, to fit a position or to be found" {
+  with_server(() => {
+    _ = set_up_two_coolers(checks: [])
+    for (model, serial) in [("p-200", "C"), ("P\u{2011}200", "D")] {
+      part = new_part(model, serial)
+      reply = crew.swap_parts([crew.exchange(antu_cooler, pump_a, part)])
+      expect is_conflict(reply, "incompatible")
+      expect reply.text_at("error") == "Position {antu_cooler} doesn't accept part {part}."
+    }
+
+    expect crew.ids(admin().get("/parts?model=P-200"), "items") == [pump_a, pump_b]
+  })
+}
+
+test "a part whose serial is corrected keeps its calibration, and isn't found by the old one" {
+  with_server(() => {
+    _ = set_up_two_coolers(checks: [])
+    expect admin().patch("/parts/{pump_a}", `{"serial":"H-71"}`).status() == 200
+    expect crew.blockers(antu).is_empty()
+    expect crew.texts(admin().get("/calibrations?part_id={pump_a}"), "items", "status") == ["valid"]
+    expect admin().get("/parts?serial=H-17").json_at("items") == "[]"
   })
 }
 

@@ -1,8 +1,9 @@
 import keys
 import server/scenarios { wait }
+import ./coolers { antu_cooler, pump_a, set_up_two_coolers }
 import ./crew {
   admin, at_once, blockers, calibrate, created, exchange, finish, new_fault, new_part, new_position,
-  new_schedule, new_telescope, put_in, readiness, swap_parts, waived, with_server,
+  new_schedule, new_telescope, put_in, readiness, swap_parts, take_out, waived, with_server,
 }
 
 with scenarios, Keys, keys.KeyChecks = crew.test_keys()
@@ -64,6 +65,28 @@ test "the operator gets each blocking record, with its reason" {
     expect reply.int_at("blockers.1.job.id") == bearing
     expect reply.int_at("blockers.2.job.id") == bracket
     expect reply.int_at("blockers.3.schedule.id") == schedule
+  })
+}
+
+fn messages(telescope: Int) -> List<Text> {
+  crew.texts(readiness(telescope), "blockers", "message")
+}
+
+test "the operator is told in words of a missing position, part, calibration or check" {
+  with_server(() => {
+    _ = set_up_two_coolers(checks: [])
+    expect messages(new_telescope("Yepun")) == ["It has no positions yet."]
+    expect admin().patch("/positions/{antu_cooler}", `{"checks":["Leak test"]}`).status() == 200
+    expect blockers(coolers.antu).is_empty()
+
+    _ = created(swap_parts([take_out(antu_cooler, pump_a)]))
+    expect messages(coolers.antu) == ["Cooler: no part is installed"]
+    _ = created(swap_parts([put_in(antu_cooler, pump_a)]))
+    expect messages(coolers.antu) == [
+      "Cooler: not calibrated since its part was installed",
+      "Cooler: check not done: Leak test",
+      "Cooler: check not done: Calibrate",
+    ]
   })
 }
 

@@ -6,8 +6,9 @@ import ./coolers {
   pump_a, pump_b, set_up_two_coolers,
 }
 import ./crew {
-  admin, at_once, blockers, calibrate, created, exchange, finish, hire, is_conflict, new_fault,
-  new_part, new_schedule, readiness, swap_parts, waive, waived, waiver_statuses, with_server,
+  admin, at_once, blockers, calibrate, created, exchange, finish, hire, is_conflict, is_error,
+  new_fault, new_part, new_schedule, readiness, swap_parts, waive, waived, waiver_statuses,
+  with_server,
 }
 
 with scenarios, Keys, keys.KeyChecks = crew.test_keys()
@@ -97,6 +98,26 @@ test "a request that's malformed, or for a record that can't be waived, saves no
     }
 
     expect listed("").is_empty()
+  })
+}
+
+test "a request is checked for its time, then its ids, then its record, and replaces nothing" {
+  with_server(() => {
+    _ = set_up_two_coolers(checks: [])
+    fault = new_fault("part_id", pump_a)
+    _ = created(waive("job_id", fault, antu_cooler, 10h))
+
+    bad_time = "until has to be in the future, by at most 168 hours."
+    for lasts in [-1m, 169h] {
+      expect is_error(readiness(antu, Clock.now() + lasts), 400, bad_time)
+      for job in [fault, 999] {
+        expect is_error(waive("job_id", job, antu_cooler, lasts), 400, bad_time)
+      }
+    }
+
+    expect is_error(waive("job_id", 999, 999), 404, "There's no job 999.")
+    expect is_conflict(waive("job_id", fault, kueyen_cooler), "not_waivable")
+    expect waiver_statuses() == ["active"]
   })
 }
 
