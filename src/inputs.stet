@@ -1,4 +1,5 @@
 // The kinds of value that several routes read from a request.
+import error
 import time
 import unicode
 import server/owned
@@ -20,3 +21,9 @@ pub const last_time = time.parse("9999-12-31T23:59:59.999999Z") else panic("it's
 // times outside them, so a statement that reads one has to move it to the nearer end.
 pub type Deadline = Moment
   where first_time <= it <= last_time, "must be in the years 0 to 9999, in UTC"
+
+// A waiver's `until` and readiness's have the same limits. Each route passes its own clock's `now`.
+pub fn check_until(until: Moment, now: Moment) {
+  if now < until <= now + 168h { return }
+  fail error.bad_request("until has to be in the future, by at most 168 hours.")
+}

@@ -1,4 +1,5 @@
 // Tries each route that reads one kind of value, with many ways of writing that value.
+import error
 import json
 import keys
 import unicode
@@ -127,4 +128,12 @@ test "a time is either shown in RFC 3339 as the same instant, or refused" {
       }
     }
   })
+}
+
+test "an `until` is from an instant to 168 hours ahead" {
+  now = Moment.epoch()
+  for ahead in [1us, 168h] { check_until(now + ahead, now) }
+  for ahead in [0s, 168h + 1us] {
+    expect check_until(now + ahead, now) fails error.Error { status: 400, .. }
+  }
 }

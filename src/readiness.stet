@@ -1,5 +1,4 @@
 // The night operator's question: is this telescope ready, will it stay so, and if not, why?
-import error
 import format { Flat }
 import json { Json }
 import server/db { Tx }
@@ -7,6 +6,7 @@ import server/http
 import server/verbs { Verbs }
 import ./access { Crew, PositionId, TelescopeId }
 import ./calibrations
+import ./inputs
 import ./jobs { Job }
 import ./positions { Position }
 import ./readiness_rules { Blocker, Records, Verdict, WaiverEnds }
@@ -85,10 +85,7 @@ fn show_readiness(
 
   claim if succeeds { present returned result }
 
-  if question.until is some(until) and not is_in_range(until, Clock.now()) {
-    fail error.bad_request("until has to be in the future, by at most 168 hours.")
-  }
-
+  if question.until is some(until) { inputs.check_until(until, Clock.now()) }
   _ = telescopes.find(edit tx, id)
   places = positions.of_telescope(edit tx, id)
   records = records_at(edit tx, places)
@@ -100,8 +97,6 @@ fn show_readiness(
     request.compute(() => readiness_rules.assess_until(places, records, now, question.until))
   present(id, places, verdict, WaiverEnds(records.waivers, now), now, question.until)
 }
-
-fn is_in_range(until: Moment, now: Moment) -> Bool { now < until <= now + 168h }
 
 fn present(
   id: TelescopeId,

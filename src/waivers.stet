@@ -135,11 +135,7 @@ fn grant(technician: Technician, edit tx: Tx, new: NewWaiver) -> Created<Waiver>
   claim access.jobs_for never called and access.jobs_for_report never called
   claim access.schedules_for never called and access.calibrations_for never called
 
-  now = row.required(tx.one<Moment>("select clock_timestamp()"))
-  if not is_in_range(new.until, now) {
-    fail error.bad_request("until has to be in the future, by at most 168 hours.")
-  }
-
+  inputs.check_until(new.until, row.required(tx.one<Moment>("select clock_timestamp()")))
   records = look_up(edit tx, new.about)
   position = positions.find(edit tx, new.position_id)
   if not readiness_rules.is_waivable(new.about, position, records, new.until) {
@@ -148,8 +144,6 @@ fn grant(technician: Technician, edit tx: Tx, new: NewWaiver) -> Created<Waiver>
 
   Created(find(edit tx, save(technician, edit tx, new)))
 }
-
-fn is_in_range(until: Moment, now: Moment) -> Bool { now < until <= now + 168h }
 
 // Returns just that record, or fails with 404.
 fn look_up(edit tx: Tx, target: Target) -> Records {

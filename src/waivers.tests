@@ -121,12 +121,6 @@ test "a request is checked for its time, then its ids, then its record, and repl
   })
 }
 
-test "a waiver lasts from an instant to 168 hours" {
-  now = Moment.epoch()
-  expect [0s, 1us, 168h, 168h + 1us].map(lasts => is_in_range(now + lasts, now))
-    == [false, true, true, false]
-}
-
 test "only the latest calibration can be waived, and only where one is needed" {
   with_server(() => {
     _ = set_up_two_coolers()
