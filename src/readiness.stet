@@ -5,11 +5,12 @@ import server/db { Tx }
 import server/http
 import server/verbs { Verbs }
 import ./access { Crew, PositionId, TelescopeId }
+import ./blocker_rules { Blocker, Records }
 import ./calibrations
 import ./inputs
 import ./jobs { Job }
 import ./positions { Position }
-import ./readiness_rules { Blocker, Records, Verdict, WaiverEnds }
+import ./readiness_rules { Verdict, WaiverEnds }
 import ./schedules { Schedule }
 import ./telescopes
 import ./waivers { Waiver }
@@ -113,7 +114,7 @@ fn present(
   // Each blocker has the time from which it blocks, and what's waived has none.
   claim if verdict is :judged(found) {
     every at, blocker in found.blockers {
-      result.blockers[at].blocks_from == blocker.blocks_from(waiver_ends, now)
+      result.blockers[at].blocks_from == readiness_rules.blocks_from(blocker, waiver_ends, now)
     }
   }
 
@@ -147,7 +148,7 @@ fn present(
   names = Map.of(places, place => (place.id, copy place.name))
   blockers = found.blockers.map(blocker => {
     var explained = explain(blocker, names[blocker.position_id], now)
-    explained.blocks_from = blocker.blocks_from(waiver_ends, now)
+    explained.blocks_from = readiness_rules.blocks_from(blocker, waiver_ends, now)
     if waiver_ends.of(blocker) is some(end) { explained.message += " (its waiver ends at {end})" }
     explained
   })

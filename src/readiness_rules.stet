@@ -1,49 +1,13 @@
 // Decides whether a telescope is ready, which records block it and from when, and which of those
 // are waived.
 import ./access { PositionId }
-import ./calibrations { Calibration }
-import ./inputs { Deadline }
-import ./jobs { Job }
+import ./blocker_rules {
+  Blocker, Cause, Records, blockers_of, blocks, concerns, has_expired, has_no_repeats, is_in_force,
+  would_block,
+}
 import ./positions { Position }
-import ./schedules { Schedule }
-import ./subjects { Subject }
 import ./waivers { Target, Waiver }
 
-// These have to include all that may block the telescope. Any others are ignored.
-pub data Records {
-  jobs: List<Job>,
-  schedules: List<Schedule>,
-  calibrations: List<Calibration>,
-  waivers: List<Waiver>,
-}
-
-pub type Cause =
-  | empty_position
-  | not_calibrated
-  | calibration_expired(Calibration)
-  | open_job(Job)
-  | overdue(Schedule)
-
-// Returns the record that a waiver would have to be about, or none if nothing can excuse this.
-fn Cause.target(self) -> Target? {
-  match self {
-    :empty_position | :not_calibrated => none
-    :calibration_expired(calibration) => Target { calibration_id: calibration.id }
-    :open_job(job) => if job.kind == :calibration { none } else { Target { job_id: job.id } }
-    :overdue(schedule) => Target { schedule_id: schedule.id }
-  }
-}
-
-// Returns when it falls due or expires, or none if it doesn't come with time.
-fn Cause.deadline(self) -> Moment? {
-  match self {
-    :empty_position | :not_calibrated | :open_job(_) => none
-    :calibration_expired(calibration) => calibration.valid_until
-    :overdue(schedule) => schedule.due_at
-  }
-}
-
-pub data Blocker { position_id: PositionId, cause: Cause }
 pub data Waived { blocker: Blocker, waiver: Waiver }
 
 // All that would block a telescope is in one of these lists.
@@ -181,21 +145,6 @@ pub fn assess(positions: [Position], records: Records, now: Moment) -> Verdict {
   :judged(found)
 }
 
-// Returns all that would block if there were no waivers.
-fn blockers_of(positions: [Position], records: Records, now: Moment) -> List<Blocker> {
-  claim every blocker: Blocker {
-    result.has(blocker) == would_block(blocker, positions, records, now)
-  }
-
-  claim if positions.all_distinct(position => position.id) and has_no_repeats(records) {
-    result.all_distinct(blocker => blocker)
-  }
-
-  blockers = positions.flat_map(position => blockers_at(position, records, now))
-  proof positions_share_no_blocker(positions, position => blockers_at(position, records, now))
-  blockers
-}
-
 fn apply_waivers(take blockers: List<Blocker>, waivers: [Waiver], now: Moment) -> Findings {
   claim every blocker: Blocker {
     result.blockers.has(blocker)
@@ -238,9 +187,6 @@ fn apply_waivers(take blockers: List<Blocker>, waivers: [Waiver], now: Moment) -
   Findings { blockers, waived }
 }
 
-// A blocker that nothing can excuse has no target, so its key matches no waiver's.
-fn Blocker.key(self) -> (PositionId, Target?) { (@position_id, @cause.target()) }
-
 // When the waiver of each record at each position ends, for those that are active.
 pub type WaiverEnds { by_record: Map<(PositionId, Target?), Moment> }
 
@@ -253,80 +199,10 @@ pub fn WaiverEnds.new(waivers: [Waiver], now: Moment) -> WaiverEnds {
 
 pub fn WaiverEnds.of(self, blocker: Blocker) -> Moment? { @by_record.get(blocker.key()) }
 
-// Returns the instant at which it will stop the telescope, or none if it does already.
-pub fn Blocker.blocks_from(self, waiver_ends: WaiverEnds, now: Moment) -> Moment? {
-  start = max(@cause.deadline() else now, waiver_ends.of(self) else now)
+// Returns the instant at which a blocker will stop the telescope, or none if it does already.
+pub fn blocks_from(blocker: Blocker, waiver_ends: WaiverEnds, now: Moment) -> Moment? {
+  start = max(blocker.cause.deadline() else now, waiver_ends.of(blocker) else now)
   if now < start { start } else { none }
-}
-
-// The records that can be waived are those that would block at the waiver's last instant.
-pub fn is_waivable(target: Target, position: Position, records: Records, until: Deadline) -> Bool {
-  claim result == may_waive(target, position, records, until)
-
-  causes = causes_at(position, records, until - 1us)
-
-  // These give the prover the cause that each kind of record would be.
-  prove every job in records.jobs {
-    causes.has(:open_job(job)) == blocks(:open_job(job), position, records, until - 1us)
-  }
-
-  prove every schedule in records.schedules {
-    causes.has(:overdue(schedule)) == blocks(:overdue(schedule), position, records, until - 1us)
-  }
-
-  prove every calibration in records.calibrations {
-    causes.has(:calibration_expired(calibration))
-      == blocks(:calibration_expired(calibration), position, records, until - 1us)
-  }
-
-  causes.any(cause => cause.target() == target)
-}
-
-fn blockers_at(position: Position, records: Records, now: Moment) -> List<Blocker> {
-  claim every blocker in result { blocker.position_id == position.id }
-  claim if has_no_repeats(records) { result.all_distinct(blocker => blocker) }
-
-  causes_at(position, records, now).map(cause => Blocker { position_id: position.id, cause })
-}
-
-fn causes_at(position: Position, records: Records, now: Moment) -> List<Cause> {
-  claim every cause: Cause { result.has(cause) == blocks(cause, position, records, now) }
-  claim if records.waivers.is_empty() { result.is_empty() == is_fit(position, records, now) }
-  claim if has_no_repeats(records) { result.all_distinct(cause => cause) }
-
-  open_jobs = records.jobs.filter(job => {
-    is_at(job.about, position) and job.blocks and job.state == :open
-  })
-
-  overdue = records.schedules.filter(schedule => {
-    is_at(schedule.about, position)
-      and schedule.blocks
-      and schedule.retired_at is none
-      and schedule.due_at <= now
-  })
-
-  fitting_causes(position, records.calibrations, now)
-    + open_jobs.map(job => Cause.open_job(job))
-    + overdue.map(schedule => Cause.overdue(schedule))
-}
-
-// Returns what's wrong with the position's pairing: that it has no part, or no valid calibration.
-fn fitting_causes(position: Position, calibrations: [Calibration], now: Moment) -> List<Cause> {
-  installation_id = position.installation_id
-    else return if position.may_be_empty { [] } else { [:empty_position] }
-  if not position.needs_calibration { return [] }
-
-  own = calibrations.filter(calibration => calibration.installation_id == installation_id)
-  if own.any(calibration => calibration.status(now) == :valid) { return [] }
-  expired = own.filter(calibration => calibration.status(now) == :expired)
-  if expired.is_empty() { return [:not_calibrated] }
-  expired.map(calibration => Cause.calibration_expired(calibration))
-}
-
-fn is_at(subject: Subject, position: Position) -> Bool {
-  subject.position_id == position.id
-    or (subject.part_id is not none and subject.part_id == position.part_id)
-    or (subject.installation_id is not none and subject.installation_id == position.installation_id)
 }
 
 // ## What the claims mean
@@ -377,35 +253,6 @@ spec fn is_fit(position: Position, records: Records, now: Moment) -> Bool {
     and is_serviced
 }
 
-// The record counts at the position, and is one of the three kinds that the owner lets be waived.
-spec fn may_waive(target: Target, position: Position, records: Records, until: Moment) -> Bool {
-  is_job = any job in records.jobs {
-    target == Target { job_id: job.id }
-      and concerns(job.about, position)
-      and job.kind != :calibration
-      and job.blocks
-      and job.state == :open
-  }
-
-  is_schedule = any schedule in records.schedules {
-    target == Target { schedule_id: schedule.id }
-      and concerns(schedule.about, position)
-      and schedule.blocks
-      and schedule.retired_at is none
-      and schedule.due_at < until
-  }
-
-  is_calibration = any calibration in records.calibrations {
-    target == Target { calibration_id: calibration.id } and is_in_force(calibration, position)
-  }
-
-  has_no_cover = every calibration in records.calibrations {
-    if is_in_force(calibration, position) { calibration.valid_until is some(end) and end < until }
-  }
-
-  is_job or is_schedule or (is_calibration and position.needs_calibration and has_no_cover)
-}
-
 spec fn is_waived(record: Target, position: Position, records: Records, now: Moment) -> Bool {
   any waiver in records.waivers {
     waiver.about == record and waiver.position_id == position.id and not has_ended(waiver, now)
@@ -430,64 +277,6 @@ spec fn has_ended(waiver: Waiver, now: Moment) -> Bool {
   waiver.status != :active or now >= waiver.until
 }
 
-spec fn would_block(
-  blocker: Blocker,
-  positions: [Position],
-  records: Records,
-  now: Moment,
-) -> Bool {
-  any position in positions {
-    position.id == blocker.position_id and blocks(blocker.cause, position, records, now)
-  }
-}
-
-spec fn blocks(cause: Cause, position: Position, records: Records, now: Moment) -> Bool {
-  wants_calibration = position.needs_calibration and position.installation_id is not none
-  match cause {
-    :empty_position => position.installation_id is none and not position.may_be_empty
-    :not_calibrated => wants_calibration
-      and every other in records.calibrations { not is_in_force(other, position) }
-    :calibration_expired(calibration) => wants_calibration
-      and records.calibrations.has(calibration)
-      and is_in_force(calibration, position)
-      and every other in records.calibrations {
-        if is_in_force(other, position) { has_expired(other, now) }
-      }
-    :open_job(job) =>
-      records.jobs.has(job) and concerns(job.about, position) and job.blocks and job.state == :open
-    :overdue(schedule) => records.schedules.has(schedule)
-      and concerns(schedule.about, position)
-      and schedule.blocks
-      and schedule.retired_at is none
-      and now >= schedule.due_at
-  }
-}
-
-// A record concerns a position if it's about that place, the part that's there now, or that stay.
-spec fn concerns(subject: Subject, position: Position) -> Bool {
-  (subject.position_id is some(place) and place == position.id)
-    or (position.part_id is some(part) and subject.part_id == some(part))
-    or (position.installation_id is some(stay) and subject.installation_id == some(stay))
-}
-
-// It's the latest calibration of the part's present stay. One of an earlier stay never is, even if
-// the same part was in the same position.
-spec fn is_in_force(calibration: Calibration, position: Position) -> Bool {
-  position.installation_id == some(calibration.installation_id)
-    and calibration.voided_in_swap is none
-    and calibration.superseded_by is none
-}
-
-spec fn has_expired(calibration: Calibration, now: Moment) -> Bool {
-  calibration.valid_until is some(end) and now >= end
-}
-
-spec fn has_no_repeats(records: Records) -> Bool {
-  records.jobs.all_distinct(job => job.id)
-    and records.schedules.all_distinct(schedule => schedule.id)
-    and records.calibrations.all_distinct(calibration => calibration.id)
-}
-
 // The database allows a record one active waiver, and only an installation's latest calibration is
 // loaded.
 spec fn has_no_rivals(records: Records) -> Bool {
@@ -505,32 +294,15 @@ pub proof fn blocks_from_is_exact(
 ) {
   require has_no_rivals(records) and stops(blocker, positions, records, later)
 
-  claim (blocker.blocks_from(WaiverEnds(records.waivers, now), now) is none)
+  claim (blocks_from(blocker, WaiverEnds(records.waivers, now), now) is none)
     == stops(blocker, positions, records, now)
 
-  claim if blocker.blocks_from(WaiverEnds(records.waivers, now), now) is some(start) {
+  claim if blocks_from(blocker, WaiverEnds(records.waivers, now), now) is some(start) {
     every instant: Moment {
       if now <= instant {
         stops(blocker, positions, records, instant) == (start <= instant)
       }
     }
-  }
-}
-
-// Each blocker names its position, so joining the positions' lists repeats none.
-proof fn positions_share_no_blocker(
-  positions: [Position],
-  found_at: fn(Position) -> List<Blocker>,
-) {
-  claim if positions.all_distinct(position => position.id) and every position in positions {
-    found_at(position).all_distinct(blocker => blocker)
-      and every blocker in found_at(position) { blocker.position_id == position.id }
-  } {
-    positions.flat_map(found_at).all_distinct(blocker => blocker)
-  }
-
-  if positions.size > 0 {
-    positions_share_no_blocker(positions[..positions.size - 1], found_at)
   }
 }
 

@@ -1,62 +1,7 @@
-import ./access { CalibrationId, InstallationId, JobId, PartId, ScheduleId, TelescopeId, WaiverId }
+import ./access { JobId }
+import ./samples { calibration_of, drive, midnight, nothing, oil, oil_waiver }
 
-const midnight = Moment.epoch()
-const nothing = Records { jobs: [], schedules: [], calibrations: [], waivers: [] }
 const all_clear = Verdict.judged(Findings { blockers: [], waived: [] })
-
-// Part 5 is in position 1, as installation 2.
-const drive = Position {
-  id: PositionId(1),
-  telescope_id: TelescopeId(1),
-  name: "drive",
-  accepts: ["motor"],
-  checks: [],
-  needs_calibration: true,
-  may_be_empty: false,
-  installation_id: InstallationId(2),
-  part_id: PartId(5),
-}
-
-const oil = Schedule {
-  id: ScheduleId(1),
-  title: "Oil",
-  about: Subject { part_id: PartId(5) },
-  every_days: 30,
-  due_at: midnight,
-  blocks: true,
-  at_position_id: drive.id,
-  at_telescope_id: drive.telescope_id,
-  retired_by: none,
-  retired_at: none,
-}
-
-const oil_waiver = Waiver {
-  id: WaiverId(1),
-  about: Target { schedule_id: oil.id },
-  position_id: drive.id,
-  until: midnight + 1h,
-  reason: "No oil until the morning",
-  status: :active,
-  granted_by: 1,
-  granted_at: midnight,
-  ended_at: none,
-  withdrawn_by: none,
-}
-
-fn calibration_of(installation: Int, valid_until: Moment?) -> Calibration {
-  Calibration {
-    id: CalibrationId(1),
-    installation_id: InstallationId(installation),
-    position_id: PositionId(1),
-    part_id: PartId(5),
-    note: "",
-    valid_until,
-    recorded_by: 1,
-    recorded_at: midnight - 1h,
-    superseded_by: none,
-    voided_in_swap: none,
-  }
-}
 
 fn blocked_by(cause: Cause) -> Verdict {
   :judged(Findings { blockers: [Blocker { position_id: drive.id, cause }], waived: [] })
@@ -80,14 +25,6 @@ test "a schedule blocks from the instant that it's due" {
   records = Records { ..nothing, schedules: [oil], calibrations: [calibration_of(2, none)] }
   expect assess([drive], records, midnight - 1us) == all_clear
   expect assess([drive], records, midnight) == blocked_by(:overdue(oil))
-}
-
-test "a schedule or a calibration can be waived only past the instant that it starts to block" {
-  records = Records { ..nothing, schedules: [oil], calibrations: [calibration_of(2, midnight)] }
-  target = each(Target { schedule_id: oil.id }, Target { calibration_id: CalibrationId(1) })
-  expect not is_waivable(target, drive, records, midnight)
-  expect is_waivable(target, drive, records, midnight + 1us)
-  expect not is_waivable(Target { job_id: JobId(1) }, drive, records, midnight + 1us)
 }
 
 test "a waiver excuses its own record at its own position, up to the instant that it ends" {
@@ -155,7 +92,7 @@ test "a waiver has to last up to `until`" {
 }
 
 fn start_of(blocker: Blocker, waivers: [Waiver], now: Moment) -> Moment? {
-  blocker.blocks_from(WaiverEnds(waivers, now), now)
+  blocks_from(blocker, WaiverEnds(waivers, now), now)
 }
 
 test "a blocker starts once it's due and its waiver has ended" {

@@ -11,12 +11,13 @@ import server/verbs { Verbs }
 import ./access {
   CalibrationId, Crew, JobId, PositionId, ScheduleId, Technician, TelescopeId, WaiverId, Waivers,
 }
+import ./blocker_rules { Records }
 import ./calibrations
 import ./inputs { Deadline, Note, Paging }
 import ./jobs
 import ./positions
-import ./readiness_rules { Records }
 import ./schedules
+import ./waiver_rules
 
 pub fn add_routes(edit router: http.Router<Text>) {
   router.read("GET /waivers", list_waivers)
@@ -120,11 +121,9 @@ data NewWaiver is Json {
 
 fn grant(technician: Technician, edit tx: Tx, new: NewWaiver) -> Created<Waiver> {
   // A waiver is saved only if its record, as it was loaded, can be waived at its position.
-  claim before save(_, _, saved) {
-    saved == new and last readiness_rules.is_waivable returned true
-  }
+  claim before save(_, _, saved) { saved == new and last waiver_rules.is_waivable returned true }
 
-  claim before readiness_rules.is_waivable(target, place, loaded, until) {
+  claim before waiver_rules.is_waivable(target, place, loaded, until) {
     target == new.about
       and until == new.until
       and look_up(_, new.about) returned loaded
@@ -138,7 +137,7 @@ fn grant(technician: Technician, edit tx: Tx, new: NewWaiver) -> Created<Waiver>
   inputs.check_until(new.until, row.required(tx.one<Moment>("select clock_timestamp()")))
   records = look_up(edit tx, new.about)
   position = positions.find(edit tx, new.position_id)
-  if not readiness_rules.is_waivable(new.about, position, records, new.until) {
+  if not waiver_rules.is_waivable(new.about, position, records, new.until) {
     fail error.conflict("That record can't be waived at that position.", code: "not_waivable")
   }
 
