@@ -75,74 +75,32 @@ pub fn assess_until(
       and found.waived.all_distinct(entry => entry.blocker)
   }
 
-  assess(positions, records, last_instant(now, until))
-}
-
-// `until` can pass while the records are being loaded, and what blocks now still has to count.
-fn last_instant(now: Moment, until: Moment?) -> Moment {
-  if until is some(end) and now < end { end - 1us } else { now }
-}
-
-pub fn assess(positions: [Position], records: Records, now: Moment) -> Verdict {
-  // A telescope is ready exactly when it has positions, and each is fit to observe with.
-  claim result.is_ready()
-    == (positions.size > 0 and every position in positions { is_fit(position, records, now) })
-
-  // The blockers are just what would block it and has no waiver in force.
-  claim (result is :no_positions) == positions.is_empty()
-  claim if result is :judged(found) {
-    every blocker: Blocker {
-      found.blockers.has(blocker)
-        == (would_block(blocker, positions, records, now)
-          and not is_excused(blocker, records.waivers, now))
-    }
-  }
-
-  // The rest of what would block it is waived, each with a waiver that excuses it.
-  claim if result is :judged(found) {
-    every entry in found.waived {
-      would_block(entry.blocker, positions, records, now)
-        and records.waivers.has(entry.waiver)
-        and excuses(entry.waiver, entry.blocker, now)
-    }
-  }
-
-  // The operator is told of all that would block it, in one list and not in the other.
-  claim if result is :judged(found) {
-    every blocker: Blocker {
-      if would_block(blocker, positions, records, now) {
-        found.blockers.has(blocker) != any entry in found.waived { entry.blocker == blocker }
-      }
-    }
-  }
-
-  // Nothing is listed twice unless it was given twice.
-  claim if result is :judged(found)
-      and positions.all_distinct(position => position.id)
-      and has_no_repeats(records) {
-    found.blockers.all_distinct(blocker => blocker)
-      and found.waived.all_distinct(entry => entry.blocker)
-  }
-
   if positions.is_empty() { return :no_positions }
-  found = apply_waivers(blockers_of(positions, records, now), records.waivers, now)
+  last = last_instant(now, until)
+  found = apply_waivers(blockers_of(positions, records, last), records.waivers, last)
+  prove is_within(last, now, until)
   prove if found.blockers.is_empty() {
-    every position in positions { is_fit(position, records, now) }
+    every position in positions { is_fit(position, records, last) }
   } by {
-    prove every position in positions { is_fit(position, records, now) } by {
-      fit_if_all_excused(position, records, now)
+    prove every position in positions { is_fit(position, records, last) } by {
+      fit_if_all_excused(position, records, last)
     }
   }
 
   prove every blocker in found.blockers {
     every position in positions {
-      if position.id == blocker.position_id and blocks(blocker.cause, position, records, now) {
-        not is_fit(position, records, now)
+      if position.id == blocker.position_id and blocks(blocker.cause, position, records, last) {
+        not is_fit(position, records, last)
       }
     }
   }
 
   :judged(found)
+}
+
+// `until` can pass while the records are being loaded, and what blocks now still has to count.
+fn last_instant(now: Moment, until: Moment?) -> Moment {
+  if until is some(end) and now < end { end - 1us } else { now }
 }
 
 fn apply_waivers(take blockers: List<Blocker>, waivers: [Waiver], now: Moment) -> Findings {

@@ -7,24 +7,25 @@ fn blocked_by(cause: Cause) -> Verdict {
   :judged(Findings { blockers: [Blocker { position_id: drive.id, cause }], waived: [] })
 }
 
-expect assess([], nothing, midnight) == :no_positions
+expect assess_until([], nothing, midnight, none) == :no_positions
 
 test "a calibration of the same part's earlier stay doesn't count" {
   records = Records { ..nothing, calibrations: [calibration_of(1, none)] }
-  expect assess([drive], records, midnight) == blocked_by(:not_calibrated)
+  expect assess_until([drive], records, midnight, none) == blocked_by(:not_calibrated)
 }
 
 test "a calibration blocks from the instant that it expires" {
   calibration = calibration_of(2, midnight)
   records = Records { ..nothing, calibrations: [calibration] }
-  expect assess([drive], records, midnight - 1us) == all_clear
-  expect assess([drive], records, midnight) == blocked_by(:calibration_expired(calibration))
+  expect assess_until([drive], records, midnight - 1us, none) == all_clear
+  expect assess_until([drive], records, midnight, none)
+    == blocked_by(:calibration_expired(calibration))
 }
 
 test "a schedule blocks from the instant that it's due" {
   records = Records { ..nothing, schedules: [oil], calibrations: [calibration_of(2, none)] }
-  expect assess([drive], records, midnight - 1us) == all_clear
-  expect assess([drive], records, midnight) == blocked_by(:overdue(oil))
+  expect assess_until([drive], records, midnight - 1us, none) == all_clear
+  expect assess_until([drive], records, midnight, none) == blocked_by(:overdue(oil))
 }
 
 test "a waiver excuses its own record at its own position, up to the instant that it ends" {
@@ -37,17 +38,17 @@ test "a waiver excuses its own record at its own position, up to the instant tha
   }
 
   waived = Waived { blocker: Blocker { position_id: drive.id, cause: :overdue(oil) }, waiver }
-  expect assess([drive], records, midnight - 1us) == all_clear
-  expect assess([drive], records, waiver.until - 1us)
+  expect assess_until([drive], records, midnight - 1us, none) == all_clear
+  expect assess_until([drive], records, waiver.until - 1us, none)
     == :judged(Findings { blockers: [], waived: [waived] })
-  expect assess([drive], records, waiver.until) == blocked_by(:overdue(oil))
+  expect assess_until([drive], records, waiver.until, none) == blocked_by(:overdue(oil))
 
   other = each(
     Waiver { ..waiver, position_id: PositionId(2) },
     Waiver { ..waiver, about: Target { job_id: JobId(1) } },
     Waiver { ..waiver, status: :voided },
   )
-  expect assess([drive], Records { ..records, waivers: [other] }, midnight)
+  expect assess_until([drive], Records { ..records, waivers: [other] }, midnight, none)
     == blocked_by(:overdue(oil))
 }
 
