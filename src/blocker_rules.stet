@@ -43,9 +43,6 @@ pub fn Cause.deadline(self) -> Moment? {
 
 pub data Blocker { position_id: PositionId, cause: Cause }
 
-// A blocker that nothing can excuse has no target, so its key matches no waiver's.
-pub fn Blocker.key(self) -> (PositionId, Target?) { (@position_id, @cause.target()) }
-
 pub fn blockers_of(positions: [Position], records: Records, now: Moment) -> List<Blocker> {
   claim every blocker: Blocker {
     result.has(blocker) == would_block(blocker, positions, records, now)

@@ -10,7 +10,7 @@ import ./calibrations
 import ./inputs
 import ./jobs { Job }
 import ./positions { Position }
-import ./readiness_rules { Verdict, WaiverEnds }
+import ./readiness_rules { Verdict }
 import ./schedules { Schedule }
 import ./telescopes
 import ./waivers { Waiver }
@@ -72,16 +72,8 @@ fn show_readiness(
     records_at(_, asked) returned loaded
   }
 
-  claim before present(_, _, decided, _, as_of, until) {
+  claim before present(_, _, decided, as_of, until) {
     until == question.until and readiness_rules.assess_until(_, _, as_of, until) returned decided
-  }
-
-  claim before WaiverEnds.new(waivers, _) {
-    any records_at(_, _) returned loaded { waivers == loaded.waivers }
-  }
-
-  claim before present(_, _, _, waiver_ends, as_of, _) {
-    WaiverEnds.new(_, as_of) returned waiver_ends
   }
 
   claim if succeeds { present returned result }
@@ -96,14 +88,13 @@ fn show_readiness(
   // with thousands of both.
   verdict =
     request.compute(() => readiness_rules.assess_until(places, records, now, question.until))
-  present(id, places, verdict, WaiverEnds(records.waivers, now), now, question.until)
+  present(id, places, verdict, now, question.until)
 }
 
 fn present(
   id: TelescopeId,
   places: [Position],
   verdict: Verdict,
-  waiver_ends: WaiverEnds,
   now: Moment,
   until: Moment?,
 ) -> Readiness {
@@ -113,9 +104,7 @@ fn present(
 
   // Each blocker has the time from which it blocks, and what's waived has none.
   claim if verdict is :judged(found) {
-    every at, blocker in found.blockers {
-      result.blockers[at].blocks_from == readiness_rules.blocks_from(blocker, waiver_ends, now)
-    }
+    every at, entry in found.blockers { result.blockers[at].blocks_from == entry.blocks_from }
   }
 
   claim every entry in result.waived { entry.blocker.value.blocks_from is none }
@@ -126,7 +115,7 @@ fn present(
       result.blockers is [only] and only.reason == :no_positions and result.waived.is_empty()
     :judged(found) => result.blockers.size == found.blockers.size
       and result.waived.size == found.waived.size
-      and (every at, blocker in found.blockers { shows(result.blockers[at], blocker) })
+      and (every at, entry in found.blockers { shows(result.blockers[at], entry.blocker) })
       and every at, entry in found.waived {
         shows(result.waived[at].blocker.value, entry.blocker)
           and result.waived[at].waiver == entry.waiver
@@ -146,10 +135,10 @@ fn present(
   }
 
   names = Map.of(places, place => (place.id, copy place.name))
-  blockers = found.blockers.map(blocker => {
-    var explained = explain(blocker, names[blocker.position_id], now)
-    explained.blocks_from = readiness_rules.blocks_from(blocker, waiver_ends, now)
-    if waiver_ends.of(blocker) is some(end) { explained.message += " (its waiver ends at {end})" }
+  blockers = found.blockers.map(entry => {
+    var explained = explain(entry.blocker, names[entry.blocker.position_id], now)
+    explained.blocks_from = entry.blocks_from
+    if entry.waiver_ends_at is some(end) { explained.message += " (its waiver ends at {end})" }
     explained
   })
 

@@ -1,17 +1,18 @@
-// Decides whether a telescope is ready, which records block it and from when, and which of those
-// are waived.
-import ./access { PositionId }
+// Decides whether a telescope is ready. It sorts all that would block the telescope into what's
+// waived and what isn't.
 import ./blocker_rules {
   Blocker, Cause, Records, blockers_of, blocks, concerns, has_expired, has_no_repeats, is_in_force,
   would_block,
 }
+import ./blocks_from { Unwaived, blocks_from_is_exact, has_no_rivals, starts_as_shown }
 import ./positions { Position }
+import ./waiver_rules { ActiveWaivers, excuses, has_ended, is_excused, stops }
 import ./waivers { Target, Waiver }
 
 pub data Waived { blocker: Blocker, waiver: Waiver }
 
 // All that would block a telescope is in one of these lists.
-pub data Findings { blockers: List<Blocker>, waived: List<Waived> }
+pub data Findings { blockers: List<Unwaived>, waived: List<Waived> }
 
 // A telescope with no positions hasn't been described yet, so nothing vouches for it.
 pub type Verdict = no_positions | judged(Findings)
@@ -39,7 +40,7 @@ pub fn assess_until(
   claim (result is :no_positions) == positions.is_empty()
   claim if result is :judged(found) {
     every blocker: Blocker {
-      found.blockers.has(blocker) == any instant: Moment {
+      is_blocker(blocker, found) == any instant: Moment {
         is_within(instant, now, until) and stops(blocker, positions, records, instant)
       }
     }
@@ -49,7 +50,7 @@ pub fn assess_until(
   claim if result is :judged(found) {
     every blocker: Blocker, instant: Moment {
       if is_within(instant, now, until) and would_block(blocker, positions, records, instant) {
-        found.blockers.has(blocker) != any entry in found.waived { entry.blocker == blocker }
+        is_blocker(blocker, found) != any entry in found.waived { entry.blocker == blocker }
       }
     }
   }
@@ -67,17 +68,22 @@ pub fn assess_until(
     }
   }
 
+  // A blocker's `blocks_from` is the first instant at which it stops the telescope.
+  claim if result is :judged(found) and has_no_rivals(records) {
+    every entry in found.blockers { starts_as_shown(entry, positions, records, now) }
+  }
+
   // Nothing is listed twice unless it was given twice.
   claim if result is :judged(found)
       and positions.all_distinct(position => position.id)
       and has_no_repeats(records) {
-    found.blockers.all_distinct(blocker => blocker)
+    found.blockers.all_distinct(entry => entry.blocker)
       and found.waived.all_distinct(entry => entry.blocker)
   }
 
   if positions.is_empty() { return :no_positions }
   last = last_instant(now, until)
-  found = apply_waivers(blockers_of(positions, records, last), records.waivers, last)
+  found = apply_waivers(blockers_of(positions, records, last), records.waivers, now, last)
   prove is_within(last, now, until)
   prove if found.blockers.is_empty() {
     every position in positions { is_fit(position, records, last) }
@@ -87,11 +93,18 @@ pub fn assess_until(
     }
   }
 
-  prove every blocker in found.blockers {
-    every position in positions {
-      if position.id == blocker.position_id and blocks(blocker.cause, position, records, last) {
-        not is_fit(position, records, last)
-      }
+  prove every entry in found.blockers { stops(entry.blocker, positions, records, last) }
+  prove if not found.blockers.is_empty() {
+    any position in positions { not is_fit(position, records, last) }
+  } by {
+    unfit_if_stopped(found.blockers[0].blocker, positions, records, last)
+  }
+
+  prove if has_no_rivals(records) {
+    every entry in found.blockers { starts_as_shown(entry, positions, records, now) }
+  } by {
+    prove every entry in found.blockers { starts_as_shown(entry, positions, records, now) } by {
+      blocks_from_is_exact(entry, positions, records, now, last)
     }
   }
 
@@ -103,64 +116,50 @@ fn last_instant(now: Moment, until: Moment?) -> Moment {
   if until is some(end) and now < end { end - 1us } else { now }
 }
 
-fn apply_waivers(take blockers: List<Blocker>, waivers: [Waiver], now: Moment) -> Findings {
+// A blocker is waived if its waiver is still in force at the `last` instant.
+fn apply_waivers(
+  take blockers: List<Blocker>,
+  waivers: [Waiver],
+  now: Moment,
+  last: Moment,
+) -> Findings {
   claim every blocker: Blocker {
-    result.blockers.has(blocker)
-      == ((old blockers).has(blocker) and not is_excused(blocker, waivers, now))
+    is_blocker(blocker, result)
+      == ((old blockers).has(blocker) and not is_excused(blocker, waivers, last))
+  }
+
+  claim every entry in result.blockers {
+    entry == Unwaived(entry.blocker, ActiveWaivers(waivers), now)
   }
 
   claim every entry in result.waived {
     (old blockers).has(entry.blocker)
       and waivers.has(entry.waiver)
-      and excuses(entry.waiver, entry.blocker, now)
+      and excuses(entry.waiver, entry.blocker, last)
   }
 
   claim every blocker in old blockers {
-    if is_excused(blocker, waivers, now) {
+    if is_excused(blocker, waivers, last) {
       any entry in result.waived { entry.blocker == blocker }
     }
   }
 
   claim if (old blockers).all_distinct(blocker => blocker) {
-    result.blockers.all_distinct(blocker => blocker)
+    result.blockers.all_distinct(entry => entry.blocker)
       and result.waived.all_distinct(entry => entry.blocker)
   }
 
-  active = waivers.filter(waiver => waiver.status == :active and now < waiver.until)
-  by_record = Map.of(active, waiver => ((waiver.position_id, some(waiver.about)), copy waiver))
-  prove every blocker: Blocker {
-    by_record.has(blocker.key()) == is_excused(blocker, waivers, now)
-  }
-
-  prove every blocker: Blocker {
-    if by_record.get(blocker.key()) is some(waiver) {
-      waivers.has(waiver) and excuses(waiver, blocker, now)
+  active = ActiveWaivers(waivers)
+  var found = Findings { blockers: [], waived: [] }
+  for blocker in take blockers {
+    if active.excusing(blocker, last) is some(waiver) {
+      found.waived.push(Waived { blocker, waiver })
+    } else {
+      found.blockers.push(Unwaived(blocker, active, now))
     }
   }
 
-  waived =
-    blockers.filter_map(blocker => Waived { blocker, waiver: try by_record.get(blocker.key()) })
-
-  blockers.retain(blocker => not by_record.has(blocker.key()))
-  Findings { blockers, waived }
-}
-
-// When the waiver of each record at each position ends, for those that are active.
-pub type WaiverEnds { by_record: Map<(PositionId, Target?), Moment> }
-
-pub fn WaiverEnds.new(waivers: [Waiver], now: Moment) -> WaiverEnds {
-  active = waivers.filter(waiver => waiver.status == :active and now < waiver.until)
-  WaiverEnds {
-    by_record: Map.of(active, waiver => ((waiver.position_id, some(waiver.about)), waiver.until)),
-  }
-}
-
-pub fn WaiverEnds.of(self, blocker: Blocker) -> Moment? { @by_record.get(blocker.key()) }
-
-// Returns the instant at which a blocker will stop the telescope, or none if it does already.
-pub fn blocks_from(blocker: Blocker, waiver_ends: WaiverEnds, now: Moment) -> Moment? {
-  start = max(blocker.cause.deadline() else now, waiver_ends.of(blocker) else now)
-  if now < start { start } else { none }
+  found
 }
 
 // ## What the claims mean
@@ -170,8 +169,8 @@ spec fn is_within(instant: Moment, now: Moment, until: Moment?) -> Bool {
   instant == now or (until is some(end) and now <= instant < end)
 }
 
-spec fn stops(blocker: Blocker, positions: [Position], records: Records, now: Moment) -> Bool {
-  would_block(blocker, positions, records, now) and not is_excused(blocker, records.waivers, now)
+spec fn is_blocker(blocker: Blocker, found: Findings) -> Bool {
+  any entry in found.blockers { entry.blocker == blocker }
 }
 
 // What the operator relies on at each position.
@@ -217,53 +216,6 @@ spec fn is_waived(record: Target, position: Position, records: Records, now: Mom
   }
 }
 
-spec fn is_excused(blocker: Blocker, waivers: [Waiver], now: Moment) -> Bool {
-  any waiver in waivers { excuses(waiver, blocker, now) }
-}
-
-// A waiver excuses only its own record at its own position, and only until it ends.
-spec fn excuses(waiver: Waiver, blocker: Blocker, now: Moment) -> Bool {
-  waiver.position_id == blocker.position_id and not has_ended(waiver, now) and match blocker.cause {
-    :empty_position | :not_calibrated => false
-    :calibration_expired(calibration) => waiver.about == Target { calibration_id: calibration.id }
-    :open_job(job) => job.kind != :calibration and waiver.about == Target { job_id: job.id }
-    :overdue(schedule) => waiver.about == Target { schedule_id: schedule.id }
-  }
-}
-
-spec fn has_ended(waiver: Waiver, now: Moment) -> Bool {
-  waiver.status != :active or now >= waiver.until
-}
-
-// The database allows a record one active waiver, and only an installation's latest calibration is
-// loaded.
-spec fn has_no_rivals(records: Records) -> Bool {
-  records.waivers.all_distinct(waiver => waiver.about)
-    and records.calibrations.all_distinct(calibration => calibration.installation_id)
-}
-
-// A blocker stops the telescope from its `blocks_from` on, and no sooner. One with none does now.
-pub proof fn blocks_from_is_exact(
-  blocker: Blocker,
-  positions: [Position],
-  records: Records,
-  now: Moment,
-  later: Moment,
-) {
-  require has_no_rivals(records) and stops(blocker, positions, records, later)
-
-  claim (blocks_from(blocker, WaiverEnds(records.waivers, now), now) is none)
-    == stops(blocker, positions, records, now)
-
-  claim if blocks_from(blocker, WaiverEnds(records.waivers, now), now) is some(start) {
-    every instant: Moment {
-      if now <= instant {
-        stops(blocker, positions, records, instant) == (start <= instant)
-      }
-    }
-  }
-}
-
 // Each way of being unfit is one of the causes, so a position whose causes are all excused is fit.
 proof fn fit_if_all_excused(position: Position, records: Records, now: Moment) {
   require every cause: Cause {
@@ -293,4 +245,11 @@ proof fn fit_if_all_excused(position: Position, records: Records, now: Moment) {
       is_waived(Target { calibration_id: calibration.id }, position, records, now)
     }
   }
+}
+
+// Each cause that no waiver excuses is a way of being unfit.
+proof fn unfit_if_stopped(blocker: Blocker, positions: [Position], records: Records, now: Moment) {
+  require stops(blocker, positions, records, now)
+
+  claim any position in positions { not is_fit(position, records, now) }
 }

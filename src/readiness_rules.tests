@@ -1,10 +1,15 @@
-import ./access { JobId }
-import ./samples { calibration_of, drive, midnight, nothing, oil, oil_waiver }
+import ./access { JobId, PositionId }
+import ./samples { calibration_of, drive, dusk, late_oil, midnight, nothing, oil, oil_waiver }
 
 const all_clear = Verdict.judged(Findings { blockers: [], waived: [] })
 
-fn blocked_by(cause: Cause) -> Verdict {
-  :judged(Findings { blockers: [Blocker { position_id: drive.id, cause }], waived: [] })
+fn blocked_by(
+  cause: Cause,
+  blocks_from: Moment? = none,
+  waiver_ends_at: Moment? = none,
+) -> Verdict {
+  blocker = Blocker { position_id: drive.id, cause }
+  :judged(Findings { blockers: [Unwaived { blocker, blocks_from, waiver_ends_at }], waived: [] })
 }
 
 expect assess_until([], nothing, midnight, none) == :no_positions
@@ -54,9 +59,6 @@ test "a waiver excuses its own record at its own position, up to the instant tha
 
 // ## Until a time
 
-const dusk = midnight - 5h
-const late_oil = Blocker { position_id: drive.id, cause: :overdue(oil) }
-
 test "what falls due or expires at exactly `until` doesn't count" {
   calibration = calibration_of(2, midnight)
   (records, cause) = each(
@@ -68,7 +70,7 @@ test "what falls due or expires at exactly `until` doesn't count" {
   )
   expect assess_until([drive], records, dusk, none) == all_clear
   expect assess_until([drive], records, dusk, midnight) == all_clear
-  expect assess_until([drive], records, dusk, midnight + 1us) == blocked_by(cause)
+  expect assess_until([drive], records, dusk, midnight + 1us) == blocked_by(cause, midnight)
 
   // What blocks now counts, even if `until` has just passed.
   until: Moment? = each(none, some(midnight - 1us), some(midnight), some(midnight + 1us))
@@ -89,25 +91,6 @@ test "a waiver has to last up to `until`" {
     waived: [Waived { blocker: late_oil, waiver: oil_waiver }],
   })
 
-  expect assess_until([drive], records, now, oil_waiver.until + 1us) == blocked_by(:overdue(oil))
-}
-
-fn start_of(blocker: Blocker, waivers: [Waiver], now: Moment) -> Moment? {
-  blocks_from(blocker, WaiverEnds(waivers, now), now)
-}
-
-test "a blocker starts once it's due and its waiver has ended" {
-  expect start_of(late_oil, [], midnight - 1us) == midnight
-  expect start_of(late_oil, [], midnight) is none
-  expect start_of(late_oil, [oil_waiver], each(dusk, oil_waiver.until - 1us)) == oil_waiver.until
-  expect start_of(late_oil, [oil_waiver], oil_waiver.until) is none
-  expect start_of(Blocker { ..late_oil, cause: :not_calibrated }, [oil_waiver], dusk) is none
-
-  other = each(
-    Waiver { ..oil_waiver, until: midnight - 1h },
-    Waiver { ..oil_waiver, position_id: PositionId(2) },
-    Waiver { ..oil_waiver, about: Target { job_id: JobId(1) } },
-    Waiver { ..oil_waiver, status: :withdrawn },
-  )
-  expect start_of(late_oil, [other], dusk) == midnight
+  expect assess_until([drive], records, now, oil_waiver.until + 1us)
+    == blocked_by(:overdue(oil), oil_waiver.until, oil_waiver.until)
 }

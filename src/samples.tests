@@ -2,7 +2,7 @@
 import ./access {
   CalibrationId, InstallationId, PartId, PositionId, ScheduleId, TelescopeId, WaiverId,
 }
-import ./blocker_rules { Records }
+import ./blocker_rules { Blocker, Records }
 import ./calibrations { Calibration }
 import ./positions { Position }
 import ./schedules { Schedule }
@@ -10,6 +10,7 @@ import ./subjects { Subject }
 import ./waivers { Target, Waiver }
 
 pub const midnight = Moment.epoch()
+pub const dusk = midnight - 5h
 pub const nothing = Records { jobs: [], schedules: [], calibrations: [], waivers: [] }
 
 // Part 5 is in position 1, as installation 2.
@@ -37,6 +38,8 @@ pub const oil = Schedule {
   retired_by: none,
   retired_at: none,
 }
+
+pub const late_oil = Blocker { position_id: drive.id, cause: :overdue(oil) }
 
 pub const oil_waiver = Waiver {
   id: WaiverId(1),

@@ -1,8 +1,9 @@
-// Decides which records may be waived.
-import ./blocker_rules { Records, blocks, causes_at, concerns, is_in_force }
+// Decides which records may be waived, and what a waiver excuses.
+import ./access { PositionId }
+import ./blocker_rules { Blocker, Records, blocks, causes_at, concerns, is_in_force, would_block }
 import ./inputs { Deadline }
 import ./positions { Position }
-import ./waivers { Target }
+import ./waivers { Target, Waiver }
 
 // The records that can be waived are those that would block at the waiver's last instant.
 pub fn is_waivable(target: Target, position: Position, records: Records, until: Deadline) -> Bool {
@@ -25,6 +26,48 @@ pub fn is_waivable(target: Target, position: Position, records: Records, until: 
   }
 
   causes.any(cause => cause.target() == target)
+}
+
+// The active waivers, by their position and their record.
+pub type ActiveWaivers { by_record: Map<(PositionId, Target), Waiver> }
+
+// The database allows a record only one. If there were more, this would keep the one that ends
+// last.
+pub fn ActiveWaivers.new(waivers: [Waiver]) -> ActiveWaivers {
+  claim every blocker: Blocker, now: Moment {
+    (result.excusing(blocker, now) is not none) == is_excused(blocker, waivers, now)
+  }
+
+  claim every blocker: Blocker, now: Moment {
+    if result.excusing(blocker, now) is some(waiver) {
+      waivers.has(waiver) and excuses(waiver, blocker, now)
+    }
+  }
+
+  var by_record = Map<(PositionId, Target), Waiver>()
+  for at, waiver in waivers {
+    invariant every key, kept in by_record {
+      waivers.has(kept) and kept.status == :active and key == (kept.position_id, kept.about)
+    }
+
+    invariant every seen in waivers[..at] {
+      if seen.status == :active {
+        by_record.get((seen.position_id, seen.about)) is some(kept) and seen.until <= kept.until
+      }
+    }
+
+    key = (waiver.position_id, waiver.about)
+    is_outlasted = by_record.get(key) is some(other) and waiver.until < other.until
+    if waiver.status == :active and not is_outlasted { by_record[key] = waiver }
+  }
+
+  ActiveWaivers { by_record }
+}
+
+// Returns the waiver that excuses this blocker at that instant, if there is one.
+pub fn ActiveWaivers.excusing(self, blocker: Blocker, now: Moment) -> read Waiver? {
+  waiver = try @by_record.get((blocker.position_id, try blocker.cause.target()))
+  if now < waiver.until { waiver } else { none }
 }
 
 // ## What the claims mean
@@ -56,4 +99,26 @@ spec fn may_waive(target: Target, position: Position, records: Records, until: M
   }
 
   is_job or is_schedule or (is_calibration and position.needs_calibration and has_no_cover)
+}
+
+pub spec fn stops(blocker: Blocker, positions: [Position], records: Records, now: Moment) -> Bool {
+  would_block(blocker, positions, records, now) and not is_excused(blocker, records.waivers, now)
+}
+
+pub spec fn is_excused(blocker: Blocker, waivers: [Waiver], now: Moment) -> Bool {
+  any waiver in waivers { excuses(waiver, blocker, now) }
+}
+
+// A waiver excuses only its own record at its own position, and only until it ends.
+pub spec fn excuses(waiver: Waiver, blocker: Blocker, now: Moment) -> Bool {
+  waiver.position_id == blocker.position_id and not has_ended(waiver, now) and match blocker.cause {
+    :empty_position | :not_calibrated => false
+    :calibration_expired(calibration) => waiver.about == Target { calibration_id: calibration.id }
+    :open_job(job) => job.kind != :calibration and waiver.about == Target { job_id: job.id }
+    :overdue(schedule) => waiver.about == Target { schedule_id: schedule.id }
+  }
+}
+
+pub spec fn has_ended(waiver: Waiver, now: Moment) -> Bool {
+  waiver.status != :active or now >= waiver.until
 }
