@@ -6,6 +6,7 @@ import ./positions { Position }
 import ./waivers { Target, Waiver }
 
 // The records that can be waived are those that would block at the waiver's last instant.
+// `records` needs only the one in question, as `waivers.look_up` explains.
 pub fn is_waivable(target: Target, position: Position, records: Records, until: Deadline) -> Bool {
   claim result == may_waive(target, position, records, until)
 

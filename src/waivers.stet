@@ -144,7 +144,9 @@ fn grant(technician: Technician, edit tx: Tx, new: NewWaiver) -> Created<Waiver>
   Created(find(edit tx, save(technician, edit tx, new)))
 }
 
-// Returns just that record, or fails with 404.
+// Returns just that record, or fails with 404. That's enough to judge it by. Whether a job or a
+// schedule blocks depends on no other record. A calibration also has to be its installation's
+// latest, but its own `superseded_by` says whether it is.
 fn look_up(edit tx: Tx, target: Target) -> Records {
   var found = Records { jobs: [], schedules: [], calibrations: [], waivers: [] }
   if target.job_id is some(id) { found.jobs.push(jobs.find(edit tx, id)) }
