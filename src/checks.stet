@@ -2,9 +2,9 @@
 // The job to calibrate also comes and goes with its position's need of a calibration.
 import sql { Row }
 import server/db { Tx }
-import ./access { Admin, InstallationId, JobId, Technician }
+import ./access { Admin, InstallationId, JobId, Jobs, Technician }
 import ./calibrations
-import ./jobs { Job, Kind }
+import ./jobs { Job, Kind, State }
 import ./positions { Position }
 
 const calibration_title: Str = "Calibrate"
@@ -42,8 +42,7 @@ fn needed_at(position: Position) -> List<(Kind, Text)> {
 pub fn cancel(technician: Technician, edit tx: Tx, ended: [InstallationId]) -> List<Job> {
   canceled = tx.execute_all<JobId>("""
     update {access.jobs_for(technician)}
-    set state = 'canceled', closed_by = {access.account_id(technician.caller)},
-      closed_at = clock_timestamp()
+    set {jobs.closed_as(:canceled, access.account_id(technician.caller))}
     where installation_id = any({ended}) and state = 'open' returning id
     """)
   jobs.with_ids(edit tx, canceled)
@@ -55,12 +54,7 @@ pub fn follow_setting(admin: Admin, edit tx: Tx, position: Position) {
   id = position.installation_id else return
   admin_id = access.admin_account_id(admin)
   if not position.needs_calibration {
-    tx.execute("""
-      update {access.jobs_for_setup(admin)}
-      set state = 'canceled', closed_by = {admin_id}, closed_at = clock_timestamp()
-      where installation_id = {id} and kind = 'calibration' and state = 'open'
-      """)
-    return
+    return close_calibration_job(edit tx, access.jobs_for_setup(admin), id, :canceled, admin_id)
   }
 
   has_job = jobs.open_about(edit tx, installation_ids: [id]).any(job => job.kind == :calibration)
@@ -76,10 +70,19 @@ pub fn follow_setting(admin: Admin, edit tx: Tx, position: Position) {
 
 // Closes the job that asked for this installation to be calibrated, if it's still open.
 pub fn finish_calibration(technician: Technician, edit tx: Tx, id: InstallationId) {
+  technician_id = access.account_id(technician.caller)
+  close_calibration_job(edit tx, access.jobs_for(technician), id, :done, technician_id)
+}
+
+fn close_calibration_job(
+  edit tx: Tx,
+  writable: sql.Writable<Jobs, sql.Everyone>,
+  id: InstallationId,
+  state: State,
+  account_id: Int,
+) {
   tx.execute("""
-    update {access.jobs_for(technician)}
-    set state = 'done', closed_by = {access.account_id(technician.caller)},
-      closed_at = clock_timestamp()
+    update {writable} set {jobs.closed_as(state, account_id)}
     where installation_id = {id} and kind = 'calibration' and state = 'open'
     """)
 }

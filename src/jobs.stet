@@ -6,7 +6,7 @@ import server/db { Page, Tx }
 import server/http { Created }
 import server/row
 import server/verbs { Verbs }
-import ./access { Crew, InstallationId, JobId, PartId, PositionId, Technician, TelescopeId }
+import ./access { Crew, InstallationId, JobId, Jobs, PartId, PositionId, Technician, TelescopeId }
 import ./inputs { Name, Note, Paging }
 import ./installations
 import ./subjects { PartOrPosition, Subject }
@@ -119,6 +119,11 @@ fn report_fault(reporter: Crew, edit tx: Tx, new: NewFault) -> Created<Job> {
   Created(find(edit tx, id))
 }
 
+// The columns that every way of closing a job sets.
+pub fn closed_as(state: State, account_id: Int) -> sql.Assign<Jobs, sql.Everyone> {
+  "state = {state}, closed_by = {account_id}, closed_at = clock_timestamp()"
+}
+
 data Closing is Json { resolution: Note }
 
 fn close_job(technician: Technician, edit tx: Tx, id: JobId, closing: Closing) -> Job {
@@ -133,8 +138,7 @@ fn close_job(technician: Technician, edit tx: Tx, id: JobId, closing: Closing) -
 
   tx.must_change("""
     update {access.jobs_for(technician)}
-    set state = 'done', resolution = {closing.resolution},
-      closed_by = {access.account_id(technician.caller)}, closed_at = clock_timestamp()
+    set resolution = {closing.resolution}, {closed_as(:done, access.account_id(technician.caller))}
     where id = {id}
     """)
   waivers.resolve(technician, edit tx, Target { job_id: id })
