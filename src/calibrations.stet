@@ -51,12 +51,10 @@ pub fn Calibration.view(self, now: Moment) -> View {
   View { calibration: Flat(self), status: @status(now) }
 }
 
-// `least` skips a null, so without the `case`, a calibration with no expiry would be given one.
 fn rows() -> sql.Rows<Calibration> {
   """
     select calibration.id, installation_id, note, recorded_by, recorded_at,
-      case when valid_until is not null
-        then greatest({inputs.first_time}, least(valid_until, {inputs.last_time})) end as valid_until,
+      {inputs.as_deadline<Calibration>("valid_until")} as valid_until,
       installation.position_id, installation.part_id,
       installation.removed_in_swap as voided_in_swap,
       (select min(later.id) from {access.calibrations()} later

@@ -39,7 +39,7 @@ pub data Schedule is Json, Row {
 fn rows() -> sql.Rows<Schedule> {
   """
     select schedule.id, title, schedule.part_id, schedule.position_id, every_days, blocks,
-      greatest({inputs.first_time}, least(due_at, {inputs.last_time})) as due_at,
+      {inputs.as_deadline<Schedule>("due_at")} as due_at,
       retired_by, retired_at, null::bigint as installation_id,
       position.id as at_position_id, position.telescope_id as at_telescope_id
     from {access.schedules()}
