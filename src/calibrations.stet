@@ -11,7 +11,7 @@ import server/verbs { Verbs }
 import ./access { CalibrationId, Crew, InstallationId, PartId, PositionId, SwapId, Technician }
 import ./checks
 import ./inputs { Deadline, Note, Paging }
-import ./installations { Installation }
+import ./installations
 import ./waivers { Target }
 
 pub fn add_routes(edit router: http.Router<Text>) {
@@ -103,7 +103,7 @@ data NewCalibration is Json {
 fn record_calibration(technician: Technician, edit tx: Tx, new: NewCalibration) -> Created<View> {
   // It's saved only if any position or part that it names is that of its installation, as loaded.
   claim before save(_, _, saved) {
-    saved == new and any find_in_place(_, asked) returned found {
+    saved == new and any installations.find_in_place(_, asked) returned found {
       asked == new.installation_id
         and (new.position_id is none or new.position_id == some(found.position_id))
         and (new.part_id is none or new.part_id == some(found.part_id))
@@ -115,7 +115,7 @@ fn record_calibration(technician: Technician, edit tx: Tx, new: NewCalibration) 
     fail error.bad_request("valid_until has to be in the future.")
   }
 
-  installation = find_in_place(edit tx, new.installation_id)
+  installation = installations.find_in_place(edit tx, new.installation_id)
   if new.position_id is some(id) and id != installation.position_id {
     fail error.conflict("That installation isn't at position {id}.", code: "not_there")
   }
@@ -125,20 +125,6 @@ fn record_calibration(technician: Technician, edit tx: Tx, new: NewCalibration) 
   }
 
   Created(find(edit tx, save(technician, edit tx, new)).view(now))
-}
-
-data Found is Row { installation: Installation, is_removed: Bool }
-
-fn find_in_place(edit tx: Tx, id: InstallationId) -> Installation {
-  found = tx.one<Found>("""
-    select *, removed_in_swap is not null as is_removed from {access.installations()} where id = {id}
-    """)
-    else fail error.not_found("There's no installation {id}.")
-  if found.is_removed {
-    fail error.conflict("That part has since been removed.", code: "part_removed")
-  }
-
-  found.installation
 }
 
 fn save(technician: Technician, edit tx: Tx, new: NewCalibration) -> CalibrationId {

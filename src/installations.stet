@@ -1,6 +1,8 @@
 // An installation is one stay of one part in one position. A part that comes back begins a new one.
+import error
 import json { Json }
 import sql { Row }
+import server/db { Tx }
 import ./access { InstallationId, PartId, PositionId }
 
 pub data Installation is Json, Row { id: InstallationId, position_id: PositionId, part_id: PartId }
@@ -8,4 +10,12 @@ pub data Installation is Json, Row { id: InstallationId, position_id: PositionId
 // The installations whose parts are still in place.
 pub fn current() -> sql.Rows<Installation> {
   "select id, position_id, part_id from {access.installations()} where removed_in_swap is null"
+}
+
+// Fails with 404 if there's no such installation, and with 409 if it has ended.
+pub fn find_in_place(edit tx: Tx, id: InstallationId) -> Installation {
+  if tx.find<Installation>(current(), id) is some(installation) { return installation }
+  _ = tx.find<Installation>(access.installations(), id)
+    else fail error.not_found("There's no installation {id}.")
+  fail error.conflict("That part has since been removed.", code: "part_removed")
 }
