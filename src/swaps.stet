@@ -34,15 +34,16 @@ data Report is Json {
   id: SwapId,
   removed: List<Installation>,
   installed: List<Installation>,
-  traveled: Records,  // what went with the parts, whether to a position or to the store
-  stayed: Records,    // what remained with the positions
+  traveled: OpenWork,  // what went with the parts, whether to a position or to the store
+  stayed: OpenWork,    // what remained with the positions
   voided_calibrations: List<calibrations.View>,
   voided_waivers: List<Waiver>,
   canceled_checks: List<Job>,
   new_checks: List<Job>,
 }
 
-data Records is Json { jobs: List<Job>, schedules: List<Schedule> }
+// Open faults, and schedules that aren't retired.
+data OpenWork is Json { jobs: List<Job>, schedules: List<Schedule> }
 
 fn record_swap(technician: Technician, edit tx: Tx, new: NewSwap) -> Created<Report> {
   // Only changes that `refusal` has accepted are saved, and a swap that succeeds has saved them.
@@ -87,8 +88,8 @@ fn record_swap(technician: Technician, edit tx: Tx, new: NewSwap) -> Created<Rep
     id,
     removed,
     installed,
-    traveled: records_about(edit tx, moved_parts, []),
-    stayed: records_about(edit tx, [], position_ids),
+    traveled: open_work_about(edit tx, moved_parts, []),
+    stayed: open_work_about(edit tx, [], position_ids),
     voided_calibrations: voided.map(calibration => calibration.view(Clock.now())),
     voided_waivers,
     canceled_checks,
@@ -96,8 +97,8 @@ fn record_swap(technician: Technician, edit tx: Tx, new: NewSwap) -> Created<Rep
   })
 }
 
-fn records_about(edit tx: Tx, part_ids: [PartId], position_ids: [PositionId]) -> Records {
-  Records {
+fn open_work_about(edit tx: Tx, part_ids: [PartId], position_ids: [PositionId]) -> OpenWork {
+  OpenWork {
     jobs: jobs.open_about(edit tx, part_ids, position_ids),
     schedules: schedules.active_about(edit tx, part_ids, position_ids),
   }
