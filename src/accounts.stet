@@ -9,6 +9,7 @@ import server/row
 import server/verbs { Verbs }
 import ./access { Admin, Role }
 import ./inputs { Name, Paging }
+import ./parameters
 
 pub fn add_routes(edit router: http.Router<Text>) {
   router.read("GET /accounts", list_accounts)
@@ -18,6 +19,8 @@ pub fn add_routes(edit router: http.Router<Text>) {
   router.change("POST /accounts/:id/token", replace_token, key: :ignored)
   router.change("DELETE /accounts/:id/token", revoke_token)
 }
+
+pub const queries: List<parameters.Query> = [parameters.query<Paging>("/accounts")]
 
 data Account is Json, Row { id: Int, name: Text, role: Role }
 

@@ -12,12 +12,15 @@ import ./access { CalibrationId, Crew, InstallationId, PartId, PositionId, SwapI
 import ./checks
 import ./inputs { Deadline, Note, Paging }
 import ./installations
+import ./parameters
 import ./waivers { Target }
 
 pub fn add_routes(edit router: http.Router<Text>) {
   router.read("GET /calibrations", list_calibrations)
   router.change("POST /calibrations", record_calibration)
 }
+
+pub const queries: List<parameters.Query> = [parameters.list<Filter>("/calibrations")]
 
 pub data Calibration is Json, Row {
   id: CalibrationId,

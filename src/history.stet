@@ -8,11 +8,17 @@ import server/verbs { Verbs }
 import ./access { Crew, PartId, PositionId, SwapId }
 import ./inputs { Paging }
 import ./installations { Installation }
+import ./parameters
 
 pub fn add_routes(edit router: http.Router<Text>) {
   router.read("GET /swaps", list_swaps)
   router.read("GET /installations", list_installations)
 }
+
+pub const queries: List<parameters.Query> = [
+  parameters.query<Paging>("/swaps"),
+  parameters.list<Filter>("/installations"),
+]
 
 data Swap is Json, Row { id: SwapId, note: Text, recorded_by: Int, recorded_at: Moment }
 

@@ -9,6 +9,7 @@ import server/verbs { Verbs }
 import ./access { Crew, InstallationId, JobId, Jobs, PartId, PositionId, Technician, TelescopeId }
 import ./inputs { Name, Note, Paging }
 import ./installations
+import ./parameters
 import ./subjects { PartOrPosition, Subject }
 import ./waivers { Target }
 
@@ -18,6 +19,8 @@ pub fn add_routes(edit router: http.Router<Text>) {
   router.change("POST /faults", report_fault)
   router.change("POST /jobs/:id/close", close_job)
 }
+
+pub const queries: List<parameters.Query> = [parameters.list<Filter>("/jobs")]
 
 pub type Kind = fault | check | calibration
 pub Kind is Json

@@ -38,6 +38,18 @@ fn add_routes(edit router: http.Router<Text>) {
   router.health("/healthz", () => true)
 }
 
+// The query parameters that those routes take.
+const queries = accounts.queries
+  + telescopes.queries
+  + positions.queries
+  + parts.queries
+  + history.queries
+  + jobs.queries
+  + calibrations.queries
+  + schedules.queries
+  + waivers.queries
+  + readiness.queries
+
 // HOSTS lists the names that the server answers to, and DATABASE_URL names the database.
 pub fn main() {
   system.private_file_modes()  // so that this machine's other users can't read what it saves
@@ -70,7 +82,7 @@ pub fn main() {
         request => access.sign_in(request, admin_token),
         http.json_errors,
         add_routes,
-        order: parameters.Checked {},
+        order: parameters.RefuseUnknownOrBlank { queries },
       )
     }
   })

@@ -1,25 +1,53 @@
-// Which query parameters each route takes. The library skips a name that a handler doesn't read,
-// and takes a blank value as one left out. So a slip would get the answer to another question.
+// Refuses a query parameter that its route doesn't take, or that has no value. The library would
+// skip the first, and take the second as left out. So a slip would get the answer to another
+// question.
 import error
+import format
 import url
 import server/http
+import ./inputs { Paging }
 
-// Refuses those slips before any handler runs.
-pub data Checked {}
+// ## What a route takes
 
-pub Checked is http.Order<Text> {
+// The parameters of the route that reads `path`. A module declares these beside its routes.
+pub data Query { path: Text, names: List<Text> }
+
+// The route takes the fields of `Fields`.
+pub fn query<Fields: http.Query>(path: Str) -> Query { Query { path, names: names_of<Fields>() } }
+
+// The route is a list, so it takes the fields of `Filter`, and those that choose a page.
+pub fn list<Filter: http.Query>(path: Str) -> Query {
+  Query { path, names: names_of<Filter>() + names_of<Paging>() }
+}
+
+fn names_of<Fields: http.Query>() -> List<Text> {
+  format.names_of<Fields, http.InQuery>().map(name => Text(name))
+}
+
+// ## Refusing the rest
+
+// Checks the query string after the caller, and before any handler reads its inputs. A route that
+// writes takes no parameters, and nor does one that isn't in `queries`.
+pub data RefuseUnknownOrBlank { queries: List<Query> }
+
+pub RefuseUnknownOrBlank is http.Order<Text> {
   fn answer(self, edit arrived: http.Arrived<Text>, steps: http.OrderSteps<Text>) -> http.Response {
     arrived.require_path()
     route = arrived.require_route()
     arrived.require_caller()
-    (_, query) = arrived.request().target().cut('?')
-    check_query(query else "", if route.writes { [] } else { taken_at(arrived.pattern(route)) })
+    (_, sent) = arrived.request().target().cut('?')
+    check_query(sent else "", if route.writes { [] } else { @taken_at(arrived.pattern(route)) })
     arrived.run(steps, route)
   }
 }
 
-fn check_query(query: Str, taken: [Text]) {
-  for parameter in url.parse_query(query) {
+fn RefuseUnknownOrBlank.taken_at(self, path: Str) -> [Text] {
+  found = @queries.first_where(one => one.path == path) else return []
+  found.names
+}
+
+fn check_query(sent: Str, taken: [Text]) {
+  for parameter in url.parse_query(sent) {
     if not taken.has(parameter.name) {
       fail error.with_field(error.bad_request("isn't a parameter of this route"), parameter.name)
     }
@@ -30,22 +58,3 @@ fn check_query(query: Str, taken: [Text]) {
     }
   }
 }
-
-// What the route that reads each path takes. One that writes takes nothing.
-table taken_at(path: Str) -> List<Text> {
-  "/telescopes/:id/readiness" => ["until"]
-  "/accounts"                 => paged([])
-  "/telescopes"               => paged([])
-  "/swaps"                    => paged([])
-  "/schedules/:id/services"   => paged([])
-  "/positions"                => paged(["telescope_id"])
-  "/parts"                    => paged(["model", "serial", "in_store"])
-  "/jobs"                     => paged(["state", "part_id", "at_position_id", "at_telescope_id"])
-  "/schedules"                => paged(["retired", "part_id", "at_position_id", "at_telescope_id"])
-  "/installations"            => paged(["position_id", "part_id"])
-  "/calibrations"             => paged(["position_id", "part_id"])
-  "/waivers"                  => paged(["status", "position_id", "telescope_id"])
-  else                        => []
-}
-
-fn paged(filters: List<Text>) -> List<Text> { filters + ["limit", "after"] }

@@ -84,7 +84,8 @@ test "HEAD takes the same parameters as GET" {
 
 // ## Every route
 
-// The filters that README.md gives each list.
+// The filters that README.md gives each list. They're written out, and not taken from the `Filter`
+// types, so that a slip in one of those is noticed.
 const lists: List<(Text, List<Text>)> = [
   ("/accounts", []),
   ("/telescopes", []),

@@ -8,6 +8,7 @@ import server/verbs { Verbs }
 import ./access { Admin, Crew, PartId, PositionId, Technician }
 import ./inputs { Name, Paging }
 import ./installations
+import ./parameters
 
 pub fn add_routes(edit router: http.Router<Text>) {
   router.read("GET /parts", list_parts)
@@ -15,6 +16,8 @@ pub fn add_routes(edit router: http.Router<Text>) {
   router.change("POST /parts", add_part)
   router.change("PATCH /parts/:id", correct_part)
 }
+
+pub const queries: List<parameters.Query> = [parameters.list<Filter>("/parts")]
 
 // A part with no position is in the store.
 pub data Part is Json, Row { id: PartId, model: Text, serial: Text, position_id: PositionId? }

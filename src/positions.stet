@@ -9,6 +9,7 @@ import ./access { Admin, Crew, InstallationId, PartId, PositionId, TelescopeId }
 import ./checks
 import ./inputs { Name, Paging }
 import ./installations
+import ./parameters
 import ./telescopes
 
 pub fn add_routes(edit router: http.Router<Text>) {
@@ -17,6 +18,8 @@ pub fn add_routes(edit router: http.Router<Text>) {
   router.change("POST /telescopes/:telescope_id/positions", add_position)
   router.change("PATCH /positions/:id", change_position)
 }
+
+pub const queries: List<parameters.Query> = [parameters.list<Filter>("/positions")]
 
 pub data Position is Json, Row {
   id: PositionId,

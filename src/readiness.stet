@@ -9,6 +9,7 @@ import ./blocker_rules { Blocker, Records }
 import ./calibrations
 import ./inputs
 import ./jobs { Job }
+import ./parameters
 import ./positions { Position }
 import ./readiness_rules { Verdict }
 import ./schedules { Schedule }
@@ -23,9 +24,11 @@ pub fn add_routes(edit router: http.Router<Text>) {
   })
 }
 
-// An empty `until` is refused, since an answer about now could pass for one about the night.
-data Question { until: Moment? = none }
-Question is http.Query { null_is_none = false }
+pub const queries: List<parameters.Query> = [
+  parameters.query<Question>("/telescopes/:id/readiness"),
+]
+
+data Question is http.Query { until: Moment? = none }
 
 data Readiness is Json {
   telescope_id: TelescopeId,

@@ -9,6 +9,7 @@ import server/verbs { Verbs }
 import ./access { Crew, PartId, PositionId, ScheduleId, ServiceId, Technician, TelescopeId }
 import ./inputs { Deadline, Name, Note, Paging }
 import ./installations
+import ./parameters
 import ./subjects { PartOrPosition, Subject }
 import ./waivers { Target }
 
@@ -20,6 +21,11 @@ pub fn add_routes(edit router: http.Router<Text>) {
   router.query("GET /schedules/:id/services", list_services)
   router.change("POST /schedules/:id/services", record_service)
 }
+
+pub const queries: List<parameters.Query> = [
+  parameters.list<Filter>("/schedules"),
+  parameters.query<Paging>("/schedules/:id/services"),
+]
 
 pub type Days = Int where 1 <= it <= 36_500
 

@@ -7,11 +7,14 @@ import server/http { Created }
 import server/verbs { Verbs }
 import ./access { Admin, Crew, TelescopeId }
 import ./inputs { Name, Paging }
+import ./parameters
 
 pub fn add_routes(edit router: http.Router<Text>) {
   router.read("GET /telescopes", list_telescopes)
   router.change("POST /telescopes", add_telescope)
 }
+
+pub const queries: List<parameters.Query> = [parameters.query<Paging>("/telescopes")]
 
 pub data Telescope is Json, Row { id: TelescopeId, name: Text }
 

@@ -15,6 +15,7 @@ import ./blocker_rules { Records }
 import ./calibrations
 import ./inputs { Deadline, Note, Paging }
 import ./jobs
+import ./parameters
 import ./positions
 import ./schedules
 import ./waiver_rules
@@ -25,6 +26,8 @@ pub fn add_routes(edit router: http.Router<Text>) {
   router.change("POST /waivers", grant)
   router.change("POST /waivers/:id/withdraw", withdraw)
 }
+
+pub const queries: List<parameters.Query> = [parameters.list<Filter>("/waivers")]
 
 // The record that a waiver is about. Exactly one of these is set.
 pub data Target is Json, Row {
