@@ -185,9 +185,9 @@ test "the database won't delete a calibration, which would put the one before it
   })
 }
 
-// Runs a scene on a database that had these rows when only its first migrations had been run.
-fn with_old_rows(inserts: [Sql], migrations: Int = 28, scene: fn()) {
-  test_db.run(main.main, database.Migrations.steps[..migrations], inserts: inserts, scene)
+// Runs a scene on a database that had these rows under an earlier release, and is then upgraded.
+fn with_old_rows(inserts: [Sql], release: [db.Step] = first_release, scene: fn()) {
+  test_db.run(main.main, release, inserts: inserts, scene)
 }
 
 test "duplicates that an earlier release let in are marked, and keep their records" {
@@ -234,7 +234,7 @@ test "so are duplicates that differ in a dash or a sigma, even if they're in use
     "insert into job (title, part_id, blocks, opened_by) values ('Rattles', 3, true, 1)",
   ]
 
-  with_old_rows(inserts, migrations: each(28, 45), () => {
+  with_old_rows(inserts, release: each(first_release, with_waivers), () => {
     names =
       ["/telescopes", "/positions"].map(path => crew.texts(admin().get(path), "items", "name"))
     expect names[0] == ["ΟΔΟΣ", "οδος (duplicate 2)", "οδοσ\u{2013}"]
@@ -261,7 +261,7 @@ test "an upgrade still starts if a duplicate's marked name is taken too" {
       """,
   ]
 
-  with_old_rows(inserts, migrations: 45, () => {
+  with_old_rows(inserts, release: with_waivers, () => {
     for (path, field) in [("/telescopes", "name"), ("/positions", "name"), ("/parts", "serial")] {
       shown = crew.texts(admin().get(path), "items", field)
       expect shown[..2] == names[..2] and shown[2].ends_with(" (duplicate 3)")
