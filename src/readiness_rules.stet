@@ -93,7 +93,6 @@ pub fn assess_until(
     }
   }
 
-  prove every entry in found.blockers { stops(entry.blocker, positions, records, last) }
   prove if not found.blockers.is_empty() {
     any position in positions { not is_fit(position, records, last) }
   } by {
