@@ -1,4 +1,5 @@
-// Finds what would block a telescope at one instant, if nothing were waived.
+// Finds what would block a telescope at one instant, if nothing were waived. That instant is often
+// still to come, such as the last of the night, and the records are taken to stay as they are.
 import ./access { PositionId }
 import ./calibrations { Calibration }
 import ./jobs { Job }
@@ -43,29 +44,32 @@ pub fn Cause.deadline(self) -> Moment? {
 
 pub data Blocker { position_id: PositionId, cause: Cause }
 
-pub fn blockers_of(positions: [Position], records: Records, now: Moment) -> List<Blocker> {
+pub fn blockers_of(positions: [Position], records: Records, instant: Moment) -> List<Blocker> {
   claim every blocker: Blocker {
-    result.has(blocker) == would_block(blocker, positions, records, now)
+    result.has(blocker) == would_block(blocker, positions, records, instant)
   }
 
   claim if positions.all_distinct(position => position.id) and has_no_repeats(records) {
     result.all_distinct(blocker => blocker)
   }
 
-  blockers = positions.flat_map(position => blockers_at(position, records, now))
-  proof positions_share_no_blocker(positions, position => blockers_at(position, records, now))
+  blockers = positions.flat_map(position => blockers_at(position, records, instant))
+  proof positions_share_no_blocker(positions, position => blockers_at(position, records, instant))
   blockers
 }
 
-fn blockers_at(position: Position, records: Records, now: Moment) -> List<Blocker> {
+fn blockers_at(position: Position, records: Records, instant: Moment) -> List<Blocker> {
   claim every blocker in result { blocker.position_id == position.id }
   claim if has_no_repeats(records) { result.all_distinct(blocker => blocker) }
 
-  causes_at(position, records, now).map(cause => Blocker { position_id: position.id, cause })
+  causes_at(position, records, instant).map(cause => Blocker { position_id: position.id, cause })
 }
 
-pub fn causes_at(position: Position, records: Records, now: Moment) -> List<Cause> {
-  claim every cause: Cause { result.has(cause) == blocks(cause, position, records, now) }
+pub fn causes_at(position: Position, records: Records, instant: Moment) -> List<Cause> {
+  claim every cause: Cause {
+    result.has(cause) == blocks(cause, position, records, instant)
+  }
+
   claim if has_no_repeats(records) { result.all_distinct(cause => cause) }
 
   open_jobs = records.jobs.filter(job => {
@@ -76,28 +80,27 @@ pub fn causes_at(position: Position, records: Records, now: Moment) -> List<Caus
     is_at(schedule.about, position)
       and schedule.blocks
       and schedule.retired_at is none
-      and schedule.due_at <= now
+      and schedule.due_at <= instant
   })
 
-  missing_part_or_calibration(position, records.calibrations, now)
+  missing_part_or_calibration(position, records.calibrations, instant)
     + open_jobs.map(job => Cause.open_job(job))
     + overdue.map(schedule => Cause.overdue(schedule))
 }
 
-// Returns the causes, if any, that say the position lacks a part or a valid calibration that it
-// needs.
+// Finds that the position is empty, or that its part has no calibration or only an expired one.
 fn missing_part_or_calibration(
   position: Position,
   calibrations: [Calibration],
-  now: Moment,
+  instant: Moment,
 ) -> List<Cause> {
   installation_id = position.installation_id
     else return if position.may_be_empty { [] } else { [:empty_position] }
   if not position.needs_calibration { return [] }
 
   own = calibrations.filter(calibration => calibration.installation_id == installation_id)
-  if own.any(calibration => calibration.status(now) == :valid) { return [] }
-  expired = own.filter(calibration => calibration.status(now) == :expired)
+  if own.any(calibration => calibration.status(instant) == :valid) { return [] }
+  expired = own.filter(calibration => calibration.status(instant) == :expired)
   if expired.is_empty() { return [:not_calibrated] }
   expired.map(calibration => Cause.calibration_expired(calibration))
 }
@@ -114,14 +117,14 @@ pub spec fn would_block(
   blocker: Blocker,
   positions: [Position],
   records: Records,
-  now: Moment,
+  instant: Moment,
 ) -> Bool {
   any position in positions {
-    position.id == blocker.position_id and blocks(blocker.cause, position, records, now)
+    position.id == blocker.position_id and blocks(blocker.cause, position, records, instant)
   }
 }
 
-pub spec fn blocks(cause: Cause, position: Position, records: Records, now: Moment) -> Bool {
+pub spec fn blocks(cause: Cause, position: Position, records: Records, instant: Moment) -> Bool {
   wants_calibration = position.needs_calibration and position.installation_id is not none
   match cause {
     :empty_position => position.installation_id is none and not position.may_be_empty
@@ -131,7 +134,7 @@ pub spec fn blocks(cause: Cause, position: Position, records: Records, now: Mome
       and records.calibrations.has(calibration)
       and is_in_force(calibration, position)
       and every other in records.calibrations {
-        if is_in_force(other, position) { has_expired(other, now) }
+        if is_in_force(other, position) { has_expired(other, instant) }
       }
     :open_job(job) =>
       records.jobs.has(job) and concerns(job.about, position) and job.blocks and job.state == :open
@@ -139,7 +142,7 @@ pub spec fn blocks(cause: Cause, position: Position, records: Records, now: Mome
       and concerns(schedule.about, position)
       and schedule.blocks
       and schedule.retired_at is none
-      and now >= schedule.due_at
+      and instant >= schedule.due_at
   }
 }
 
@@ -158,8 +161,8 @@ pub spec fn is_in_force(calibration: Calibration, position: Position) -> Bool {
     and calibration.superseded_by is none
 }
 
-pub spec fn has_expired(calibration: Calibration, now: Moment) -> Bool {
-  calibration.valid_until is some(end) and now >= end
+pub spec fn has_expired(calibration: Calibration, instant: Moment) -> Bool {
+  calibration.valid_until is some(end) and instant >= end
 }
 
 pub spec fn has_no_repeats(records: Records) -> Bool {

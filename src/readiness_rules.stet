@@ -84,6 +84,8 @@ pub fn assess_until(
   if positions.is_empty() { return :no_positions }
   last = last_instant(now, until)
   found = apply_waivers(blockers_of(positions, records, last), records.waivers, now, last)
+
+  // These show that the last instant decides whether it's ready, and that each start is exact.
   prove is_within(last, now, until)
   prove if found.blockers.is_empty() {
     every position in positions { is_fit(position, records, last) }
@@ -173,10 +175,10 @@ spec fn is_blocker(blocker: Blocker, found: Findings) -> Bool {
 }
 
 // What the operator relies on at each position.
-spec fn is_fit(position: Position, records: Records, now: Moment) -> Bool {
+spec fn is_fit(position: Position, records: Records, instant: Moment) -> Bool {
   has_part = position.installation_id is not none
   is_calibrated = any calibration in records.calibrations {
-    is_in_force(calibration, position) and not has_expired(calibration, now)
+    is_in_force(calibration, position) and not has_expired(calibration, instant)
   }
 
   is_expiry_waived = (any calibration in records.calibrations {
@@ -184,7 +186,7 @@ spec fn is_fit(position: Position, records: Records, now: Moment) -> Bool {
   })
     and every calibration in records.calibrations {
       if is_in_force(calibration, position) {
-        is_waived(Target { calibration_id: calibration.id }, position, records, now)
+        is_waived(Target { calibration_id: calibration.id }, position, records, instant)
       }
     }
 
@@ -192,14 +194,14 @@ spec fn is_fit(position: Position, records: Records, now: Moment) -> Bool {
     if job.blocks and concerns(job.about, position) {
       job.state != :open
         or (job.kind != :calibration
-          and is_waived(Target { job_id: job.id }, position, records, now))
+          and is_waived(Target { job_id: job.id }, position, records, instant))
     }
   }
 
   is_serviced = every schedule in records.schedules {
     if schedule.blocks and schedule.retired_at is none and concerns(schedule.about, position) {
-      now < schedule.due_at
-        or is_waived(Target { schedule_id: schedule.id }, position, records, now)
+      instant < schedule.due_at
+        or is_waived(Target { schedule_id: schedule.id }, position, records, instant)
     }
   }
 
@@ -209,46 +211,51 @@ spec fn is_fit(position: Position, records: Records, now: Moment) -> Bool {
     and is_serviced
 }
 
-spec fn is_waived(record: Target, position: Position, records: Records, now: Moment) -> Bool {
+spec fn is_waived(record: Target, position: Position, records: Records, instant: Moment) -> Bool {
   any waiver in records.waivers {
-    waiver.about == record and waiver.position_id == position.id and not has_ended(waiver, now)
+    waiver.about == record and waiver.position_id == position.id and not has_ended(waiver, instant)
   }
 }
 
 // Each way of being unfit is one of the causes, so a position whose causes are all excused is fit.
-proof fn fit_if_all_excused(position: Position, records: Records, now: Moment) {
+proof fn fit_if_all_excused(position: Position, records: Records, instant: Moment) {
   require every cause: Cause {
-    if blocks(cause, position, records, now) {
-      is_excused(Blocker { position_id: position.id, cause }, records.waivers, now)
+    if blocks(cause, position, records, instant) {
+      is_excused(Blocker { position_id: position.id, cause }, records.waivers, instant)
     }
   }
 
-  claim is_fit(position, records, now)
+  claim is_fit(position, records, instant)
 
-  prove not blocks(:empty_position, position, records, now)
-  prove not blocks(:not_calibrated, position, records, now)
+  prove not blocks(:empty_position, position, records, instant)
+  prove not blocks(:not_calibrated, position, records, instant)
   prove every job in records.jobs {
-    if blocks(:open_job(job), position, records, now) {
-      job.kind != :calibration and is_waived(Target { job_id: job.id }, position, records, now)
+    if blocks(:open_job(job), position, records, instant) {
+      job.kind != :calibration and is_waived(Target { job_id: job.id }, position, records, instant)
     }
   }
 
   prove every schedule in records.schedules {
-    if blocks(:overdue(schedule), position, records, now) {
-      is_waived(Target { schedule_id: schedule.id }, position, records, now)
+    if blocks(:overdue(schedule), position, records, instant) {
+      is_waived(Target { schedule_id: schedule.id }, position, records, instant)
     }
   }
 
   prove every calibration in records.calibrations {
-    if blocks(:calibration_expired(calibration), position, records, now) {
-      is_waived(Target { calibration_id: calibration.id }, position, records, now)
+    if blocks(:calibration_expired(calibration), position, records, instant) {
+      is_waived(Target { calibration_id: calibration.id }, position, records, instant)
     }
   }
 }
 
 // Each cause that no waiver excuses is a way of being unfit.
-proof fn unfit_if_stopped(blocker: Blocker, positions: [Position], records: Records, now: Moment) {
-  require stops(blocker, positions, records, now)
+proof fn unfit_if_stopped(
+  blocker: Blocker,
+  positions: [Position],
+  records: Records,
+  instant: Moment,
+) {
+  require stops(blocker, positions, records, instant)
 
-  claim any position in positions { not is_fit(position, records, now) }
+  claim any position in positions { not is_fit(position, records, instant) }
 }

@@ -35,13 +35,13 @@ pub type ActiveWaivers { by_record: Map<(PositionId, Target), Waiver> }
 // The database allows a record only one. If there were more, this would keep the one that ends
 // last.
 pub fn ActiveWaivers.new(waivers: [Waiver]) -> ActiveWaivers {
-  claim every blocker: Blocker, now: Moment {
-    (result.excusing(blocker, now) is not none) == is_excused(blocker, waivers, now)
+  claim every blocker: Blocker, instant: Moment {
+    (result.excusing(blocker, instant) is not none) == is_excused(blocker, waivers, instant)
   }
 
-  claim every blocker: Blocker, now: Moment {
-    if result.excusing(blocker, now) is some(waiver) {
-      waivers.has(waiver) and excuses(waiver, blocker, now)
+  claim every blocker: Blocker, instant: Moment {
+    if result.excusing(blocker, instant) is some(waiver) {
+      waivers.has(waiver) and excuses(waiver, blocker, instant)
     }
   }
 
@@ -66,9 +66,9 @@ pub fn ActiveWaivers.new(waivers: [Waiver]) -> ActiveWaivers {
 }
 
 // Returns the waiver that excuses this blocker at that instant, if there is one.
-pub fn ActiveWaivers.excusing(self, blocker: Blocker, now: Moment) -> read Waiver? {
+pub fn ActiveWaivers.excusing(self, blocker: Blocker, instant: Moment) -> read Waiver? {
   waiver = try @by_record.get((blocker.position_id, try blocker.cause.target()))
-  if now < waiver.until { waiver } else { none }
+  if instant < waiver.until { waiver } else { none }
 }
 
 // ## What the claims mean
@@ -102,24 +102,32 @@ spec fn may_waive(target: Target, position: Position, records: Records, until: M
   is_job or is_schedule or (is_calibration and position.needs_calibration and has_no_cover)
 }
 
-pub spec fn stops(blocker: Blocker, positions: [Position], records: Records, now: Moment) -> Bool {
-  would_block(blocker, positions, records, now) and not is_excused(blocker, records.waivers, now)
+pub spec fn stops(
+  blocker: Blocker,
+  positions: [Position],
+  records: Records,
+  instant: Moment,
+) -> Bool {
+  would_block(blocker, positions, records, instant)
+    and not is_excused(blocker, records.waivers, instant)
 }
 
-pub spec fn is_excused(blocker: Blocker, waivers: [Waiver], now: Moment) -> Bool {
-  any waiver in waivers { excuses(waiver, blocker, now) }
+pub spec fn is_excused(blocker: Blocker, waivers: [Waiver], instant: Moment) -> Bool {
+  any waiver in waivers { excuses(waiver, blocker, instant) }
 }
 
 // A waiver excuses only its own record at its own position, and only until it ends.
-pub spec fn excuses(waiver: Waiver, blocker: Blocker, now: Moment) -> Bool {
-  waiver.position_id == blocker.position_id and not has_ended(waiver, now) and match blocker.cause {
-    :empty_position | :not_calibrated => false
-    :calibration_expired(calibration) => waiver.about == Target { calibration_id: calibration.id }
-    :open_job(job) => job.kind != :calibration and waiver.about == Target { job_id: job.id }
-    :overdue(schedule) => waiver.about == Target { schedule_id: schedule.id }
-  }
+pub spec fn excuses(waiver: Waiver, blocker: Blocker, instant: Moment) -> Bool {
+  waiver.position_id == blocker.position_id
+    and not has_ended(waiver, instant)
+    and match blocker.cause {
+      :empty_position | :not_calibrated => false
+      :calibration_expired(calibration) => waiver.about == Target { calibration_id: calibration.id }
+      :open_job(job) => job.kind != :calibration and waiver.about == Target { job_id: job.id }
+      :overdue(schedule) => waiver.about == Target { schedule_id: schedule.id }
+    }
 }
 
-pub spec fn has_ended(waiver: Waiver, now: Moment) -> Bool {
-  waiver.status != :active or now >= waiver.until
+pub spec fn has_ended(waiver: Waiver, instant: Moment) -> Bool {
+  waiver.status != :active or instant >= waiver.until
 }
