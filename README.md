@@ -1,9 +1,10 @@
 # Observatory Part Swaps
 
-An HTTP service on Postgres that decides which faults, schedules and calibrations travel with a
-removed part, and which stay with its place on the telescope. Technicians record swaps. The night
-operator asks whether a telescope is ready, now or until dawn, and gets every blocking record with
-its reason.
+An observatory's crew moves pumps, motors and controllers among its telescopes and the spares store.
+This HTTP service keeps track of them in Postgres. When a technician records a swap, it decides which
+faults, schedules and calibrations travel with the part, and which stay with its place on the
+telescope. The night operator asks it whether a telescope is ready, now or until dawn, and gets every
+blocking record with its reason.
 
 | A record about | Such as | When the part is removed |
 |-|-|-|
@@ -29,19 +30,41 @@ optionally HOST, PORT and HOSTS (the names that it answers to). It creates its o
 several copies can share a database. Create that with the encoding UTF8 and a UTF-8 locale, since
 under the plain C locale Postgres doesn't know that Ñ and ñ are one letter.
 
-In a shell with the same ADMIN_TOKEN, this brings a telescope to ready, and then reseats its pump:
+## An example
+Run this on an empty database, in a second shell that has the same ADMIN_TOKEN. It needs curl 7.82 or
+later. It adds two telescopes that each have a cooler, and then puts a pump in Antu's and calibrates it.
 
     api() { curl -s -w '\n' "127.0.0.1:8080$1" -H "Authorization: Bearer $ADMIN_TOKEN" ${2:+--json} ${2:+"$2"}; }
+    ready() { api "/telescopes/$1/readiness" | grep -oE '"ready":[a-z]+|"message":"[^"]*"'; }
+
     api /telescopes '{"name": "Antu"}'
-    api /telescopes/1/positions '{"name": "Cooler", "accepts": ["P-200"], "checks": ["Leak test"], "needs_calibration": true}'
-    api /parts '{"model": "P-200", "serial": "A-17"}'
+    api /telescopes '{"name": "Kueyen"}'
+    api /telescopes/1/positions '{"name": "Cooler", "accepts": ["P-200"], "needs_calibration": true}'
+    api /telescopes/2/positions '{"name": "Cooler", "accepts": ["P-200"], "needs_calibration": true}'
+    api /parts '{"model": "P-200", "serial": "H-17"}'
     api /swaps '{"changes": [{"position_id": 1, "install": 1}]}'
-    api /jobs/1/close '{"resolution": "No leaks"}'
     api /calibrations '{"installation_id": 1, "position_id": 1}'
-    api /telescopes/1/readiness    # ready
+    ready 1
+    # "ready":true
+
+The crew then reports one fault on the pump and one on its mounting, and moves the pump to Kueyen.
+
     api /faults '{"about": {"part_id": 1}, "title": "Bearing noise"}'
-    api /swaps '{"changes": [{"position_id": 1, "remove": 1, "install": 1}]}'
-    api /telescopes/1/readiness    # not ready: no calibration, the fault, and two new checks
+    api /faults '{"about": {"position_id": 1}, "title": "Cracked bracket"}'
+    api /swaps '{"changes": [{"position_id": 1, "remove": 1}, {"position_id": 2, "install": 1}]}'
+
+The cracked bracket has stayed at Antu. The noisy bearing has gone to Kueyen with the pump, which has
+to be calibrated again.
+
+    ready 1
+    # "ready":false
+    # "message":"Cooler: no part is installed"
+    # "message":"Cooler: fault in the position: Cracked bracket"
+    ready 2
+    # "ready":false
+    # "message":"Cooler: not calibrated since its part was installed"
+    # "message":"Cooler: fault in the part: Bearing noise"
+    # "message":"Cooler: check not done: Calibrate"
 
 ## API
 Requests carry a bearer token, and bodies are JSON. A field marked `?` may be left out. The roles are
@@ -82,8 +105,7 @@ lists take any.
 `open_fault`, `open_check`, `overdue_schedule`, `not_calibrated`, `calibration_expired`,
 `empty_position` and `no_positions`. What would block now but has an active waiver is in `waived`
 instead, in the same form and with its `waiver` added. `ready` is true exactly when `blockers` is
-empty. It's meant for a telescope of up to 1,000 positions. Nothing limits their number, but it slows
-down beyond that.
+empty.
 
 **Readiness until a time,** as in `/telescopes/1/readiness?until=2027-03-02T07:00:00-03:00`, says
 whether the telescope can observe from now up to then, if nobody records anything more. `until` is in
@@ -118,9 +140,8 @@ removed and not installed goes to the store. The reply lists the installations `
 `installed`, the jobs and schedules that `traveled` and `stayed`, and the `voided_calibrations`,
 `voided_waivers`, `canceled_checks` and `new_checks`. An impossible swap gets 409, with the `code`
 `not_there`, `occupied`, `in_use` or `incompatible`, or 400 if it lists a position or installs a part
-twice.
-A reseat names only its part, so one that's sent twice without an `idempotency-key` counts twice, and
-voids any calibration that was made in between.
+twice. A reseat, which takes a part out and puts it straight back, names only that part. So one that's
+sent twice without an `idempotency-key` counts twice, and voids any calibration made in between.
 
 **A calibration** is of one installation, whose id is in the swap's report and in its position. Send
 `position_id` or `part_id` too, so that a wrong id can't make another telescope ready. If either isn't
@@ -135,8 +156,8 @@ look-alikes, such as O and 0, stay different. Adding a second part of one model 
 If an upgrade finds two that read the same, the later gets `(duplicate N)`, and keeps its records.
 
 **Correcting a part's** model or serial is only for a typing mistake. The part keeps its calibration
-and all of its records, and the service can't tell a mistake from a swap that nobody recorded. If
-another part was put in, add that part and record the swap.
+and all of its records, and the old values aren't kept. The service can't tell a mistake from a swap
+that nobody recorded, so if another part was put in, add that part and record the swap.
 
 **Lists** are for any role. Each returns up to 100 `items`, or fewer with `?limit=`, and a `next` to
 pass as `?after=`. A blank `after` gives the first page. Positions, parts, jobs, schedules and
@@ -159,102 +180,83 @@ To retry a write safely within a day, send it with an `idempotency-key` header. 
 first reply, or 409 `already_done` if that was over 1 MiB. `GET /healthz` needs no token, ignores any
 parameters, and doesn't ask the database.
 
-## What's proved, and what isn't
-**Proved,** of the functions that decide, for any records that they're given.
+## Limits
+- Restoring a backup brings back any tokens that were revoked since it was made, so revoke them again.
+- Revoking an account's token doesn't end its waivers, or the tokens that it made for others.
+  ADMIN_TOKEN can only be revoked by changing that setting.
+- Copies of the server that share a database should all be of one release.
+- `/schedules` leaves out retired schedules, and `retired=true` lists only those.
+- Names and titles have 1 to 100 characters, with no space at either end, and notes have up to 4,000.
+  A swap has up to 100 changes, a position up to 50 models and 50 checks, a schedule's interval up to
+  36,500 days, and a request's body up to 64 KiB.
+- Readiness is meant for a telescope of up to 1,000 positions. A larger one isn't refused, but is slower.
+- Readiness lists every blocker in one reply, so about 6,000 open faults with the longest notes get
+  507. A waiver's reason counts toward that as a note does.
+- With about 12,000 faults with the longest notes on one part, a swap that removes it gets 500. So
+  does a swap that voids about 10,000 waivers with the longest reasons, which has to be split up.
 
-Swaps:
+## What's proved, and what's only tested
+`stet prove` checks the proofs, and `stet test --scripts` runs the tests.
+
+### Proved
+These hold of the functions that decide, for any records that they're given.
+
+**Swaps**
 - A swap is accepted exactly when each removed part was where it says, each installed part is
   compatible and free, its position is free, and nothing is listed twice. An accepted swap never
   leaves a part in two positions, or two parts in one.
-- The reason for a refusal is true of the part and the position that it names. If several reasons are
-  true, it may be any of them.
-- A swap is judged against all that was loaded for it, and only accepted changes reach the code that
-  saves it. A swap never writes a schedule or a calibration.
+- The reason for a refusal is true of the part and the position that it names.
+- Only accepted changes reach the code that saves a swap, and it never writes a schedule or a
+  calibration.
 - The checks chosen for a new installation are its position's, with a calibration if that's needed.
 
-Readiness now:
-- A telescope is ready exactly when it has positions, and nothing blocks them that isn't waived.
+**Readiness**
+- A telescope is ready exactly when it has positions, and nothing that isn't waived blocks them. With
+  an `until`, that has to be so at every instant from now up to then.
 - An open job or an overdue schedule blocks, unless it's marked as not blocking or is retired. So does
   a missing part or a missing or expired calibration, at a position that needs one.
 - A part's faults and schedules count at the position that holds it now. A position's own count there
-  whatever it holds.
-- A calibration counts only for the installation that it was made in, and never once it's marked as
-  void or superseded.
-- A record is waived exactly when it would block, but has a waiver at that position that's marked
-  active and hasn't run out. An empty position, an uncalibrated part and a job to calibrate never are.
+  whatever it holds. A calibration counts only for the installation that it was made in, and never
+  once it's marked as void or superseded.
+- All that would block is listed once, as a blocker or as waived, and nothing else is listed. A
+  blocker's `blocks_from` is the first instant at which it stops the telescope, and it has none
+  exactly when it does so already.
+- The reply shows that verdict on all that was loaded for the telescope, for the `until` that was asked.
 
-Readiness until a time:
-- A telescope is ready until a time exactly when it would be ready at every instant from now up to
-  then. Its blockers are just what would stop it at any of those instants, including now.
-- A record is listed as waived only if its waiver lasts through all of that time.
-- A blocker's `blocks_from` is the first instant at which it stops the telescope. It has none exactly
-  when it does so already.
-
-The operator's reply, with or without `until`:
-- All that would block is listed once, as a blocker or as waived, and nothing else is listed.
-- It shows the verdict on all that was loaded for the telescope: `ready`, and each entry's position,
-  reason, record, and `blocks_from` or waiver. It's for the `until` that was asked, and repeats that.
-
-Waivers:
-- A record is judged waivable exactly when it's one of the three kinds listed under API. A waiver is
-  saved only after its record has been judged waivable at its position.
-- Granting or withdrawing one never writes a job, a schedule or a calibration.
-
-Calibrations:
+**Waivers and calibrations**
+- What would block is waived exactly when it has a waiver at that position that's marked active, and
+  that lasts through all of the time asked about. An empty position, an uncalibrated part and a job to
+  calibrate never are.
+- A record is judged waivable exactly when it's one of the three kinds listed under API, and a waiver
+  is saved only after that. Granting or withdrawing one never writes a job, a schedule or a calibration.
 - A calibration is saved only if any position or part that its request names is that of the
   installation that was loaded for it.
 
-**The proofs don't cover** what goes into those decisions, or what's done with them:
-- That the right records are loaded, and rightly marked as void, superseded or ended. The proofs about
-  readiness assume that no record is loaded twice. The one about `blocks_from` also assumes at most one
-  waiver for each record, and one calibration for each installation.
-- That the changes which a swap judges and saves are the ones that the technician sent.
-- That "now", which the reply gives as `as_of`, is really the time of asking.
-- That a valid request isn't refused for some other reason, or that what was decided is saved.
-- A message's wording, a refusal's status and code, or the JSON.
+The proofs about readiness assume that no record is loaded twice, and the one about `blocks_from` that
+only one calibration is loaded for each installation.
 
-**Checked by the database** on every insert, update and delete, whoever sends it:
+### Checked by the database
+The database keeps the main rules on every write, whoever sends it. The top of src/database.stet lists
+them all.
 - Parts and positions are one to one and compatible, and an installation that has ended never resumes.
-- No job, schedule, calibration, waiver, installation or position is deleted.
-- A fault or a schedule never moves to another part or position, nor a position to another telescope.
-  A fault is never canceled, and a calibration is never edited.
-- A new installation has an open, blocking job for each of its position's checks, and for its
-  calibration if it needs one. None stays open once the part is removed. Before that, only a job to
-  calibrate can be canceled, and only at a position that needs no calibration. It's done only if its
-  installation has a calibration. Those last two are only checked when a job is updated, so one that's
-  inserted by hand as canceled or done gets past them.
-- When a position's `needs_calibration` changes, its part is left with an open job to calibrate just
-  if it now needs a calibration and has had none in this installation.
-- A schedule's due time moves only when a service of that schedule is saved with it.
-- A waiver is about one record, and lasts at most 168 hours. What was granted is never edited, nor is
-  an ending once it's saved. A record has at most one active waiver. None stays active through a
-  removal or an installation at its position, or through a service of its schedule.
-- No two parts have a model and a serial that read the same, and account 1 has no stored token.
+- No job, schedule, calibration, waiver, installation or position is deleted. A fault or a schedule
+  never moves to another part or position, and a calibration is never edited.
+- A new installation gets its checks, and none stays open once the part is removed. A job that's still
+  needed can't be canceled, and one to calibrate can't be done with no calibration. Those last two are
+  only checked on an update, so a job that's inserted by hand as canceled or done gets past them.
+- A schedule's due time moves only with a service of that schedule.
+- A record has at most one active waiver, which lasts at most 168 hours. None stays active through a
+  swap at its position, or through a service of its schedule.
 
-**Only tested:** the SQL that loads those records and saves the decisions, including which
-calibrations are void or superseded, and that a swap closes no fault; a swap's report and the lists;
-how far a service moves a due time; that a change to a position mends a job to calibrate that was out
-of step, and touches no other job; which waivers each action ends, and with what status; that a
-calibration which has yet to expire is shown as valid; roles and limits, including those on `until`;
-which parameters are refused, which names read the same, and how an old time is shown; that a
-calibration which names the right position and part is accepted; that waivers sent at once are all
-granted; and that, despite races, crashes and retries, a swap is saved whole and once, and a change to
-a position is saved together with its job.
-- src/main.tests runs generated swaps, faults, services, retirements, calibrations, waivers, changes
-  to positions and waits, on the server and on a plain model of the spec with three positions and
-  three parts. It compares readiness after each step, each swap's report, and at the end the lists,
-  which include every job that each part has had, and each waiver's status. After each step it also
-  asks about the next two days and the next week, which the model lives through a day at a time.
-- src/readiness_until.tests tries due times, expiries and waivers on each side of `until`, reads the
-  messages, and checks that asking changes no record.
-- src/waivers.tests races grants and withdrawals with swaps, with the work and with each other.
-- src/access.tests tries the routes as each role, and sends generated requests in search of a 500.
-- src/parameters.tests tries every route with parameters that aren't its own, and with blank ones.
-- The simulations try a sample of the possible crashes and orders, and not all of them.
-- src/inputs.tests tries many ways of typing one name, and the times at each end of the calendar.
-- src/database.tests upgrades databases with duplicate names, and with times from beyond those ends.
-- test/largest.py runs the largest requests and some races on two copies of the built server, and
-  test/overlapping_swaps.py checks that swaps which overlap are dated in their order.
-  test/many_waivers.py voids 5,000 waivers in one swap, and races grants with a swap on both copies.
-  test/writes_at_once.py sends up to 48 waivers for one record at once, which all have to be granted,
-  and checks that rival swaps and names get the answers that they'd get in turn.
+### Only tested
+The proofs don't cover what goes into a decision, or what's done with it.
+
+| What's only tested | Where |
+|-|-|
+| The SQL loads the right records, marks them rightly as void, superseded or ended, and saves what was sent and decided. That includes a swap's report, the lists, due times, the job to calibrate and how each waiver ends. | src/main.tests runs generated work on the server and on a plain model of the spec, and compares them. |
+| A valid request isn't refused, and replies have the right status, wording and JSON. `as_of` is the time of asking, and asking changes no record. | Each module's own tests check these, as does src/readiness_until.tests. |
+| Each role can do only what it may, and no request breaks a rule of the database's. | src/access.tests tries every route as each role, and sends generated requests in search of a 500. |
+| Unknown and blank parameters are refused, names that read the same are one name, and times keep to their limits. | src/parameters.tests tries every route, and src/inputs.tests tries many ways of writing each value. |
+| Despite races, crashes and retries, a change is saved whole and once. Waivers that are sent at once are all granted. | Simulations try a sample of the possible crashes and orders. The scripts in test/ race two copies of the built server. |
+| The database refuses forbidden writes, and an earlier release's data still opens. | src/database.tests sends those writes, and src/upgrades.tests starts from old rows. |
+| The largest requests work. | test/largest.py and test/many_waivers.py send them to the built server. |
