@@ -18,10 +18,20 @@ pub fn test_keys() -> FakeKeys {
 
 pub fn with_server(scene: fn()) { test_db.run(main.main, database.Migrations.steps, scene) }
 
+type Either<A, B> = first(A) | second(B)
+
 // Makes two calls at the same time, and returns both results. The test is run again for other
-// orders of their steps, with no faults.
-pub fn at_once<A, B>(first: concurrent fn() -> A, second: concurrent fn() -> B) -> (A, B) {
-  simulate(only: [], () => tasks.all(first, second))
+// orders of their steps, with no faults. With `tasks.all`, some of those orders would be missed.
+pub fn at_once<A: Copy, B: Copy>(
+  first: concurrent fn() -> A,
+  second: concurrent fn() -> B,
+) -> (A, B) {
+  results = simulate(only: [], () => tasks.map_index(2, i => {
+    if i == 0 { Either<A, B>.first(first()) } else { :second(second()) }
+  }))
+
+  [:first(a), :second(b)] = results else panic("the results are in the order of the calls")
+  (a, b)
 }
 
 fn with_token(name: Str, token: Str) -> TestClient {
